@@ -1,0 +1,189 @@
+// Runs a sequence of gestures against a script, and says how it went.
+import ./body { Gesture }
+import ./cast { Lift, Limb, Pose }
+import ./rig { Rig }
+
+// A limb that went higher than the script wanted. `culprits` are the strings that pulled it too
+// far, by their positions in the rig. Mending only the strongest would leave the others to take
+// over.
+pub data Twitch { limb: Limb, lift: Lift, wanted: Lift, culprits: List<Size> }
+
+// What came of one gesture. `awaited` is the position of the first scripted pose that had no credit
+// yet, and is past the script's end once they all have.
+pub data Verdict { pose: Pose, awaited: Size, is_credited: Bool, twitches: List<Twitch> }
+
+// Whether each limb that `wanted` raises is at just that height. The others may twitch.
+pub fn strikes(pose: Pose, wanted: Pose) -> Bool {
+  claim result == every limb: Limb {
+    wanted.lift(limb) == 0 or pose.lift(limb) == wanted.lift(limb)
+  }
+
+  Limb.all.all(limb => wanted.lift(limb) == 0 or pose.lift(limb) == wanted.lift(limb))
+}
+
+// Once the script is over, the puppets should be still.
+pub fn wanted_at(script: [Pose], awaited: Size) -> Pose { script.get(awaited) else Pose {} }
+
+spec fn overpulls(rig: Rig, index: Int, gesture: Gesture, limb: Limb, wanted: Lift) -> Bool {
+  0 <= index < rig.cords.size
+    and rig.cords[index].limb == limb
+    and rig.demand(rig.cords[index], gesture) > wanted
+}
+
+fn find_culprits(rig: Rig, gesture: Gesture, limb: Limb, wanted: Lift) -> List<Size> {
+  claim every index: Size {
+    result.has(index) == overpulls(rig, index, gesture, limb, wanted)
+  }
+
+  claim result.is_empty() == (rig.lift(limb, gesture) <= wanted)
+
+  var culprits = List<Size>()
+  for at, cord in rig.cords {
+    invariant every index: Size {
+      culprits.has(index) == (index < at and overpulls(rig, index, gesture, limb, wanted))
+    }
+
+    if cord.limb == limb and rig.demand(cord, gesture) > wanted { culprits.push(at) }
+  }
+
+  culprits
+}
+
+// A twitch gives the true heights, and blames at least one string: just those that pulled too far.
+spec fn is_traced(twitch: Twitch, rig: Rig, gesture: Gesture, wanted: Pose) -> Bool {
+  twitch.lift == rig.lift(twitch.limb, gesture)
+    and twitch.wanted == wanted.lift(twitch.limb)
+    and twitch.lift > twitch.wanted
+    and not twitch.culprits.is_empty()
+    and every index: Size {
+      twitch.culprits.has(index) == overpulls(rig, index, gesture, twitch.limb, twitch.wanted)
+    }
+}
+
+fn find_twitches(rig: Rig, gesture: Gesture, wanted: Pose) -> List<Twitch> {
+  claim every twitch in result { is_traced(twitch, rig, gesture, wanted) }
+  claim every limb: Limb {
+    rig.lift(limb, gesture) <= wanted.lift(limb) or result.any(twitch => twitch.limb == limb)
+  }
+
+  var twitches = List<Twitch>()
+  for at, limb in Limb.all {
+    invariant every twitch in twitches { is_traced(twitch, rig, gesture, wanted) }
+    invariant every seen in Limb.all[..at] {
+      rig.lift(seen, gesture) <= wanted.lift(seen) or twitches.any(twitch => twitch.limb == seen)
+    }
+
+    culprits = find_culprits(rig, gesture, limb, wanted.lift(limb))
+    if culprits.is_empty() { continue }
+    twitches.push(Twitch {
+      limb,
+      lift: rig.lift(limb, gesture),
+      wanted: wanted.lift(limb),
+      culprits,
+    })
+  }
+
+  twitches
+}
+
+fn judge(rig: Rig, gesture: Gesture, script: [Pose], awaited: Size) -> Verdict {
+  claim result.pose == rig.pose(gesture) and result.awaited == awaited
+  claim result.is_credited == (awaited < script.size and strikes(result.pose, script[awaited]))
+  claim every twitch in result.twitches {
+    is_traced(twitch, rig, gesture, wanted_at(script, awaited))
+  }
+
+  // No limb goes higher than the script wants without being reported.
+  claim every limb: Limb {
+    result.pose.lift(limb) <= (script.get(awaited)?.lift(limb) else 0)
+      or result.twitches.any(twitch => twitch.limb == limb)
+  }
+
+  // A beat that's called clean showed the audience just what the script says.
+  claim if result.is_credited and result.twitches.is_empty() {
+    every limb: Limb { result.pose.lift(limb) == script[awaited].lift(limb) }
+  }
+
+  pose = rig.pose(gesture)
+  wanted = wanted_at(script, awaited)
+  Verdict {
+    pose,
+    awaited,
+    is_credited: awaited < script.size and strikes(pose, wanted),
+    twitches: find_twitches(rig, gesture, wanted),
+  }
+}
+
+// Gives a verdict on each gesture.
+pub fn run(rig: Rig, gestures: [Gesture], script: [Pose]) -> List<Verdict> {
+  claim result.size == gestures.size
+  claim every beat, verdict in result {
+    verdict == judge(rig, gestures[beat], script, verdict.awaited)
+  }
+
+  // The script moves on by one pose for each credit, and in no other way.
+  claim every beat, verdict in result { verdict.awaited == credits(result[..beat]) }
+
+  // No pose is credited twice, or after one that follows it in the script.
+  claim every later in 0..result.size {
+    every earlier in 0..later {
+      if result[earlier].is_credited { result[earlier].awaited < result[later].awaited }
+    }
+  }
+
+  claim credits(result) <= script.size
+
+  var verdicts = List<Verdict>(), awaited: Size = 0
+  for at, gesture in gestures {
+    invariant verdicts.size == at and awaited == credits(verdicts) and awaited <= script.size
+    invariant every beat, verdict in verdicts {
+      verdict == judge(rig, gestures[beat], script, verdict.awaited)
+    }
+
+    invariant every beat, verdict in verdicts { verdict.awaited == credits(verdicts[..beat]) }
+    invariant every verdict in verdicts {
+      if verdict.is_credited { verdict.awaited < awaited }
+    }
+
+    invariant every later in 0..verdicts.size {
+      every earlier in 0..later {
+        if verdicts[earlier].is_credited { verdicts[earlier].awaited < verdicts[later].awaited }
+      }
+    }
+
+    verdict = judge(rig, gesture, script, awaited)
+    if verdict.is_credited { awaited += 1 }
+    verdicts.push(verdict)
+  }
+
+  verdicts
+}
+
+pub fn credits(verdicts: [Verdict]) -> Size { verdicts.count(verdict => verdict.is_credited) }
+
+pub type Coins = Int where 0 <= it <= 3
+
+// How a whole show went. `par` is the number of strings that the scene can be played with.
+pub data Review { lines: Size, credited: Size, twitches: Int, cords: Size, par: Size }
+
+pub fn review(rig: Rig, gestures: [Gesture], script: [Pose], par: Size) -> Review {
+  verdicts = run(rig, gestures, script)
+  Review {
+    lines: script.size,
+    credited: credits(verdicts),
+    twitches: verdicts.sum(verdict => verdict.twitches.size),
+    cords: rig.cords.size,
+    par,
+  }
+}
+
+// Each coin needs the ones before it.
+pub fn Review.coins(self) -> Coins {
+  claim (result >= 1) == (@credited >= @lines)
+  claim (result >= 2) == (@credited >= @lines and @twitches <= 0)
+  claim (result == 3) == (@credited >= @lines and @twitches <= 0 and @cords <= @par)
+
+  if @credited < @lines { return 0 }
+  if @twitches > 0 { return 1 }
+  if @cords > @par { 2 } else { 3 }
+}
