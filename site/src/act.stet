@@ -1,0 +1,36 @@
+// An act is what the player makes for one scene: a rig, and a short sequence of gestures.
+import json { Json }
+
+import ./body { Gesture }
+import ./rig { Rig }
+
+pub const max_beats = 8
+
+// The id follows a beat when it's moved to another place in the sequence.
+pub data Beat { key id: Int, gesture: Gesture = Gesture {} }
+pub Beat is Json
+
+pub data Act { rig: Rig, beats: List<Beat> } where 1 <= beats.size <= max_beats
+
+pub Act is Json
+
+pub fn Act.gestures(self) -> List<Gesture> { @beats.map(beat => beat.gesture) }
+
+pub fn Act.position_of(self, id: Int) -> Size? { @beats.find_where(beat => beat.id == id) }
+
+// Adds a still beat at the end, if there's room.
+pub fn Act.add_beat(edit self) {
+  if @beats.size == max_beats { return }
+  var id = 0
+  while @position_of(id) is not none { id += 1 }
+  @beats.push(Beat { id })
+}
+
+// The last beat stays, so that there's always somewhere to write.
+pub fn Act.remove_beat(edit self, position: Size) {
+  if @beats.size > 1 and position < @beats.size { _ = @beats.remove(position) }
+}
+
+pub fn Act.has_distinct_ids(self) -> Bool {
+  Set.of(@beats.map(beat => beat.id)).size == @beats.size
+}

@@ -1,0 +1,37 @@
+import ./act { Act }
+import ./helpers { solution_to }
+import ./show
+
+fn coins(scene: Scene, act: Act) -> Int {
+  show.review(act.rig, act.gestures(), scene.script(), scene.par).coins()
+}
+
+test "every scene can be played for three coins with what it provides" {
+  position = each(0..scenes.size)
+  expect scenes[position].allows(solution_to(position))
+  expect coins(scenes[position], solution_to(position)) == 3
+  expect solution_to(position).rig.cords.size == scenes[position].par
+}
+
+test "no scene starts out solved, and each has a spare eyelet" {
+  scene = scenes[each(0..scenes.size)]
+  expect scene.allows(scene.first_act())
+  expect scene.first_act().rig.cords == scene.first_cords
+  expect coins(scene, scene.first_act()) < 2
+  expect scene.eyelets.size > scene.par
+}
+
+test "an act from another scene isn't allowed" {
+  expect not good_morning.allows(solution_to(1))
+  expect not sleeping_dragons.allows(solution_to(0))
+  expect not serenade.allows(solution_to(4))
+}
+
+test "an act has from one to eight beats, each with its own id" {
+  var act = good_morning.first_act()
+  act.remove_beat(1)
+  for _ in 0..10 { act.add_beat() }
+  expect act.beats.size == 8 and act.has_distinct_ids()
+  for _ in 0..10 { act.remove_beat(0) }
+  expect act.beats.size == 1
+}

@@ -1,0 +1,51 @@
+// A scene is a script, and what the performer has to play it with.
+import ./act { Act, Beat }
+import ./body { Anchor, Gesture, Movement }
+import ./cast { Limb, Pose }
+import ./rig { Cord, Leverage, Rig }
+
+pub data Line { text: Text, pose: Pose }
+
+pub data Scene {
+  key id: Text,
+  title: Text,
+  brief: Text,
+  hint: Text = "",
+  movements: List<Movement>,
+  eyelets: List<Leverage>,
+  lines: List<Line>,
+
+  // The number of strings that earns the third coin.
+  par: Size,
+
+  // The first scenes start with a little of the work done, to show how it goes.
+  first_cords: List<Cord> = [],
+  first_gestures: List<Gesture> = [],
+}
+
+pub fn Scene.script(self) -> List<Pose> { @lines.map(line => line.pose) }
+
+pub fn Scene.anchors(self) -> List<Anchor> {
+  Anchor.all.filter(anchor => @movements.has(anchor.movement))
+}
+
+// The limbs that strings may be tied to, which are those that the script uses.
+pub fn Scene.limbs(self) -> List<Limb> {
+  Limb.all.filter(limb => @lines.any(line => line.pose.lift(limb) > 0))
+}
+
+// The act that a player starts from, which has a beat for each line.
+pub fn Scene.first_act(self) -> Act {
+  var rigged = Rig(@eyelets)
+  for cord in @first_cords { _ = rigged.tie(cord) }
+  beats =
+    List.filled_by(@lines.size, id => Beat { id, gesture: @first_gestures.get(id) else Gesture {} })
+  Act { rig: rigged, beats }
+}
+
+// Whether an act uses only what this scene provides. A saved one might not.
+pub fn Scene.allows(self, candidate: Act) -> Bool {
+  candidate.rig.eyelets == @eyelets
+    and candidate.has_distinct_ids()
+    and candidate.rig.cords.all(cord => @anchors().has(cord.anchor) and @limbs().has(cord.limb))
+}
