@@ -1,0 +1,3 @@
+.theater { position: relative; user-select: none; -webkit-user-select: none; }
+
+.theater > svg { display: block; width: 100%; height: auto; border-radius: 14px; }
