@@ -1,8 +1,13 @@
-import ./stage/figure { Figure }
+import ./panels/gestures { Gestures }
 import ./stage/theater { Theater }
 
 view Page() {
-  <main class="dark">
-    <Theater now={Figure {}}/>
-  </main>
+  <div class="page dark">
+    <header class="masthead"><h1>"The Theater in a Coat"</h1></header>
+    <main>
+      <div class="column reading"></div>
+      <div class="column middle"><Theater/></div>
+      <div class="column making"><Gestures/></div>
+    </main>
+  </div>
 }

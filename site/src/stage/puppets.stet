@@ -12,7 +12,7 @@ const dark_green = "#3b8552"
 const ink = "#2b1d2e"
 
 pub view Puppets(now: Figure) {
-  <g stroke={ink} stroke-width="1.5" stroke-linejoin="round" stroke-linecap="round">
+  <g class="puppets" stroke={ink} stroke-width="1.5" stroke-linejoin="round" stroke-linecap="round">
     <QueenBody/>
     <KnightBody/>
     for limb in [Limb.dragon_wing, Limb.dragon_tail] { <Part limb={limb} lift={now.lift(limb)}/> }

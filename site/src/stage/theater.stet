@@ -1,11 +1,33 @@
 // Puts the drawing together, from the back to the front.
+import ../workshop
 import ./figure { Figure }
 import ./layout
 import ./performer { Performer }
 import ./puppets { Puppets }
 import ./scenery { Backdrop, Proscenium, Street }
 
-pub view Theater(now: Figure) {
+var now = Figure {}
+
+live gesture = workshop.gesture
+live goal = Figure.holding(workshop.act.rig, @gesture)
+
+task move {
+  run while @now != @goal
+
+  var last_frame = await Window.next_frame()
+  loop {
+    frame = await Window.next_frame()
+    if Window.matches_media("(prefers-reduced-motion: reduce)") {
+      @now = @goal
+    } else {
+      @now.advance(workshop.act.rig, @gesture, (frame - last_frame).clamp(0.0, 250.0) / 1000.0)
+    }
+
+    last_frame = frame
+  }
+}
+
+pub view Theater() {
   <div class="theater" id="theater">
     <svg
       viewBox="0 0 {layout.width} {layout.height}"
@@ -13,9 +35,9 @@ pub view Theater(now: Figure) {
       aria-label="A street performer with a puppet stage in his coat"
     >
       <Street/>
-      <Performer now={now}/>
-      <Backdrop moon={now.lift(:moon)}/>
-      <Puppets now={now}/>
+      <Performer now={@now}/>
+      <Backdrop moon={@now.lift(:moon)}/>
+      <Puppets now={@now}/>
       <Proscenium is_closed={false}/>
     </svg>
   </div>

@@ -1,0 +1,19 @@
+.page {
+  --muted-foreground: #b9aecd;
+  min-height: 100dvh;
+  padding: 0 16px 16px;
+  background: none;
+}
+
+.masthead { display: flex; align-items: center; gap: 8px 16px; min-height: 60px; }
+.masthead h1 { margin: 0 auto 0 0; color: var(--brass); font-size: 1.55rem; }
+
+main {
+  display: grid;
+  grid-template-columns: minmax(280px, 340px) minmax(0, calc((100dvh - 140px) * 960 / 880)) 396px;
+  justify-content: center;
+  align-items: start;
+  gap: 16px;
+}
+
+.column { display: grid; grid-template-columns: minmax(0, 1fr); gap: 12px; }

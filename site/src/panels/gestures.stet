@@ -1,0 +1,88 @@
+// The sequence of gestures, with a column for each beat and a row for each movement.
+import icons { Icon }
+import extra/sortable { Sortable }
+
+import ../rules/act { Beat, max_beats }
+import ../rules/body { Movement, Pull, full_pull, size_name }
+import ../workshop
+
+pub view Gestures() {
+  live beats = workshop.act.beats
+
+  <section class="panel" aria-label="Gestures">
+    <header>
+      <h2>"Gestures"</h2>
+      <button class="ghost small" disabled={@beats.size == 1} on.click={workshop.remove_beat()}>
+        "Remove beat {workshop.beat + 1}"
+      </button>
+      <button class="small" disabled={@beats.size == max_beats} on.click={workshop.add_beat()}>
+        <Icon name={icons.plus}/>"Add a beat"
+      </button>
+    </header>
+    <div class="score">
+      <div class="movements">
+        for movement in workshop.scene.movements {
+          <div class="by-{movement.name}">{movement.label}<small>{movement.part}</small></div>
+        }
+      </div>
+      <Sortable
+        class="beats"
+        items={@beats}
+        id={beat => beat.id}
+        name={beat => "beat {(workshop.act.position_of(beat.id) else 0) + 1}"}
+        label="Beats"
+        flow={:across}
+        by_handle_only
+        on.move={workshop.move_beat(value)}
+      >
+        view row(beat) {
+          if workshop.act.position_of(beat.id) is some(position) {
+            <Column beat={beat} position={position}/>
+          }
+        }
+      </Sortable>
+    </div>
+    <p class="aside">
+      "Press a square to make it small, medium or large: a pull of 1, 2 or 3 notches."
+    </p>
+  </section>
+}
+
+view Column(beat: Beat, position: Size) {
+  <div class="beat" class.current={position == workshop.beat}>
+    <button
+      class="plain beat-number"
+      aria-label="Rehearse beat {position + 1}"
+      aria-pressed={position == workshop.beat}
+      on.click={workshop.rehearse(position)}
+    >
+      "{position + 1}"
+    </button>
+    for movement in workshop.scene.movements {
+      <Square position={position} movement={movement} pull={beat.gesture.pull(movement)}/>
+    }
+  </div>
+}
+
+view Square(position: Size, movement: Movement, pull: Pull) {
+  <button
+    class="plain square by-{movement.name} pull-{pull}"
+    data-square="{movement.name}-{position + 1}"
+    aria-label="Beat {position + 1} {movement.name}: {size_name(pull)}"
+    on.click={workshop.set_pull(position, movement, (pull + 1) % (full_pull + 1))}
+    on.keydown={
+      if event.ctrl or event.meta or event.alt { return }
+      typed = event.key.to_int() else return
+      workshop.set_pull(position, movement, Pull.of(typed) else return)
+    }
+  >
+    <span>{size_letter(pull)}</span>
+  </button>
+}
+
+pub table size_letter(pull: Pull) -> Str {
+  0    => ""
+  1    => "S"
+  2    => "M"
+  else => "L"
+}

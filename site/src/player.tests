@@ -1,0 +1,19 @@
+// What a player does and sees, for the page tests to share.
+import test_tabs { BrowserTab, css, wait }
+
+pub fn press_square(tab: BrowserTab, square: Str, times: Int = 1) {
+  for _ in 0..times { tab.click(css("[data-square={square}]")) }
+}
+
+// One movement's row of the sequence, such as "S-M".
+pub fn row_of(tab: BrowserTab, movement: Str) -> Text {
+  tab.texts(css("[data-square^={movement}]"))
+    .map(text => if text == "" { "-" } else { text })
+    .join("")
+}
+
+// How a limb is drawn, once the performer has stopped moving.
+pub fn drawn(tab: BrowserTab, limb: Str) -> Text {
+  wait(1500ms)
+  tab.attribute(css("svg > [data-limb={limb}], .puppets [data-limb={limb}]"), "transform") else ""
+}

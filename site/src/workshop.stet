@@ -1,0 +1,47 @@
+// The scene that the player is working on, the act so far, and the beat that's being rehearsed.
+import extra/sortable
+
+import ./rules/act { Act }
+import ./rules/body { Movement, Pull }
+import ./rules/repertoire
+import ./rules/show
+
+pub var scene = repertoire.scenes[0]
+pub var act = repertoire.scenes[0].first_act()
+
+var chosen_beat = 0
+
+// The position of the beat that the performer holds while the player works.
+pub live beat: Size = min(@chosen_beat, @act.beats.size - 1)
+pub live gesture = @act.beats[@beat].gesture
+pub live verdicts = show.run(@act.rig, @act.gestures(), @scene.script())
+pub live verdict = @verdicts[@beat]
+
+// Every change to the act comes through here.
+fn change(make_change: fn(edit Act)) {
+  var changed = @act
+  make_change(edit changed)
+  @act = changed
+}
+
+pub fn rehearse(position: Size) { @chosen_beat = position }
+
+pub fn set_pull(position: Size, movement: Movement, pull: Pull) {
+  change(it => it.beats[position].gesture.set(movement, pull))
+  rehearse(position)
+}
+
+pub fn add_beat() {
+  change(it => it.add_beat())
+  rehearse(@act.beats.size - 1)
+}
+
+pub fn remove_beat() {
+  position = @beat
+  change(it => it.remove_beat(position))
+}
+
+pub fn move_beat(move: sortable.Move<Int>) {
+  change(it => move.apply(edit it.beats, each_beat => each_beat.id))
+  rehearse(@act.position_of(move.id) else return)
+}
