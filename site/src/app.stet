@@ -1,4 +1,5 @@
 import ./panels/gestures { Gestures }
+import ./panels/strings { Strings }
 import ./stage/theater { Theater }
 
 view Page() {
@@ -7,7 +8,7 @@ view Page() {
     <main>
       <div class="column reading"></div>
       <div class="column middle"><Theater/></div>
-      <div class="column making"><Gestures/></div>
+      <div class="column making"><Gestures/><Strings/></div>
     </main>
   </div>
 }

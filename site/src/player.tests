@@ -17,3 +17,8 @@ pub fn drawn(tab: BrowserTab, limb: Str) -> Text {
   wait(1500ms)
   tab.attribute(css("svg > [data-limb={limb}], .puppets [data-limb={limb}]"), "transform") else ""
 }
+
+// The lifts that the list shows for each string, such as "012".
+pub fn responses(tab: BrowserTab) -> List<Text> {
+  tab.texts(css(".response dd")).chunks(3).map(lifts => lifts.join(""))
+}

@@ -2,14 +2,18 @@
 import extra/sortable
 
 import ./rules/act { Act }
-import ./rules/body { Movement, Pull }
+import ./rules/body { Anchor, Movement, Pull }
 import ./rules/repertoire
+import ./rules/rig { Slack }
 import ./rules/show
 
 pub var scene = repertoire.scenes[0]
 pub var act = repertoire.scenes[0].first_act()
 
 var chosen_beat = 0
+
+// The position in the rig of the string that the player is pointing at, in the list or the notes.
+pub var spotlit: Size? = none
 
 // The position of the beat that the performer holds while the player works.
 pub live beat: Size = min(@chosen_beat, @act.beats.size - 1)
@@ -44,4 +48,15 @@ pub fn remove_beat() {
 pub fn move_beat(move: sortable.Move<Int>) {
   change(it => move.apply(edit it.beats, each_beat => each_beat.id))
   rehearse(@act.position_of(move.id) else return)
+}
+
+pub fn spotlight(cord: Size?) { @spotlit = cord }
+
+pub fn set_slack(cord: Size, slack: Slack) { change(it => it.rig.set_slack(cord, slack)) }
+pub fn set_anchor(cord: Size, anchor: Anchor) { change(it => it.rig.set_anchor(cord, anchor)) }
+pub fn reroute(cord: Size, eyelet: Size) { change(it => it.rig.reroute(cord, eyelet)) }
+
+pub fn cut(cord: Size) {
+  change(it => it.rig.cut(cord))
+  @spotlit = none
 }

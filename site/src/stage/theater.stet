@@ -4,6 +4,7 @@ import ./figure { Figure }
 import ./layout
 import ./performer { Performer }
 import ./puppets { Puppets }
+import ./rigging { Rigging }
 import ./scenery { Backdrop, Proscenium, Street }
 
 var now = Figure {}
@@ -39,6 +40,7 @@ pub view Theater() {
       <Backdrop moon={@now.lift(:moon)}/>
       <Puppets now={@now}/>
       <Proscenium is_closed={false}/>
+      <Rigging now={@now}/>
     </svg>
   </div>
 }

@@ -1,0 +1,106 @@
+// The list of strings, where each one's anchor, eyelet and slack are set.
+import icons { Icon }
+import widgets/menus
+
+import ../rules/body { Pull }
+import ../rules/rig { Cord, Leverage, Rig, Slack, lift_for }
+import ../workshop
+import ./gestures { size_letter }
+
+const slacks: List<Slack> = [0, 1, 2]
+const pulls: List<Pull> = [1, 2, 3]
+
+pub view Strings() {
+  live rigged = workshop.act.rig
+
+  <section class="panel" aria-label="Strings">
+    <header>
+      <h2>"Strings"</h2>
+      <span class="aside usage">
+        "{@rigged.cords.size} tied, of {@rigged.eyelets.size} eyelets"
+      </span>
+    </header>
+    if not @rigged.cords.is_empty() {
+      <div class="cord-row captions" aria-hidden="true">
+        <span></span><span>"Eyelet"</span><span>"Slack"</span><span>"Lift"</span>
+      </div>
+    }
+    <ul tabindex="-1">
+      for index, cord in @rigged.cords key index {
+        <Row rigged={@rigged} index={index} cord={cord}/>
+      }
+    </ul>
+  </section>
+}
+
+view Row(rigged: Rig, index: Size, cord: Cord) {
+  live name = "string {index + 1}, {cord.limb.label}"
+
+  <li
+    class="cord-row by-{cord.anchor.movement.name}"
+    on.pointerenter={workshop.spotlight(index)}
+    on.pointerleave={workshop.spotlight(none)}
+  >
+    <div class="ends">
+      <strong>{cord.limb.label}</strong>
+      <AnchorChoice index={index} cord={cord} name={@name}/>
+    </div>
+    <EyeletChoice rigged={rigged} index={index} cord={cord} name={@name}/>
+    <div class="segmented" role="group" aria-label="Slack of {@name}">
+      for slack in slacks {
+        <button
+          class="small"
+          aria-label="Slack {slack} for {@name}"
+          aria-pressed={cord.slack == slack}
+          on.click={workshop.set_slack(index, slack)}
+        >
+          "{slack}"
+        </button>
+      }
+    </div>
+    <Response slack={cord.slack} leverage={rigged.eyelets[cord.eyelet]}/>
+    <button
+      class="ghost icon small"
+      aria-label="Cut {@name}"
+      data-tip="Cut this string"
+      on.click={workshop.cut(index)}
+    >
+      <Icon name={icons.scissors}/>
+    </button>
+  </li>
+}
+
+view AnchorChoice(index: Size, cord: Cord, name: Str) {
+  <menus.Select class="plain anchor" aria-label="Anchor of {name}">
+    view label() { "from the {cord.anchor.label}" }
+    for anchor in workshop.scene.anchors() {
+      <menus.Option selected={anchor == cord.anchor} on.click={workshop.set_anchor(index, anchor)}>
+        "{anchor.movement.label}: {anchor.label}"
+      </menus.Option>
+    }
+  </menus.Select>
+}
+
+view EyeletChoice(rigged: Rig, index: Size, cord: Cord, name: Str) {
+  <menus.Select class="small leverage" aria-label="Eyelet of {name}">
+    view label() { "×{rigged.eyelets[cord.eyelet]}" }
+    for eyelet, leverage in rigged.eyelets key eyelet {
+      <menus.Option selected={eyelet == cord.eyelet} on.click={workshop.reroute(index, eyelet)}>
+        "×{leverage}, eyelet {eyelet + 1}"
+        if rigged.cord_through(eyelet) is some(other) and other != index {
+          " (swap with {rigged.cords[other].limb.label})"
+        }
+      </menus.Option>
+    }
+  </menus.Select>
+}
+
+// What the string demands for a small, a medium and a large movement.
+view Response(slack: Slack, leverage: Leverage) {
+  <dl class="response">
+    for pull in pulls {
+      lift = lift_for(pull, slack, leverage)
+      <div class.idle={lift == 0}><dt>{size_letter(pull)}</dt><dd>"{lift}"</dd></div>
+    }
+  </dl>
+}

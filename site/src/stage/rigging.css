@@ -1,0 +1,15 @@
+path { fill: none; stroke-linecap: round; stroke-linejoin: round; }
+
+.cord circle { fill: var(--thread); stroke: #1c1428; stroke-width: 1.5; }
+.shadow { stroke: #1c1428; stroke-opacity: 0.45; stroke-width: 5; }
+.thread { stroke: var(--thread); stroke-width: 2.5; }
+
+.spotlit .shadow { stroke: white; stroke-opacity: 0.4; stroke-width: 13; }
+.spotlit .thread { stroke-width: 5; }
+
+.guide { fill: none; stroke: #d9a441; stroke-width: 3; }
+
+.eyelet circle { fill: #2a1a10; stroke: #d9a441; stroke-width: 4; }
+.eyelet text { fill: #ffeec2; font-size: 17px; font-weight: 700; text-anchor: middle; }
+.leverage-2 circle { fill: #7a3f16; }
+.leverage-3 circle { fill: #96202c; }

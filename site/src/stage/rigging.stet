@@ -1,0 +1,38 @@
+// The strings, and the eyelets and guides that they run through.
+import ../workshop
+import ./figure { Figure }
+import ./layout
+import ./route
+
+pub view Rigging(now: Figure) {
+  live rig = workshop.act.rig
+
+  for index, cord in @rig.cords key index {
+    line = route.path(@rig, cord, now)
+    <g
+      class="cord by-{cord.anchor.movement.name}"
+      class.spotlit={workshop.spotlit == index}
+      data-cord={cord.limb.name}
+    >
+      <path class="shadow" d={line}/>
+      <path class="thread" d={line}/>
+      <circle
+        r="4.5"
+        transform="translate({layout.ring_point(cord.limb, now.lift(cord.limb)).xy()})"
+      />
+      <circle r="7" transform="translate({layout.anchor_point(cord.anchor, now).xy()})"/>
+    </g>
+  }
+  for anchor in workshop.scene.anchors() {
+    <circle class="guide" r="6" transform="translate({route.guides(anchor)[0].xy()})"/>
+  }
+  for eyelet, leverage in @rig.eyelets key eyelet {
+    <g
+      class="eyelet leverage-{leverage}"
+      transform="translate({layout.eyelet_point(eyelet, @rig.eyelets.size).xy()})"
+    >
+      <circle r={15 + 2 * leverage}/>
+      <text y="6">"×{leverage}"</text>
+    </g>
+  }
+}
