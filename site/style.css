@@ -1,6 +1,6 @@
 @import "stet/look";
 
-@palette { color: #e0a93b }
+@palette { color: #8a63d2 }
 
 :root {
   --font-size: 15px;

@@ -22,3 +22,15 @@ pub fn drawn(tab: BrowserTab, limb: Str) -> Text {
 pub fn responses(tab: BrowserTab) -> List<Text> {
   tab.texts(css(".response dd")).chunks(3).map(lifts => lifts.join(""))
 }
+
+pub fn tie(tab: BrowserTab, anchor: Str, limb: Str) {
+  tab.click("Tie to the {anchor}")
+  tab.click("Tie to the {limb}")
+}
+
+// Each string in the list, such as "Moon from the hat".
+pub fn strings(tab: BrowserTab) -> List<Text> {
+  limbs = tab.texts(css(".ends strong"))
+  anchors = tab.texts(css(".ends .anchor"))
+  List.filled_by(limbs.size, row => "{limbs[row]} {anchors[row]}")
+}

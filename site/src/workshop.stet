@@ -4,7 +4,7 @@ import extra/sortable
 import ./rules/act { Act }
 import ./rules/body { Anchor, Movement, Pull }
 import ./rules/repertoire
-import ./rules/rig { Slack }
+import ./rules/rig { Cord, Slack }
 import ./rules/show
 
 pub var scene = repertoire.scenes[0]
@@ -52,6 +52,7 @@ pub fn move_beat(move: sortable.Move<Int>) {
 
 pub fn spotlight(cord: Size?) { @spotlit = cord }
 
+pub fn tie(cord: Cord) { change(it => _ = it.rig.tie(cord)) }
 pub fn set_slack(cord: Size, slack: Slack) { change(it => it.rig.set_slack(cord, slack)) }
 pub fn set_anchor(cord: Size, anchor: Anchor) { change(it => it.rig.set_anchor(cord, anchor)) }
 pub fn reroute(cord: Size, eyelet: Size) { change(it => it.rig.reroute(cord, eyelet)) }

@@ -30,6 +30,9 @@ pub view Strings() {
         <Row rigged={@rigged} index={index} cord={cord}/>
       }
     </ul>
+    <p class="aside">
+      "To tie one, drag from a glowing button on the performer, over an eyelet, to a ring on a puppet. Or press each in turn."
+    </p>
   </section>
 }
 

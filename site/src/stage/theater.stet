@@ -6,6 +6,7 @@ import ./performer { Performer }
 import ./puppets { Puppets }
 import ./rigging { Rigging }
 import ./scenery { Backdrop, Proscenium, Street }
+import ./tying { LooseEnd, Pegs }
 
 var now = Figure {}
 
@@ -29,11 +30,12 @@ task move {
 }
 
 pub view Theater() {
-  <div class="theater" id="theater">
+  <div class="theater" id="theater" on.pointermove={tying.follow(event.client_x, event.client_y)}>
     <svg
       viewBox="0 0 {layout.width} {layout.height}"
       role="img"
       aria-label="A street performer with a puppet stage in his coat"
+      on.click={tying.let_go()}
     >
       <Street/>
       <Performer now={@now}/>
@@ -41,6 +43,11 @@ pub view Theater() {
       <Puppets now={@now}/>
       <Proscenium is_closed={false}/>
       <Rigging now={@now}/>
+      <LooseEnd now={@now}/>
     </svg>
+    <Pegs now={@now}/>
+    <p class="caption" role="status">
+      if tying.is_tying { {tying.prompt} }
+    </p>
   </div>
 }

@@ -1,0 +1,68 @@
+// A string that's being tied. Its two ends and its eyelet may be chosen in any order.
+import ../rules/body { Anchor }
+import ../rules/cast { Limb }
+import ../rules/rig { Cord, Rig }
+import ./figure { Figure }
+import ./layout
+import ./point { Point }
+
+// Something on the stage that a string can be taken to.
+pub type Peg = anchor(Anchor) | eyelet(Size) | limb(Limb)
+
+pub fn Peg.place(self, rigged: Rig, now: Figure) -> Point {
+  match self {
+    :anchor(anchor) => layout.anchor_point(anchor, now)
+    :eyelet(eyelet) => layout.eyelet_point(eyelet, rigged.eyelets.size)
+    :limb(limb) => layout.ring_point(limb, now.lift(limb))
+  }
+}
+
+pub data Draft { anchor: Anchor? = none, eyelet: Size? = none, limb: Limb? = none }
+
+pub fn Draft.has(self, peg: Peg) -> Bool {
+  match peg {
+    :anchor(anchor) => @anchor == anchor
+    :eyelet(eyelet) => @eyelet == eyelet
+    :limb(limb) => @limb == limb
+  }
+}
+
+// Takes the string to a peg, in place of any other of that kind.
+pub fn Draft.add(edit self, peg: Peg) {
+  match peg {
+    :anchor(anchor) => @anchor = anchor
+    :eyelet(eyelet) => @eyelet = eyelet
+    :limb(limb) => @limb = limb
+  }
+}
+
+pub fn Draft.remove(edit self, peg: Peg) {
+  match peg {
+    :anchor(_) => @anchor = none
+    :eyelet(_) => @eyelet = none
+    :limb(_) => @limb = none
+  }
+}
+
+// Whether this peg would be the string's second end.
+pub fn Draft.ends_at(self, peg: Peg) -> Bool {
+  match peg {
+    :anchor(_) => @limb is not none
+    :eyelet(_) => false
+    :limb(_) => @anchor is not none
+  }
+}
+
+// The string, once it has both its ends and there's an eyelet for it.
+pub fn Draft.finished(self, rigged: Rig) -> Cord? {
+  limb = try @limb
+  Cord { anchor: try @anchor, limb, eyelet: @eyelet else try plainest_eyelet(rigged, limb) }
+}
+
+// Of the free eyelets that have the least leverage, the one that's nearest the limb.
+fn plainest_eyelet(rigged: Rig, limb: Limb) -> Size? {
+  rigged.free_eyelets().min_by(eyelet => {
+    across = layout.eyelet_point(eyelet, rigged.eyelets.size).x - layout.ring_point(limb, 0.0).x
+    (rigged.eyelets[eyelet], across.abs().to_int_clamped())
+  })
+}

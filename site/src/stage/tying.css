@@ -1,0 +1,52 @@
+/* The button is larger than the ring that it shows, to be easy to hit. */
+.peg {
+  position: absolute;
+  display: grid;
+  place-items: center;
+  width: max(5.4%, 26px);
+  min-width: 0;
+  height: auto;
+  min-height: 0;
+  aspect-ratio: 1;
+  padding: 0;
+  border-radius: 50%;
+  background: none;
+  translate: -50% -50%;
+  cursor: grab;
+  touch-action: none;
+  transition: none;
+}
+
+.peg::before {
+  content: "";
+  box-sizing: border-box;
+  width: 48%;
+  aspect-ratio: 1;
+  border: 2.5px solid white;
+  border-radius: 50%;
+  box-shadow: 0 0 0 1.5px #1c1428b0;
+  transition: scale 0.12s;
+}
+
+.anchor::before { width: 62%; background: var(--thread); box-shadow: 0 0 12px 2px var(--thread); }
+.eyelet::before { width: 92%; border-color: transparent; box-shadow: none; }
+
+.peg:hover::before, .peg[aria-pressed="true"]::before { border-color: white; scale: 1.25; }
+.inviting::before { animation: invite 0.7s ease-in-out infinite alternate; }
+
+@keyframes invite {
+  to { box-shadow: 0 0 0 7px #ffffff66; }
+}
+
+.loose-end {
+  fill: none;
+  stroke: var(--thread, white);
+  stroke-width: 4;
+  stroke-dasharray: 9 7;
+  stroke-linecap: round;
+  stroke-linejoin: round;
+}
+
+@media (prefers-reduced-motion: reduce) {
+  .inviting::before { box-shadow: 0 0 0 7px #ffffff66; animation: none; }
+}

@@ -1,0 +1,153 @@
+// Tying a string, by a drag or by pressing each peg in turn. The pegs are buttons over the drawing.
+import page
+import extra/sortable/dragging
+import widgets/toasts
+
+import ../workshop
+import ./draft { Draft, Peg }
+import ./figure { Figure }
+import ./layout
+import ./point { Point, at }
+import ./route
+
+// How near a dragged string has to come, in the drawing's units. Eyelets are closer together.
+const end_reach = 52.0
+const eyelet_reach = 22.0
+
+pub var draft = Draft {}
+
+// Where the loose end is, while there's a pointer to follow.
+var pointer: Point? = none
+
+pub live is_tying = @draft != Draft {}
+
+live pegs: List<Peg> = workshop.scene.anchors().map(anchor => Peg.anchor(anchor))
+  + workshop.act.rig.free_eyelets().map(eyelet => Peg.eyelet(eyelet))
+  + workshop.scene.limbs().map(limb => Peg.limb(limb))
+
+pub fn let_go() {
+  @draft = Draft {}
+  @pointer = none
+}
+
+// A draft could otherwise outlive its scene, or keep an eyelet that has since been taken.
+task let_go_when_the_rig_changes {
+  restart on workshop.scene, workshop.act.rig
+
+  let_go()
+}
+
+pub fn follow(client_x: F64, client_y: F64) {
+  if not @is_tying { return }
+  box = page.rect("#theater") else return
+  @pointer = at(client_x - box.x, client_y - box.y) * (layout.width / max(box.width, 1.0))
+}
+
+fn take_to(peg: Peg) {
+  if workshop.act.rig.free_eyelets().is_empty() {
+    toasts.show("Every eyelet is taken. Cut a string to free one.", kind: :warning)
+    return
+  }
+
+  @draft.add(peg)
+  workshop.tie(@draft.finished(workshop.act.rig) else return)
+  let_go()
+}
+
+fn press(peg: Peg) {
+  if @draft.has(peg) { @draft.remove(peg) } else { take_to(peg) }
+}
+
+fn peg_at_pointer(now: Figure, reach: F64, is_wanted: fn(Peg) -> Bool) -> Peg? {
+  place = try @pointer
+  distances =
+    @pegs.filter(is_wanted).map(peg => (peg, peg.place(workshop.act.rig, now).distance_to(place)))
+  (peg, distance) = try distances.min_by(pair => pair.1.to_int_clamped())
+  if distance <= reach { peg } else { none }
+}
+
+fn start_drag(peg: Peg) {
+  @draft = Draft { eyelet: @draft.eyelet }
+  take_to(peg)
+}
+
+fn drag_to(place: dragging.Point, now: Figure) {
+  follow(place.x, place.y)
+  @draft.add(peg_at_pointer(now, eyelet_reach, peg => peg is :eyelet(_)) else return)
+}
+
+// A string that's dropped at its eyelet stays there, to be finished with a press.
+fn drop(now: Figure) {
+  if peg_at_pointer(now, end_reach, peg => @draft.ends_at(peg)) is some(peg) {
+    take_to(peg)
+  } else if peg_at_pointer(now, eyelet_reach, peg => @draft.has(peg)) is none {
+    let_go()
+  }
+}
+
+fn label(peg: Peg) -> Text {
+  match peg {
+    :anchor(anchor) => "Tie to the {anchor.label}"
+    :eyelet(eyelet) => "Thread eyelet {eyelet + 1} (×{workshop.act.rig.eyelets[eyelet]})"
+    :limb(limb) => "Tie to the {limb.label.lower_ascii()}"
+  }
+}
+
+pub view Pegs(now: Figure) {
+  live drag = dragging.drag<Peg>(
+    on.lift: start_drag(value),
+    on.follow: drag_to(@drag.pointer, now),
+    on.drop: drop(now),
+    on.cancel: let_go(),
+  )
+
+  for peg in @pegs key label(peg) {
+    place = peg.place(workshop.act.rig, now)
+    color = if peg is :anchor(anchor) { anchor.movement.name } else { "none" }
+    <button
+      class="plain peg by-{color}"
+      class.anchor={peg is :anchor(_)}
+      class.eyelet={peg is :eyelet(_)}
+      class.inviting={@draft.ends_at(peg)}
+      style.left="{100.0 * place.x / layout.width}%"
+      style.top="{100.0 * place.y / layout.height}%"
+      aria-label={label(peg)}
+      aria-pressed={@draft.has(peg)}
+      data-tip={if @is_tying { none } else { some(label(peg)) }}
+      on.pointerdown={@drag.begin(peg, event.handle, on_handle: true)}
+      on.click={press(peg)}
+    ></button>
+  }
+}
+
+// The string so far, from whatever it's tied to as far as the pointer.
+pub view LooseEnd(now: Figure) {
+  live rig = workshop.act.rig
+  live eyelet = @draft.eyelet.map(eyelet => layout.eyelet_point(eyelet, @rig.eyelets.size))
+  live tail = if @pointer is some(place) { "L {place.xy()}" } else { "" }
+
+  if @draft.anchor is some(anchor) {
+    start = if @eyelet is some(place) {
+      route.path_to_eyelet(anchor, place, 0.0, now)
+    } else {
+      "M {layout.anchor_point(anchor, now).xy()}"
+    }
+    <path class="loose-end by-{anchor.movement.name}" d="{start} {@tail}"/>
+  } else if @draft.limb is some(limb) {
+    through = if @eyelet is some(place) { "L {place.xy()}" } else { "" }
+    <path class="loose-end" d="M {layout.ring_point(limb, now.lift(limb)).xy()} {through} {@tail}"/>
+  }
+}
+
+// What to do next with the string that's in hand.
+pub live prompt: Text = match (@draft.anchor, @draft.limb) {
+  (some(anchor), _) => "From the {anchor.label}, {@way} to a puppet's ring."
+  (_, some(limb)) => "From the {limb.label.lower_ascii()}, {@way} to a button on the performer."
+  else => "Now choose a button on the performer, and a puppet's ring."
+}
+
+live way: Text = if @draft.eyelet is some(eyelet) {
+  "through eyelet {eyelet + 1},"
+} else {
+  "through an eyelet if you like,"
+}

@@ -1,0 +1,86 @@
+import test_tabs { BrowserTab, css, open_tab, wait }
+
+import ../player { strings, tie }
+
+with test_tabs
+
+const first_string = "Queen's head from the left elbow"
+
+fn hand_goes_through(tab: BrowserTab, eyelet: Str) -> Bool {
+  (tab.attribute(css("[data-cord=queen_hand] .thread"), "d") else "").contains("L {eyelet} L")
+}
+
+fn move_to(tab: BrowserTab, x: F64, y: F64) {
+  scale = tab.bounding_box(css("#theater")).width / layout.width
+  tab.point_at(css("#theater"), x * scale, y * scale)
+  wait(50ms)
+}
+
+fn start_dragging_from_the_hat() -> BrowserTab {
+  tab = open_tab("/")
+  wait(1s)
+  move_to(tab, 560.0, 130.0)
+  tab.pointer_down()
+  move_to(tab, 590.0, 200.0)
+  tab
+}
+
+test "two presses tie a string through the nearest free eyelet, from either end" {
+  tab = open_tab("/")
+  tie(tab, "hat", "queen's hand")
+  expect hand_goes_through(tab, "480.0 270.0")
+  tie(tab, "queen's head", "right elbow")
+  expect strings(tab)
+    == [first_string, "Queen's hand from the hat", "Queen's head from the right elbow"]
+}
+
+test "a third press chooses the eyelet" {
+  tab = open_tab("/")
+  tab.click("Tie to the hat")
+  tab.click("Thread eyelet 3 (×1)")
+  expect tab.is_visible("From the hat, through eyelet 3, to a puppet's ring.")
+  tab.click("Tie to the queen's hand")
+  expect hand_goes_through(tab, "600.0 270.0")
+}
+
+test "a drag threads the eyelet that it passes over, and leaves nothing in hand" {
+  tab = start_dragging_from_the_hat()
+  move_to(tab, 600.0, 270.0)
+  move_to(tab, 305.0, 570.0)
+  tab.pointer_up()
+  expect strings(tab) == [first_string, "Queen's hand from the hat"]
+  expect hand_goes_through(tab, "600.0 270.0") and tab.count(css(".loose-end")) == 0
+}
+
+test "a drag that's dropped on nothing, or escaped, ties nothing" {
+  tab = start_dragging_from_the_hat()
+  expect tab.count(css(".loose-end")) == 1
+  if each(true, false) {
+    move_to(tab, 305.0, 570.0)
+    tab.press("escape")
+  }
+
+  tab.pointer_up()
+  expect strings(tab) == [first_string] and tab.count(css(".loose-end")) == 0
+}
+
+test "a second press, Escape or a change to the rig lets go of the string" {
+  tab = open_tab("/")
+  tab.click("Tie to the hat")
+  match each(0..3) {
+    0 => tab.click("Tie to the hat")
+    1 => tab.press("escape")
+    else => tab.click("Slack 1 for string 1, Queen's head")
+  }
+
+  tab.click("Tie to the queen's hand")
+  expect strings(tab) == [first_string]
+}
+
+test "with every eyelet taken, the player is told to cut a string" {
+  tab = open_tab("/")
+  for _ in 0..2 { tie(tab, "hat", "queen's hand") }
+  tab.click("Tie to the hat")
+  expect tab.is_visible("Every eyelet is taken. Cut a string to free one.")
+  expect strings(tab).size == 3 and tab.count(css(".loose-end")) == 0
+}
