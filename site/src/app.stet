@@ -2,6 +2,7 @@ import widgets/toasts
 import widgets/tooltips
 
 import ./panels/gestures { Gestures }
+import ./panels/script { Script }
 import ./panels/strings { Strings }
 import ./stage/theater { Theater }
 import ./stage/tying
@@ -10,7 +11,7 @@ view Page() {
   <div class="page dark" on.keydown.escape={tying.let_go()}>
     <header class="masthead"><h1>"The Theater in a Coat"</h1></header>
     <main>
-      <div class="column reading"></div>
+      <div class="column reading"><Script/></div>
       <div class="column middle"><Theater/></div>
       <div class="column making"><Gestures/><Strings/></div>
     </main>

@@ -34,3 +34,11 @@ pub fn strings(tab: BrowserTab) -> List<Text> {
   anchors = tab.texts(css(".ends .anchor"))
   List.filled_by(limbs.size, row => "{limbs[row]} {anchors[row]}")
 }
+
+// Finishes the first scene, for three coins.
+pub fn solve_first_scene(tab: BrowserTab) {
+  tie(tab, "hat", "queen's hand")
+  press_square(tab, "tip-2", times: 3)
+  press_square(tab, "shrug-3", times: 2)
+  press_square(tab, "tip-3")
+}

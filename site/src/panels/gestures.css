@@ -58,3 +58,8 @@
 .pull-1 { --dot: 16px; }
 .pull-2 { --dot: 23px; }
 .pull-3 { --dot: 30px; }
+
+.beat-number.clean { color: var(--applause); }
+.beat-number.twitchy { color: var(--alarm); }
+.beat .beat-number { display: flex; justify-content: center; gap: 1px; }
+.beat-number :global(svg) { width: 12px; height: 12px; stroke-width: 3.5; }

@@ -49,14 +49,22 @@ pub view Gestures() {
 }
 
 view Column(beat: Beat, position: Size) {
+  live verdict = workshop.verdicts.get(position)
+  live is_twitchy = @verdict is some(verdict) and not verdict.twitches.is_empty()
+  live is_clean = (@verdict?.is_credited else false) and not @is_twitchy
+
   <div class="beat" class.current={position == workshop.beat}>
     <button
       class="plain beat-number"
+      class.clean={@is_clean}
+      class.twitchy={@is_twitchy}
       aria-label="Rehearse beat {position + 1}"
       aria-pressed={position == workshop.beat}
       on.click={workshop.rehearse(position)}
     >
       "{position + 1}"
+      if @is_clean { <Icon name={icons.check}/> }
+      if @is_twitchy { <Icon name={icons.zap}/> }
     </button>
     for movement in workshop.scene.movements {
       <Square position={position} movement={movement} pull={beat.gesture.pull(movement)}/>

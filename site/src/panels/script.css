@@ -1,0 +1,47 @@
+.script {
+  --ink: #33231c;
+  padding: 16px 10px 12px;
+  border-radius: 6px 14px 14px 6px;
+  background: #f6ecd4;
+  box-shadow: inset 5px 0 0 #a8283a;
+  color: var(--ink);
+}
+
+h2 { margin: 0 8px; color: #8c1f30; font-size: 1.4rem; line-height: 1.15; }
+.brief { margin: 6px 8px 12px; font-size: 0.88rem; line-height: 1.35; }
+
+ol { display: grid; margin: 0; padding: 0; list-style: none; }
+li { padding: 5px 0 7px; border-top: 1px solid #33231c22; }
+li.awaited { border-color: transparent; border-radius: 8px; background: #fffdf6; box-shadow: 0 0 0 2px #d9a441; }
+li.awaited + li { border-color: transparent; }
+
+li p { display: flex; gap: 7px; margin: 0 8px 4px; line-height: 1.2; }
+li p :global(svg) { flex: none; color: #1e7038; stroke-width: 3.5; }
+.mark { color: #8c1f30; font-weight: 700; }
+.words { flex: 1; font-family: var(--font-heading); font-size: 1.04rem; font-style: italic; }
+
+.lifts { display: grid; grid-auto-columns: minmax(0, 64px); grid-auto-flow: column; gap: 3px; margin: 0 6px 0 8px; text-align: center; }
+
+.limbs { align-items: end; margin-bottom: 4px; font-size: 0.68rem; font-weight: 600; letter-spacing: -0.03em; line-height: 1.1; }
+.limbs span { width: min-content; justify-self: center; }
+
+/* A height is also shown as a level, like water in a glass. */
+.wanted {
+  --fill: #dcc08a;
+  border-radius: 4px;
+  background: linear-gradient(to top, var(--fill) var(--level), #33231c12 0);
+  font-size: 0.85rem;
+  font-weight: 700;
+  line-height: 21px;
+}
+
+.lift-0 { --level: 0%; color: #7d6d5c; font-weight: 400; }
+.lift-1 { --level: 33%; }
+.lift-2 { --level: 67%; }
+.lift-3 { --level: 100%; }
+.met { --fill: #93d69c; box-shadow: inset 0 0 0 1.5px #1e7038; }
+.over { --fill: #ffb0a8; box-shadow: inset 0 0 0 2px #c42828; color: #a01818; }
+
+details { margin: 8px 8px 0; padding: 0; border: 0; font-size: 0.88rem; }
+summary { padding: 4px 0; color: #8c1f30; }
+details p { margin: 0; line-height: 1.35; }

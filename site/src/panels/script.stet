@@ -1,0 +1,64 @@
+// The script, with a column for each limb so that those that move together stand out.
+import icons { Icon }
+
+import ../rules/cast { Limb }
+import ../rules/scene { Line }
+import ../rules/show
+import ../workshop
+
+pub view Script() {
+  live scene = workshop.scene
+  live credited = show.credits(workshop.verdicts)
+
+  <section class="script" aria-label="Script">
+    <h2>{@scene.title}</h2>
+    <p class="brief">{@scene.brief}</p>
+    <div class="lifts limbs" aria-hidden="true">
+      for limb in @scene.limbs() { <span>{limb.label.replace("'s", "")}</span> }
+    </div>
+    <ol>
+      for number, line in @scene.lines key number {
+        <ScriptLine number={number} line={line} is_credited={number < @credited}/>
+      }
+    </ol>
+    if not @scene.hint.is_empty() {
+      <details key={@scene.id}><summary>"Ask the prompter"</summary><p>{@scene.hint}</p></details>
+    }
+  </section>
+}
+
+view ScriptLine(number: Size, line: Line, is_credited: Bool) {
+  live is_awaited = workshop.verdict.awaited == number
+
+  <li class.awaited={@is_awaited} class.credited={is_credited}>
+    <p>
+      <span class="mark">"{number + 1}"</span>
+      <span class="words">{line.text}</span>
+      if is_credited {
+        <Icon name={icons.check}/>
+        <span class="sr-only">"Played."</span>
+      }
+    </p>
+    <div class="lifts">
+      for limb in workshop.scene.limbs() {
+        <Wanted limb={limb} line={line} is_awaited={@is_awaited}/>
+      }
+    </div>
+  </li>
+}
+
+// On the line that's awaited, each height is colored by whether the limb is there.
+view Wanted(limb: Limb, line: Line, is_awaited: Bool) {
+  live wanted = line.pose.lift(limb)
+  live lift = workshop.verdict.pose.lift(limb)
+
+  <span
+    class="wanted lift-{@wanted}"
+    class.met={is_awaited and @wanted > 0 and @lift == @wanted}
+    class.over={is_awaited and @lift > @wanted}
+    role="img"
+    aria-label="{limb.label} at {@wanted}"
+  >
+    "{@wanted}"
+  </span>
+}
