@@ -12,6 +12,7 @@
 }
 
 body { background: var(--night); }
+h2 { font-family: var(--font-heading); }
 
 /* Each movement has a color, which its buttons and its strings share. */
 .by-shrug { --thread: #ffa3cf; }

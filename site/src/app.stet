@@ -2,6 +2,7 @@ import widgets/toasts
 import widgets/tooltips
 
 import ./panels/gestures { Gestures }
+import ./panels/notes { Notes }
 import ./panels/script { Script }
 import ./panels/strings { Strings }
 import ./stage/theater { Theater }
@@ -12,7 +13,9 @@ view Page() {
     <header class="masthead"><h1>"The Theater in a Coat"</h1></header>
     <main>
       <div class="column reading"><Script/></div>
-      <div class="column middle"><Theater/></div>
+      <div class="column middle">
+        <Theater/><section class="panel" aria-label="Notes"><Notes/></section>
+      </div>
       <div class="column making"><Gestures/><Strings/></div>
     </main>
     <toasts.ToastList/>

@@ -1,5 +1,5 @@
 // The puppets. Each limb is drawn by itself, so that it can also be drawn as a ghost.
-import ../rules/cast { Limb }
+import ../rules/cast { Limb, Pose }
 import ./figure { Figure }
 import ./layout
 
@@ -27,6 +27,14 @@ pub view Puppets(now: Figure) {
       <Part limb={limb} lift={now.lift(limb)}/>
     }
   </g>
+}
+
+// Shows faintly where the script wants each limb that isn't there.
+pub view Ghosts(wanted: Pose, struck: Pose) {
+  for limb in wanted.raised() {
+    if wanted.lift(limb) == struck.lift(limb) { continue }
+    <g class="ghost-limb" stroke={ink}><Part limb={limb} lift={F64(wanted.lift(limb))}/></g>
+  }
 }
 
 pub view Part(limb: Limb, lift: F64) {

@@ -13,3 +13,22 @@ path { fill: none; stroke-linecap: round; stroke-linejoin: round; }
 .eyelet text { fill: #ffeec2; font-size: 17px; font-weight: 700; text-anchor: middle; }
 .leverage-2 circle { fill: #7a3f16; }
 .leverage-3 circle { fill: #96202c; }
+
+/* The dashes run backward, from the limb that twitched to the movement that pulled it. */
+.blame { stroke: var(--alarm); stroke-width: 7; stroke-dasharray: 3 15; animation: trace-back 0.45s linear infinite; }
+.blamed .shadow { stroke: #40060c; stroke-opacity: 0.7; stroke-width: 10; }
+
+.alarm {
+  fill: #ff5d5d30;
+  stroke: var(--alarm);
+  stroke-width: 4;
+  stroke-dasharray: 3 7;
+}
+
+@keyframes trace-back {
+  to { stroke-dashoffset: 18; }
+}
+
+@media (prefers-reduced-motion: reduce) {
+  .blame { animation: none; }
+}

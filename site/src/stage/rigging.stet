@@ -1,27 +1,35 @@
 // The strings, and the eyelets and guides that they run through.
+import ../rules/show { Twitch }
 import ../workshop
 import ./figure { Figure }
 import ./layout
 import ./route
 
-pub view Rigging(now: Figure) {
+pub view Rigging(now: Figure, twitches: List<Twitch>) {
   live rig = workshop.act.rig
 
   for index, cord in @rig.cords key index {
     line = route.path(@rig, cord, now)
+    is_blamed = twitches.any(twitch => twitch.culprits.has(index))
     <g
       class="cord by-{cord.anchor.movement.name}"
       class.spotlit={workshop.spotlit == index}
+      class.blamed={is_blamed}
       data-cord={cord.limb.name}
     >
       <path class="shadow" d={line}/>
       <path class="thread" d={line}/>
+      if is_blamed { <path class="blame" d={line}/> }
       <circle
         r="4.5"
         transform="translate({layout.ring_point(cord.limb, now.lift(cord.limb)).xy()})"
       />
       <circle r="7" transform="translate({layout.anchor_point(cord.anchor, now).xy()})"/>
     </g>
+  }
+  for twitch in twitches key twitch.limb {
+    ring = layout.ring_point(twitch.limb, now.lift(twitch.limb))
+    <circle class="alarm" r="26" transform="translate({ring.xy()})"/>
   }
   for anchor in workshop.scene.anchors() {
     <circle class="guide" r="6" transform="translate({route.guides(anchor)[0].xy()})"/>

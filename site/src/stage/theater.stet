@@ -3,7 +3,7 @@ import ../workshop
 import ./figure { Figure }
 import ./layout
 import ./performer { Performer }
-import ./puppets { Puppets }
+import ./puppets { Ghosts, Puppets }
 import ./rigging { Rigging }
 import ./scenery { Backdrop, Proscenium, Street }
 import ./tying { LooseEnd, Pegs }
@@ -40,9 +40,10 @@ pub view Theater() {
       <Street/>
       <Performer now={@now}/>
       <Backdrop moon={@now.lift(:moon)}/>
+      <Ghosts wanted={workshop.wanted} struck={workshop.verdict.pose}/>
       <Puppets now={@now}/>
       <Proscenium is_closed={false}/>
-      <Rigging now={@now}/>
+      <Rigging now={@now} twitches={workshop.verdict.twitches}/>
       <LooseEnd now={@now}/>
     </svg>
     <Pegs now={@now}/>

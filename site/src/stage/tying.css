@@ -2,6 +2,7 @@
 .peg {
   position: absolute;
   display: grid;
+  grid-template: 100% / 100%;
   place-items: center;
   width: max(5.4%, 26px);
   min-width: 0;

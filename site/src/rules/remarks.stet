@@ -1,0 +1,65 @@
+// Puts a verdict into words.
+import ./body { Gesture, size_name }
+import ./cast { Limb, Pose }
+import ./rig { Cord, Rig }
+import ./show { Twitch, Verdict }
+
+pub fn headline(beat: Size, verdict: Verdict, script: [Pose]) -> Text {
+  (name, line) = ("Beat {beat + 1}", verdict.awaited + 1)
+  is_clean = verdict.twitches.is_empty()
+  if verdict.is_credited {
+    return "{name} plays line {line}{if is_clean { " cleanly" } else { ", with a twitch" }}."
+  }
+
+  if verdict.awaited >= script.size {
+    return "{name} comes after the last line{if is_clean { "" } else { ", and should be still" }}."
+  }
+
+  if script[line..].find(verdict.pose) is some(ahead) {
+    return "{name} is line {line + ahead + 1}'s pose, but line {line} has to come first."
+  }
+
+  if script[..verdict.awaited].find(verdict.pose) is some(earlier) {
+    return "{name} repeats line {earlier + 1}, which only counts once. Line {line} is next."
+  }
+
+  "{name} doesn't play line {line} yet."
+}
+
+pub fn complaint(twitch: Twitch) -> Text {
+  should = if twitch.wanted == 0 { "be still" } else { "stop at {twitch.wanted}" }
+  "{twitch.limb.label} twitches to {twitch.lift}, and should {should}."
+}
+
+// The steps back along a string, from its limb to the movement that pulled it.
+pub fn trace_back(rigged: Rig, cord: Cord, gesture: Gesture) -> List<Text> {
+  movement = cord.anchor.movement
+  [
+    "lift {rigged.demand(cord, gesture)}",
+    "eyelet {cord.eyelet + 1} (×{rigged.eyelets[cord.eyelet]})",
+    "slack {cord.slack}",
+    cord.anchor.label,
+    "{size_name(gesture.pull(movement))} {movement.name}",
+  ]
+}
+
+// Says why each limb that's lower than the script wants has fallen short.
+pub fn shortfalls(rigged: Rig, gesture: Gesture, wanted: Pose) -> List<Text> {
+  Limb.all
+    .filter(limb => rigged.lift(limb, gesture) < wanted.lift(limb))
+    .map(
+      limb => "{limb.label} should be at {wanted.lift(limb)}, but {excuse(rigged, gesture, limb)}."
+    )
+}
+
+fn excuse(rigged: Rig, gesture: Gesture, limb: Limb) -> Text {
+  lift = rigged.lift(limb, gesture)
+  cords = rigged.cords.filter(cord => cord.limb == limb)
+  if lift > 0 { return "only reaches {lift}" }
+  if cords.is_empty() { return "has no string" }
+  if cords.any(cord => gesture.pull(cord.anchor.movement) > 0) {
+    "the pull only takes up slack"
+  } else {
+    "nothing pulls it on this beat"
+  }
+}
