@@ -35,3 +35,20 @@ h2 { font-family: var(--font-heading); }
 .panel p { margin: 0; }
 
 .aside { color: var(--muted-foreground); font-size: 0.85rem; }
+
+button.primary { border-color: transparent; background: var(--brass); color: #2a1a06; font-weight: 700; }
+button.primary:hover { background: #ffd67e; }
+
+dialog { border: 1px solid #ffffff24; background: #281f3c; }
+
+.coin {
+  display: inline-grid;
+  place-items: center;
+  box-sizing: border-box;
+  width: var(--size, 7px);
+  height: var(--size, 7px);
+  border: 1px solid #ffffff50;
+  border-radius: 50%;
+}
+
+.coin.won { border-color: #ffe9a8; background: radial-gradient(circle at 35% 30%, #ffe9a8, #e0a030); }

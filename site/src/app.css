@@ -17,3 +17,6 @@ main {
 }
 
 .column { display: grid; grid-template-columns: minmax(0, 1fr); gap: 12px; }
+
+.prompt-box { grid-template-columns: minmax(0, 1fr) auto; align-items: start; }
+.prompt-box > button { min-width: 7.6rem; min-height: 2.8rem; font-size: 1.05rem; }

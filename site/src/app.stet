@@ -1,10 +1,13 @@
+import icons { Icon }
 import widgets/toasts
 import widgets/tooltips
 
 import ./panels/gestures { Gestures }
 import ./panels/notes { Notes }
+import ./panels/review { ReviewDialog }
 import ./panels/script { Script }
 import ./panels/strings { Strings }
+import ./performance
 import ./stage/theater { Theater }
 import ./stage/tying
 
@@ -14,11 +17,26 @@ view Page() {
     <main>
       <div class="column reading"><Script/></div>
       <div class="column middle">
-        <Theater/><section class="panel" aria-label="Notes"><Notes/></section>
+        <Theater/>
+        <section class="panel prompt-box" aria-label="Notes"><Notes/><PerformButton/></section>
       </div>
       <div class="column making"><Gestures/><Strings/></div>
     </main>
+    if performance.review is some(review) { <ReviewDialog review={review}/> }
     <toasts.ToastList/>
     <tooltips.Tooltips/>
   </div>
+}
+
+view PerformButton() {
+  <button
+    class="primary"
+    on.click={if performance.is_on { performance.stop() } else { performance.perform() }}
+  >
+    if performance.is_on {
+      <Icon name={icons.square}/>"Stop"
+    } else {
+      <Icon name={icons.play}/>"Perform"
+    }
+  </button>
 }

@@ -23,9 +23,10 @@ pub fn responses(tab: BrowserTab) -> List<Text> {
   tab.texts(css(".response dd")).chunks(3).map(lifts => lifts.join(""))
 }
 
+// This goes by the keyboard, since a pointer on the stage needs a real browser, which is slow.
 pub fn tie(tab: BrowserTab, anchor: Str, limb: Str) {
-  tab.click("Tie to the {anchor}")
-  tab.click("Tie to the {limb}")
+  tab.press_in("Tie to the {anchor}", "enter")
+  tab.press_in("Tie to the {limb}", "enter")
 }
 
 // Each string in the list, such as "Moon from the hat".
@@ -41,4 +42,12 @@ pub fn solve_first_scene(tab: BrowserTab) {
   press_square(tab, "tip-2", times: 3)
   press_square(tab, "shrug-3", times: 2)
   press_square(tab, "tip-3")
+}
+
+// Sits through a whole show, and returns the coins that its review shows.
+pub fn perform(tab: BrowserTab) -> Int {
+  tab.set_frame_rate(4)
+  tab.click("Perform")
+  wait(26s)
+  tab.count(css(".review .coin.won"))
 }

@@ -2,6 +2,7 @@
 import icons { Icon }
 import extra/sortable { Sortable }
 
+import ../performance
 import ../rules/act { Beat, max_beats }
 import ../rules/body { Movement, Pull, full_pull, size_name }
 import ../workshop
@@ -60,7 +61,10 @@ view Column(beat: Beat, position: Size) {
       class.twitchy={@is_twitchy}
       aria-label="Rehearse beat {position + 1}"
       aria-pressed={position == workshop.beat}
-      on.click={workshop.rehearse(position)}
+      on.click={
+        performance.stop()
+        workshop.rehearse(position)
+      }
     >
       "{position + 1}"
       if @is_clean { <Icon name={icons.check}/> }

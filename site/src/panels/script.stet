@@ -1,14 +1,13 @@
 // The script, with a column for each limb so that those that move together stand out.
 import icons { Icon }
 
+import ../performance
 import ../rules/cast { Limb }
 import ../rules/scene { Line }
-import ../rules/show
 import ../workshop
 
 pub view Script() {
   live scene = workshop.scene
-  live credited = show.credits(workshop.verdicts)
 
   <section class="script" aria-label="Script">
     <h2>{@scene.title}</h2>
@@ -18,7 +17,7 @@ pub view Script() {
     </div>
     <ol>
       for number, line in @scene.lines key number {
-        <ScriptLine number={number} line={line} is_credited={number < @credited}/>
+        <ScriptLine number={number} line={line} is_credited={number < performance.credited}/>
       }
     </ol>
     if not @scene.hint.is_empty() {

@@ -15,3 +15,5 @@
 }
 
 .caption:empty { padding: 0; }
+
+.caption em { font-family: var(--font-heading); font-size: clamp(1rem, 1.6vw, 1.45rem); line-height: 1.2; }

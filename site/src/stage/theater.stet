@@ -1,5 +1,7 @@
 // Puts the drawing together, from the back to the front.
+import ../performance
 import ../workshop
+import ./crowd { Crowd, Mood }
 import ./figure { Figure }
 import ./layout
 import ./performer { Performer }
@@ -10,8 +12,20 @@ import ./tying { LooseEnd, Pegs }
 
 var now = Figure {}
 
-live gesture = workshop.gesture
-live goal = Figure.holding(workshop.act.rig, @gesture)
+live goal = Figure.holding(workshop.act.rig, performance.gesture)
+
+live twitches = if performance.phase is :rehearsing | :holding {
+  workshop.verdict.twitches
+} else {
+  []
+}
+
+live mood: Mood = match performance.phase {
+  :rehearsing => :away
+  :holding if workshop.verdict.is_credited and @twitches.is_empty() => :delighted
+  :holding => :puzzled
+  else => :watching
+}
 
 task move {
   run while @now != @goal
@@ -22,7 +36,11 @@ task move {
     if Window.matches_media("(prefers-reduced-motion: reduce)") {
       @now = @goal
     } else {
-      @now.advance(workshop.act.rig, @gesture, (frame - last_frame).clamp(0.0, 250.0) / 1000.0)
+      @now.advance(
+        workshop.act.rig,
+        performance.gesture,
+        (frame - last_frame).clamp(0.0, 250.0) / 1000.0,
+      )
     }
 
     last_frame = frame
@@ -35,20 +53,31 @@ pub view Theater() {
       viewBox="0 0 {layout.width} {layout.height}"
       role="img"
       aria-label="A street performer with a puppet stage in his coat"
-      on.click={tying.let_go()}
+      on.pointerdown={tying.let_go()}
     >
       <Street/>
       <Performer now={@now}/>
       <Backdrop moon={@now.lift(:moon)}/>
-      <Ghosts wanted={workshop.wanted} struck={workshop.verdict.pose}/>
+      if not performance.is_on {
+        <Ghosts wanted={workshop.wanted} struck={workshop.verdict.pose}/>
+      }
       <Puppets now={@now}/>
-      <Proscenium is_closed={false}/>
-      <Rigging now={@now} twitches={workshop.verdict.twitches}/>
+      <Proscenium is_closed={performance.phase == :curtain_down}/>
+      <Rigging now={@now} twitches={@twitches}/>
+      <Crowd mood={@mood}/>
       <LooseEnd now={@now}/>
     </svg>
-    <Pegs now={@now}/>
-    <p class="caption" role="status">
-      if tying.is_tying { {tying.prompt} }
-    </p>
+    if not performance.is_on { <Pegs now={@now}/> }
+    <Caption/>
   </div>
+}
+
+view Caption() {
+  <p class="caption" role="status">
+    if tying.is_tying {
+      {tying.prompt}
+    } else if performance.phase == :holding and workshop.verdict.is_credited {
+      <em>{workshop.scene.lines[workshop.verdict.awaited].text}</em>
+    }
+  </p>
 }

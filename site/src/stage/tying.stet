@@ -3,6 +3,7 @@ import page
 import extra/sortable/dragging
 import widgets/toasts
 
+import ../performance
 import ../workshop
 import ./draft { Draft, Peg }
 import ./figure { Figure }
@@ -30,9 +31,9 @@ pub fn let_go() {
   @pointer = none
 }
 
-// A draft could otherwise outlive its scene, or keep an eyelet that has since been taken.
-task let_go_when_the_rig_changes {
-  restart on workshop.scene, workshop.act.rig
+// A draft could otherwise outlive its scene, hang about in a show, or keep a taken eyelet.
+task let_go_when_interrupted {
+  restart on workshop.scene, workshop.act.rig, performance.is_on
 
   let_go()
 }

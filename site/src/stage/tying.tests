@@ -27,7 +27,8 @@ fn start_dragging_from_the_hat() -> BrowserTab {
 
 test "two presses tie a string through the nearest free eyelet, from either end" {
   tab = open_tab("/")
-  tie(tab, "hat", "queen's hand")
+  tab.click("Tie to the hat")
+  tab.click("Tie to the queen's hand")
   expect hand_goes_through(tab, "480.0 270.0")
   tie(tab, "queen's head", "right elbow")
   expect strings(tab)

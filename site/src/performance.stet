@@ -1,0 +1,63 @@
+// Plays the act from curtain to curtain. It only presents the verdicts that the rules have given.
+import ./rules/body { Gesture }
+import ./rules/show { Review }
+import ./workshop
+
+pub type Phase = rehearsing | curtain_down | resting | holding
+
+pub var phase = Phase.rehearsing
+
+// How the last show went, until the player has read it.
+pub var review: Review? = none
+
+var beats_played: Size = 0
+
+pub live is_on = @phase != :rehearsing
+
+// The performer relaxes between beats, so that a pose that's struck twice is seen twice.
+pub live gesture = if @phase is :rehearsing | :holding { workshop.gesture } else { Gesture {} }
+
+// During a show, a line only gets its tick when its beat comes.
+pub live credited = show.credits(
+  if @is_on {
+    workshop.verdicts[..min(@beats_played, workshop.verdicts.size)]
+  } else {
+    workshop.verdicts[..]
+  }
+)
+
+pub action perform() {
+  skip if running
+
+  (@phase, @beats_played, @review) = (:curtain_down, 0, none)
+  workshop.rehearse(0)
+  await sleep(900ms)
+  @phase = :resting
+  await sleep(800ms)
+  for beat in 0..workshop.act.beats.size { await play_beat(beat) }
+  @phase = :curtain_down
+  await sleep(800ms)
+  (act, scene) = (workshop.act, workshop.scene)
+  @review = show.review(act.rig, act.gestures(), scene.script(), scene.par)
+  @phase = :rehearsing
+}
+
+fn play_beat(beat: Size) {
+  workshop.rehearse(beat)
+  (@phase, @beats_played) = (:holding, beat + 1)
+  await sleep(2200ms)
+  @phase = :resting
+  await sleep(600ms)
+}
+
+pub fn stop() {
+  perform.stop()
+  (@phase, @review) = (:rehearsing, none)
+}
+
+// A show is of one act, from start to finish.
+task stop_when_the_act_changes {
+  restart on workshop.scene, workshop.act
+
+  stop()
+}

@@ -1,0 +1,59 @@
+import test_tabs { css, open_tab, wait }
+
+import ./player { perform, press_square, solve_first_scene, tie }
+
+with test_tabs
+
+test "a show credits the lines one at a time, and then earns its coins" {
+  tab = open_tab("/")
+  solve_first_scene(tab)
+  tab.click("Perform")
+  expect tab.count(css(".curtains.closed")) == 1 and tab.count(css(".credited")) == 0
+  wait(3s)
+  expect tab.texts(css(".caption")) == ["The queen nods to her public."]
+  expect tab.count(css(".credited")) == 1 and tab.count(css(".crowd.delighted")) == 1
+  wait(3s)
+  expect tab.texts(css(".caption")) == ["She waves to the back row."]
+  expect (tab.attribute(css("[data-limb=queen_hand]"), "transform") else "").ends_with("(-134.0)")
+  wait(6s)
+  expect tab.is_visible("Bravo! Bravissimo!") and tab.count(css(".review .coin.won")) == 3
+  expect tab.texts(css(".review .aside")) == ["3 of 3 played", "0 twitches", "2 tied"]
+}
+
+test "an unfinished show earns nothing, and leads to the beat that went wrong" {
+  tab = open_tab("/")
+  expect perform(tab) == 0
+  expect tab.texts(css(".review .aside")) == ["1 of 3 played", "0 twitches", "1 tied"]
+  tab.click("See what went wrong in beat 2")
+  expect tab.is_visible("Beat 2 doesn't play line 2 yet.") and tab.count(css(".review")) == 0
+}
+
+test "a twitch costs two coins, and a spare string costs one" {
+  tab = open_tab("/")
+  solve_first_scene(tab)
+  tie(tab, "right elbow", "queen's hand")
+  tab.click("Slack 1 for string 3, Queen's hand")
+  expect perform(tab) == 2
+  tab.click("Back to the strings")
+  press_square(tab, "shrug-2")
+  expect perform(tab) == 1
+  expect tab.texts(css(".review .aside")) == ["3 of 3 played", "1 twitch", "3 tied"]
+  expect tab.is_visible("See what went wrong in beat 2")
+}
+
+test "a show that's stopped, or whose act is changed, gets no review" {
+  tab = open_tab("/")
+  solve_first_scene(tab)
+  tab.set_frame_rate(4)
+  tab.click("Perform")
+  wait(each(500ms, 6s, 10500ms))
+  match each(0..4) {
+    0 => tab.click("Stop")
+    1 => tab.click("Rehearse beat 1")
+    2 => tab.click("Cut string 2, Queen's hand")
+    else => tab.click("Add a beat")
+  }
+
+  wait(20s)
+  expect tab.is_visible("Perform") and tab.count(css(".review, .curtains.closed")) == 0
+}
