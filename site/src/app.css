@@ -5,15 +5,17 @@
   background: none;
 }
 
-.masthead { display: flex; align-items: center; gap: 8px 16px; min-height: 60px; }
-.masthead h1 { margin: 0 auto 0 0; color: var(--brass); font-size: 1.55rem; }
+.masthead { display: flex; justify-content: space-between; max-width: 1700px; margin: auto; align-items: center; gap: 8px 16px; min-height: 60px; }
+.masthead h1 { margin: 0; color: var(--brass); font-size: 1.55rem; }
 
-main {
+.workbench {
   display: grid;
   grid-template-columns: minmax(280px, 340px) minmax(0, calc((100dvh - 140px) * 960 / 880)) 396px;
   justify-content: center;
   align-items: start;
   gap: 16px;
+  margin: 0;
+  padding: 0;
 }
 
 .column { display: grid; grid-template-columns: minmax(0, 1fr); gap: 12px; }

@@ -1,4 +1,5 @@
 import icons { Icon }
+import widgets/tabs
 import widgets/toasts
 import widgets/tooltips
 
@@ -7,20 +8,28 @@ import ./panels/notes { Notes }
 import ./panels/review { ReviewDialog }
 import ./panels/script { Script }
 import ./panels/strings { Strings }
+import ./panels/toolbar { Toolbar }
 import ./performance
+import ./playbill { Playbill }
 import ./stage/theater { Theater }
 import ./stage/tying
 
 view Page() {
   <div class="page dark" on.keydown.escape={tying.let_go()}>
-    <header class="masthead"><h1>"The Theater in a Coat"</h1></header>
+    <header class="masthead">
+      <h1>"The Theater in a Coat"</h1>
+      <Playbill/>
+      <Toolbar/>
+    </header>
     <main>
-      <div class="column reading"><Script/></div>
-      <div class="column middle">
-        <Theater/>
-        <section class="panel prompt-box" aria-label="Notes"><Notes/><PerformButton/></section>
-      </div>
-      <div class="column making"><Gestures/><Strings/></div>
+      <tabs.Panel id="scenes" class="workbench">
+        <div class="column reading"><Script/></div>
+        <div class="column middle">
+          <Theater/>
+          <section class="panel prompt-box" aria-label="Notes"><Notes/><PerformButton/></section>
+        </div>
+        <div class="column making"><Gestures/><Strings/></div>
+      </tabs.Panel>
     </main>
     if performance.review is some(review) { <ReviewDialog review={review}/> }
     <toasts.ToastList/>

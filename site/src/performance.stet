@@ -1,4 +1,5 @@
 // Plays the act from curtain to curtain. It only presents the verdicts that the rules have given.
+import ./progress
 import ./rules/body { Gesture }
 import ./rules/show { Review }
 import ./workshop
@@ -38,8 +39,9 @@ pub action perform() {
   @phase = :curtain_down
   await sleep(800ms)
   (act, scene) = (workshop.act, workshop.scene)
-  @review = show.review(act.rig, act.gestures(), scene.script(), scene.par)
-  @phase = :rehearsing
+  outcome = show.review(act.rig, act.gestures(), scene.script(), scene.par)
+  progress.earn(scene.id, outcome.coins())
+  (@phase, @review) = (:rehearsing, outcome)
 }
 
 fn play_beat(beat: Size) {

@@ -51,3 +51,8 @@ pub fn perform(tab: BrowserTab) -> Int {
   wait(26s)
   tab.count(css(".review .coin.won"))
 }
+
+pub fn open_scene(tab: BrowserTab, id: Str) { tab.click(css("[data-scene={id}]")) }
+
+// The coins that the playbill shows for a scene.
+pub fn purse(tab: BrowserTab, id: Str) -> Int { tab.count(css("[data-scene={id}] .won")) }

@@ -1,15 +1,18 @@
 // The scene that the player is working on, the act so far, and the beat that's being rehearsed.
 import extra/sortable
+import extra/undo
 
+import ./playbill
+import ./progress
 import ./rules/act { Act }
 import ./rules/body { Anchor, Movement, Pull }
-import ./rules/repertoire
 import ./rules/rig { Cord, Slack }
 import ./rules/show
 
-pub var scene = repertoire.scenes[0]
-pub var act = repertoire.scenes[0].first_act()
+pub live scene = playbill.current
+pub live act = progress.act_for(@scene)
 
+var history = undo.History<Act>.new()
 var chosen_beat = 0
 
 // The position in the rig of the string that the player is pointing at, in the list or the notes.
@@ -24,9 +27,43 @@ pub live wanted = show.wanted_at(@scene.script(), @verdict.awaited)
 
 // Every change to the act comes through here.
 fn change(make_change: fn(edit Act)) {
-  var changed = @act
+  var changed = copy @act
   make_change(edit changed)
-  @act = changed
+  if changed == @act { return }
+  @history.record(@act)
+  progress.save_act(@scene.id, changed)
+}
+
+pub live can_undo = @history.can_undo()
+pub live can_redo = @history.can_redo()
+
+pub fn step_back() {
+  var earlier = copy @act
+  if @history.undo(edit earlier) { progress.save_act(@scene.id, earlier) }
+}
+
+pub fn step_forward() {
+  var later = copy @act
+  if @history.redo(edit later) { progress.save_act(@scene.id, later) }
+}
+
+pub fn start_over() {
+  change(it => it = @scene.first_act())
+  rehearse(0)
+}
+
+// Undo mustn't bring one scene's act into another, or erase what was done in another tab.
+task forget_history {
+  restart on @scene.id, progress.outside_changes
+
+  @history.clear()
+}
+
+task arrive_at_a_scene {
+  restart on @scene.id
+
+  rehearse(0)
+  spotlight(none)
 }
 
 pub fn rehearse(position: Size) { @chosen_beat = position }

@@ -2,6 +2,7 @@
 import widgets/dialog
 
 import ../performance
+import ../playbill
 import ../rules/show { Coins, Review }
 import ../workshop
 
@@ -45,6 +46,15 @@ pub view ReviewDialog(review: Review) {
           }
         >
           "See what went wrong in beat {beat + 1}"
+        </button>
+      }
+      if @coins > 0 and playbill.next is some(next) {
+        <button
+          class.primary={@trouble is none}
+          autofocus={@trouble is none}
+          on.click={playbill.open(next)}
+        >
+          "Next scene"
         </button>
       }
     </footer>

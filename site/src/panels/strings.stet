@@ -17,7 +17,7 @@ pub view Strings() {
     <header>
       <h2>"Strings"</h2>
       <span class="aside usage">
-        "{@rigged.cords.size} tied, of {@rigged.eyelets.size} eyelets"
+        "{@rigged.cords.size} tied, of {@rigged.eyelets.size} eyelets. Par is {workshop.scene.par}."
       </span>
     </header>
     if not @rigged.cords.is_empty() {

@@ -33,8 +33,8 @@ test "a string can be moved to another anchor and another eyelet" {
 
 test "a limb falls when its string is cut" {
   tab = open_tab("/")
-  expect tab.is_visible("1 tied, of 3 eyelets")
+  expect tab.is_visible("1 tied, of 3 eyelets. Par is 2.")
   tab.click("Cut string 1, Queen's head")
-  expect tab.is_visible("0 tied, of 3 eyelets") and tab.count(css("[data-cord]")) == 0
+  expect tab.is_visible("0 tied, of 3 eyelets. Par is 2.") and tab.count(css("[data-cord]")) == 0
   expect drawn(tab, "queen_head").ends_with("rotate(0.0)")
 }

@@ -1,0 +1,21 @@
+import icons { Icon }
+
+import ../workshop
+
+pub view Toolbar() {
+  <div class="row" style.gap="2px" style.flex-wrap="nowrap">
+    <Tool label="Undo" disabled={not workshop.can_undo} on.click={workshop.step_back()}>
+      <Icon name={icons.undo_2}/>
+    </Tool>
+    <Tool label="Redo" disabled={not workshop.can_redo} on.click={workshop.step_forward()}>
+      <Icon name={icons.redo_2}/>
+    </Tool>
+    <Tool label="Start this scene over" on.click={workshop.start_over()}>
+      <Icon name={icons.eraser}/>
+    </Tool>
+  </div>
+}
+
+view Tool(label: Str, children: view(), ...button) {
+  <button class="ghost icon" aria-label={label} data-tip={label} ...>children()</button>
+}

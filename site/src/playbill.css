@@ -1,0 +1,18 @@
+.playbill { gap: 4px; max-width: 100%; margin: 0; padding: 3px; border: 0; box-shadow: none; }
+
+.playbill :global([role="tab"]) {
+  flex: none;
+  height: auto;
+  margin: 0;
+  padding: 0;
+  border: 0;
+  border-radius: 8px;
+  background: #281f3c;
+  box-shadow: none;
+}
+
+.playbill :global([role="tab"])::after { display: none; }
+.playbill :global([role="tab"][aria-selected="true"]) { background: #a8283a; color: white; }
+
+.ticket { position: relative; display: grid; place-content: center; justify-items: center; gap: 3px; min-width: 40px; height: 40px; font-weight: 700; line-height: 1.1; }
+.purse { display: flex; gap: 2px; }
