@@ -3,6 +3,7 @@ import widgets/tabs
 import widgets/toasts
 import widgets/tooltips
 
+import ./panels/challenge { Challenge }
 import ./panels/gestures { Gestures }
 import ./panels/notes { Notes }
 import ./panels/review { ReviewDialog }
@@ -13,6 +14,7 @@ import ./performance
 import ./playbill { Playbill }
 import ./stage/theater { Theater }
 import ./stage/tying
+import ./workshop
 
 view Page() {
   <div class="page dark" on.keydown.escape={tying.let_go()}>
@@ -23,7 +25,10 @@ view Page() {
     </header>
     <main>
       <tabs.Panel id="scenes" class="workbench">
-        <div class="column reading"><Script/></div>
+        <div class="column reading">
+          <Script/>
+          if workshop.scene.is_free_play { <Challenge/> }
+        </div>
         <div class="column middle">
           <Theater/>
           <section class="panel prompt-box" aria-label="Notes"><Notes/><PerformButton/></section>

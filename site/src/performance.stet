@@ -38,10 +38,15 @@ pub action perform() {
   for beat in 0..workshop.act.beats.size { await play_beat(beat) }
   @phase = :curtain_down
   await sleep(800ms)
+  @phase = :rehearsing
+  if not workshop.scene.is_free_play { pass_the_hat() }
+}
+
+fn pass_the_hat() {
   (act, scene) = (workshop.act, workshop.scene)
   outcome = show.review(act.rig, act.gestures(), scene.script(), scene.par)
   progress.earn(scene.id, outcome.coins())
-  (@phase, @review) = (:rehearsing, outcome)
+  @review = outcome
 }
 
 fn play_beat(beat: Size) {

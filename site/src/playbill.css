@@ -16,3 +16,4 @@
 
 .ticket { position: relative; display: grid; place-content: center; justify-items: center; gap: 3px; min-width: 40px; height: 40px; font-weight: 700; line-height: 1.1; }
 .purse { display: flex; gap: 2px; }
+.name { padding: 0 10px; }

@@ -1,17 +1,40 @@
 // The row of scenes. The one that's open is in the address, so that Back and a reload keep to it.
 import router
 import widgets/tabs
+import widgets/toasts
 
 import ./progress
+import ./rules/free_play
 import ./rules/repertoire { scenes }
 import ./rules/scene { Scene }
 
 // Someone who comes back starts at the first scene that they haven't played through.
 var opening: Scene = scenes.first_where(it => progress.coins_for(it.id) == 0) else scenes[0]
 
-pub live current: Scene = scenes.first_where(it => router.query("scene") == it.id) else @opening
+const regulars: List<Scene> = scenes + [free_play.blank]
 
-pub live next: Scene? = if scenes.find(@current) is some(at) { scenes.get(at + 1) } else { none }
+live asked_for: Scene? = if router.query("scene") is some(id) {
+  regulars.first_where(it => it.id == id) else free_play.read_challenge(id)
+} else {
+  @opening
+}
+
+pub live current: Scene = @asked_for else @opening
+
+pub live next: Scene? = if regulars.find(@current) is some(at) {
+  regulars.get(at + 1)
+} else {
+  none
+}
+
+// A friend's challenge is on the bill for as long as it's open.
+live bill: List<Scene> = if regulars.has(@current) { regulars } else { regulars + [@current] }
+
+task report_a_bad_link {
+  run while @asked_for is none
+
+  toasts.show("That link doesn't lead to a scene. Part of it may be missing.", kind: :warning)
+}
 
 pub fn open(chosen: Scene) { router.push("?scene={chosen.id}") }
 
@@ -20,7 +43,7 @@ pub view Playbill() {
     id="scenes"
     class="playbill"
     aria-label="Scenes"
-    items={scenes}
+    items={@bill}
     selected={@current}
     on.select={open(value)}
   >
@@ -32,10 +55,18 @@ view Ticket(listed: Scene) {
   live coins = progress.coins_for(listed.id)
 
   <span class="ticket" data-scene={listed.id} data-tip={listed.title}>
-    <span>"{(scenes.find(listed) else 0) + 1}"</span>
-    <span class="sr-only">": {listed.title}, {@coins.with_noun("coin", "coins")}"</span>
-    <span class="purse">
-      for coin in 0..3 { <span class="coin" class.won={coin < @coins}></span> }
-    </span>
+    if listed.is_free_play {
+      <span class="name">"Free play"</span>
+    } else {
+      if scenes.find(listed) is some(at) {
+        <span>"{at + 1}"</span>
+      } else {
+        <span class="name">"Challenge"</span>
+      }
+      <span class="sr-only">": {listed.title}, {@coins.with_noun("coin", "coins")}"</span>
+      <span class="purse">
+        for coin in 0..3 { <span class="coin" class.won={coin < @coins}></span> }
+      </span>
+    }
   </span>
 }

@@ -6,11 +6,17 @@ import ./playbill
 import ./progress
 import ./rules/act { Act }
 import ./rules/body { Anchor, Movement, Pull }
+import ./rules/free_play
 import ./rules/rig { Cord, Slack }
 import ./rules/show
 
-pub live scene = playbill.current
-pub live act = progress.act_for(@scene)
+pub live act = progress.act_for(playbill.current)
+
+pub live scene = if playbill.current.is_free_play {
+  free_play.written_by(@act)
+} else {
+  playbill.current
+}
 
 var history = undo.History<Act>.new()
 var chosen_beat = 0

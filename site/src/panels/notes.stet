@@ -8,11 +8,14 @@ import ../workshop
 pub view Notes() {
   live verdict = workshop.verdict
   live is_clean = @verdict.is_credited and @verdict.twitches.is_empty()
+  live headline = if workshop.scene.is_free_play {
+    workshop.scene.lines[workshop.beat].text
+  } else {
+    remarks.headline(workshop.beat, @verdict, workshop.scene.script())
+  }
 
   <div class="notes" role="status">
-    <h2 class.clean={@is_clean}>
-      {remarks.headline(workshop.beat, @verdict, workshop.scene.script())}
-    </h2>
+    <h2 class.clean={@is_clean}>{@headline}</h2>
     <ul>
       for twitch in @verdict.twitches key twitch.limb { <TwitchNote twitch={twitch}/> }
       for shortfall in remarks.shortfalls(workshop.act.rig, workshop.gesture, workshop.wanted) {

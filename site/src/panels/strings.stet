@@ -17,7 +17,8 @@ pub view Strings() {
     <header>
       <h2>"Strings"</h2>
       <span class="aside usage">
-        "{@rigged.cords.size} tied, of {@rigged.eyelets.size} eyelets. Par is {workshop.scene.par}."
+        "{@rigged.cords.size} tied, of {@rigged.eyelets.size} eyelets."
+        if not workshop.scene.is_free_play { " Par is {workshop.scene.par}." }
       </span>
     </header>
     if not @rigged.cords.is_empty() {

@@ -17,6 +17,7 @@ pub data Scene {
 
   // The number of strings that earns the third coin.
   par: Size,
+  is_free_play: Bool = false,
 
   // The first scenes start with a little of the work done, to show how it goes.
   first_cords: List<Cord> = [],
@@ -29,17 +30,20 @@ pub fn Scene.anchors(self) -> List<Anchor> {
   Anchor.all.filter(anchor => @movements.has(anchor.movement))
 }
 
-// The limbs that strings may be tied to, which are those that the script uses.
+// The limbs that strings may be tied to, which are those that the script uses, or all in free play.
 pub fn Scene.limbs(self) -> List<Limb> {
-  Limb.all.filter(limb => @lines.any(line => line.pose.lift(limb) > 0))
+  Limb.all.filter(limb => @is_free_play or @lines.any(line => line.pose.lift(limb) > 0))
 }
 
 // The act that a player starts from, which has a beat for each line.
 pub fn Scene.first_act(self) -> Act {
   var rigged = Rig(@eyelets)
   for cord in @first_cords { _ = rigged.tie(cord) }
-  beats =
-    List.filled_by(@lines.size, id => Beat { id, gesture: @first_gestures.get(id) else Gesture {} })
+  beats = List.filled_by(if @is_free_play { 4 } else { @lines.size }, id => Beat {
+    id,
+    gesture: @first_gestures.get(id) else Gesture {},
+  })
+
   Act { rig: rigged, beats }
 }
 
