@@ -1,7 +1,39 @@
 import test_tabs { css, open_tab }
 
+import ./player { drawn, perform, purse, responses, solve }
+import ./rules/repertoire { scenes }
+
 with test_tabs
 
-test "the performer stands with all eight limbs on his stage" {
-  expect open_tab("/").count(css("[data-limb]")) == 8
+test "every scene can be won with the page's own controls" {
+  set_time_limit(120s)
+  position = each(0..scenes.size)
+  tab = open_tab("/")
+  tab.set_frame_rate(4)
+  solve(tab, position)
+  expect perform(tab) == 3 and purse(tab, scenes[position].id) == 3
+}
+
+test "the finale's curtain call is drawn as the script has it" {
+  set_time_limit(120s)
+  tab = open_tab("/")
+  tab.set_frame_rate(4)
+  solve(tab, 7)
+  expect responses(tab) == ["123", "003", "012", "233", "123", "023", "123", "002", "002"]
+  expect tab.texts(css(".awaited .wanted")) == ["3", "3", "2", "3", "1", "3", "2", "3"]
+  expect drawn(tab, "queen_head").ends_with("rotate(66.0)")
+  expect drawn(tab, "queen_hand").ends_with("rotate(-134.0)")
+  expect drawn(tab, "knight_sword").ends_with("rotate(-100.0)")
+  expect drawn(tab, "knight_leg").ends_with("rotate(-96.0)")
+  expect drawn(tab, "dragon_head").starts_with("translate(577.0 544.0)")
+  expect drawn(tab, "dragon_wing").ends_with("rotate(-60.0)")
+  expect drawn(tab, "dragon_tail").ends_with("rotate(-40.0)")
+  expect drawn(tab, "moon").starts_with("translate(490.0 344.0)")
+}
+
+test "nothing that's pressed at random breaks the page" {
+  set_time_limit(120s)
+  tab = open_tab("/?scene={each("sleeping-dragons", "stolen-moon", "free-play")}")
+  tab.set_frame_rate(4)
+  tab.run_random_steps(60)
 }

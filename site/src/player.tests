@@ -1,6 +1,9 @@
 // What a player does and sees, for the page tests to share.
 import test_tabs { BrowserTab, css, wait }
 
+import ./rules/helpers { solution_to }
+import ./rules/repertoire { scenes }
+
 pub fn press_square(tab: BrowserTab, square: Str, times: Int = 1) {
   for _ in 0..times { tab.click(css("[data-square={square}]")) }
 }
@@ -56,3 +59,21 @@ pub fn open_scene(tab: BrowserTab, id: Str) { tab.click(css("[data-scene={id}]")
 
 // The coins that the playbill shows for a scene.
 pub fn purse(tab: BrowserTab, id: Str) -> Int { tab.count(css("[data-scene={id}] .won")) }
+
+// Opens a scene of the repertoire, clears it, and builds its solution with the page's own controls.
+pub fn solve(tab: BrowserTab, position: Size) {
+  (scene, solution) = (scenes[position], solution_to(position))
+  open_scene(tab, scene.id)
+  for cord in scene.first_cords { tab.click("Cut string 1, {cord.limb.label}") }
+  for index, cord in solution.rig.cords {
+    tab.press_in("Thread eyelet {cord.eyelet + 1} (×{scene.eyelets[cord.eyelet]})", "enter")
+    tie(tab, cord.anchor.label, cord.limb.label.lower_ascii())
+    tab.click("Slack {cord.slack} for string {index + 1}, {cord.limb.label}")
+  }
+
+  for beat, gesture in solution.gestures() {
+    for movement in scene.movements {
+      tab.press_in(css("[data-square={movement.name}-{beat + 1}]"), "{gesture.pull(movement)}")
+    }
+  }
+}
