@@ -52,3 +52,7 @@ dialog { border: 1px solid #ffffff24; background: #281f3c; }
 }
 
 .coin.won { border-color: #ffe9a8; background: radial-gradient(circle at 35% 30%, #ffe9a8, #e0a030); }
+
+@media (max-width: 479px) {
+  .panel { padding: 12px 8px; }
+}

@@ -10,7 +10,7 @@
 
 .workbench {
   display: grid;
-  grid-template-columns: minmax(280px, 340px) minmax(0, calc((100dvh - 140px) * 960 / 880)) 396px;
+  grid-template-columns: 344px minmax(0, calc((100dvh - 170px) * 960 / 880)) 396px;
   justify-content: center;
   align-items: start;
   gap: 16px;
@@ -22,3 +22,46 @@
 
 .prompt-box { grid-template-columns: minmax(0, 1fr) auto; align-items: start; }
 .prompt-box > button { min-width: 7.6rem; min-height: 2.8rem; font-size: 1.05rem; }
+
+/* The stage stays in sight while a long list of strings is scrolled. */
+.middle { position: sticky; top: 8px; }
+
+@media (max-width: 1239px) {
+  .masthead { flex-wrap: wrap; padding: 8px 0; }
+
+  .workbench {
+    grid-template-columns: minmax(0, calc((100dvh - 170px) * 960 / 880)) 396px;
+    grid-template-rows: auto 1fr;
+    gap: 12px;
+  }
+
+  .middle { grid-area: 1 / 1 / span 2; }
+}
+
+/* On a phone, the notes are a bar of one height, so that nothing moves under a finger. */
+@media (max-width: 799px) {
+  .page { padding: 0 8px 7.5rem; }
+  .masthead { gap: 4px 0; }
+  .masthead h1 { font-size: 1.2rem; }
+  .masthead > :global([role="tablist"]) { order: 1; width: 100%; }
+
+  .workbench { display: flex; flex-direction: column; align-items: stretch; max-width: 480px; margin: auto; }
+  .middle { position: static; z-index: 2; order: -1; }
+
+  .prompt-box {
+    position: fixed;
+    z-index: 3;
+    inset: auto 0 0;
+    height: 6.8rem;
+    padding: 10px 12px;
+    overflow-y: auto;
+    border-radius: 0;
+    box-shadow: 0 -4px 16px #0008;
+  }
+
+  .prompt-box > button { position: sticky; top: 0; min-width: 0; padding: 0 10px; font-size: 0.95rem; }
+}
+
+@media (max-width: 799px) and (min-height: 760px) {
+  .middle { position: sticky; top: 0; }
+}

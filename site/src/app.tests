@@ -1,6 +1,6 @@
-import test_tabs { css, open_tab }
+import test_tabs { css, open_blank_tab, open_tab }
 
-import ./player { drawn, perform, purse, responses, solve }
+import ./player { drawn, perform, purse, responses, solve, strings }
 import ./rules/repertoire { scenes }
 
 with test_tabs
@@ -36,4 +36,22 @@ test "nothing that's pressed at random breaks the page" {
   tab = open_tab("/?scene={each("sleeping-dragons", "stolen-moon", "free-play")}")
   tab.set_frame_rate(4)
   tab.run_random_steps(60)
+}
+
+test "the largest scene fits a phone, a tablet and a laptop" {
+  tab = open_tab("/?scene=stolen-moon")
+  tab.click("Add a beat")
+  tab.resize(each(360, 820, 1280), 760)
+  expect not tab.overflows_horizontally(css("html"))
+  expect not tab.overflows_horizontally(css(".score"))
+}
+
+test "a finger ties a string with two taps" {
+  tab = open_blank_tab()
+  tab.add_touch_screen()
+  tab.resize(390, 800)
+  tab.visit("/?scene=stolen-moon")
+  tab.tap("Tie to the left knee")
+  tab.tap("Tie to the knight's sword")
+  expect strings(tab) == ["Knight's sword from the left knee"]
 }

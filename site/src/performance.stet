@@ -32,6 +32,7 @@ pub action perform() {
 
   (@phase, @beats_played, @review) = (:curtain_down, 0, none)
   workshop.rehearse(0)
+  Window.scroll_into_view("theater")
   await sleep(900ms)
   @phase = :resting
   await sleep(800ms)

@@ -17,3 +17,9 @@
 .ticket { position: relative; display: grid; place-content: center; justify-items: center; gap: 3px; min-width: 40px; height: 40px; font-weight: 700; line-height: 1.1; }
 .purse { display: flex; gap: 2px; }
 .name { padding: 0 10px; }
+
+@media (max-width: 479px) {
+  .playbill { gap: 3px; padding: 3px 0; }
+  .ticket { min-width: 31px; }
+  .name { padding: 0 6px; font-size: 0.85rem; }
+}

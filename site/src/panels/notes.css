@@ -10,3 +10,8 @@ li :global(svg) { margin-top: 2px; }
 .twitch { color: #ff9a94; }
 .trace { grid-column: 2; color: var(--thread); }
 .shortfall :global(svg) { color: var(--brass); }
+
+@media (max-width: 799px) {
+  .notes h2 { font-size: 1rem; }
+  ul { margin-top: 3px; font-size: 0.78rem; line-height: 1.2; }
+}

@@ -29,6 +29,7 @@ li.cord-row:hover { background: #ffffff12; }
   color: var(--thread);
   font-size: 0.78rem;
   text-decoration: underline dotted;
+  white-space: nowrap;
 }
 
 .anchor::after { display: none; }

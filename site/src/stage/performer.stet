@@ -9,15 +9,13 @@ const skin = "#eab48c"
 const brass = "#d9a441"
 const flip = "translate({layout.width} 0) scale(-1 1)"
 
-pub view Performer(now: Figure) {
+pub view Body(now: Figure) {
   <ellipse cx="480" cy="862" rx="250" ry="13" fill="#0d0816" opacity="0.55"/>
   <Leg pull={now.pull(:kick)}/>
   <g transform={flip}><Leg pull={now.pull(:stomp)}/></g>
   <Arm pull={now.pull(:shrug)}/>
   <g transform={flip}><Arm pull={now.pull(:shrug)}/></g>
   <Coat/>
-  <Head now={now}/>
-  <Hat now={now}/>
 }
 
 view Leg(pull: F64) {
@@ -64,7 +62,7 @@ view Coat() {
   </g>
 }
 
-view Head(now: Figure) {
+pub view Head(now: Figure) {
   live brow = -20.0 - 2.5 * now.pull(:shrug)
   live gaze = now.pull(:stomp) - now.pull(:kick)
 
@@ -103,7 +101,7 @@ view Head(now: Figure) {
   </g>
 }
 
-view Hat(now: Figure) {
+pub view Hat(now: Figure) {
   <g class="hat" transform="translate({layout.hat(now).xy()}) rotate({layout.hat_tilt(now)})">
     <path
       d="M -44 0 L -52 -70 Q 0 -82 52 -70 L 44 0 Z"

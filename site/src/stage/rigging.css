@@ -16,7 +16,7 @@ path { fill: none; stroke-linecap: round; stroke-linejoin: round; }
 
 /* The dashes run backward, from the limb that twitched to the movement that pulled it. */
 .blame { stroke: var(--alarm); stroke-width: 7; stroke-dasharray: 3 15; animation: trace-back 0.45s linear infinite; }
-.blamed .shadow { stroke: #40060c; stroke-opacity: 0.7; stroke-width: 10; }
+.blame-shadow { stroke: #40060c; stroke-opacity: 0.55; stroke-width: 9; }
 
 .alarm {
   fill: #ff5d5d30;

@@ -10,27 +10,19 @@ pub view Rigging(now: Figure, twitches: List<Twitch>) {
 
   for index, cord in @rig.cords key index {
     line = route.path(@rig, cord, now)
-    is_blamed = twitches.any(twitch => twitch.culprits.has(index))
+    ring = layout.ring_point(cord.limb, now.lift(cord.limb))
     <g
       class="cord by-{cord.anchor.movement.name}"
       class.spotlit={workshop.spotlit == index}
-      class.blamed={is_blamed}
       data-cord={cord.limb.name}
     >
       <path class="shadow" d={line}/>
       <path class="thread" d={line}/>
-      if is_blamed { <path class="blame" d={line}/> }
-      <circle
-        r="4.5"
-        transform="translate({layout.ring_point(cord.limb, now.lift(cord.limb)).xy()})"
-      />
+      <circle r="4.5" transform="translate({ring.xy()})"/>
       <circle r="7" transform="translate({layout.anchor_point(cord.anchor, now).xy()})"/>
     </g>
   }
-  for twitch in twitches key twitch.limb {
-    ring = layout.ring_point(twitch.limb, now.lift(twitch.limb))
-    <circle class="alarm" r="26" transform="translate({ring.xy()})"/>
-  }
+  for twitch in twitches key twitch.limb { <Trace twitch={twitch} now={now}/> }
   for anchor in workshop.scene.anchors() {
     <circle class="guide" r="6" transform="translate({route.guides(anchor)[0].xy()})"/>
   }
@@ -43,4 +35,17 @@ pub view Rigging(now: Figure, twitches: List<Twitch>) {
       <text y="6">"×{leverage}"</text>
     </g>
   }
+}
+
+// This goes over all the strings, since innocent ones may share the culprit's lane.
+view Trace(twitch: Twitch, now: Figure) {
+  live ring = layout.ring_point(twitch.limb, now.lift(twitch.limb))
+
+  for index in twitch.culprits {
+    cord = workshop.act.rig.cords.get(index) else continue
+    line = route.path(workshop.act.rig, cord, now)
+    <path class="blame-shadow" d={line}/>
+    <path class="blame" d={line}/>
+  }
+  <circle class="alarm" r="26" transform="translate({@ring.xy()})"/>
 }

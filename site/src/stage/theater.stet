@@ -4,7 +4,7 @@ import ../workshop
 import ./crowd { Crowd, Mood }
 import ./figure { Figure }
 import ./layout
-import ./performer { Performer }
+import ./performer { Body, Hat, Head }
 import ./puppets { Ghosts, Puppets }
 import ./rigging { Rigging }
 import ./scenery { Backdrop, Proscenium, Street }
@@ -56,7 +56,7 @@ pub view Theater() {
       on.pointerdown={tying.let_go()}
     >
       <Street/>
-      <Performer now={@now}/>
+      <Body now={@now}/>
       <Backdrop moon={@now.lift(:moon)}/>
       if not performance.is_on {
         <Ghosts wanted={workshop.wanted} struck={workshop.verdict.pose}/>
@@ -64,6 +64,8 @@ pub view Theater() {
       <Puppets now={@now}/>
       <Proscenium is_closed={performance.phase == :curtain_down}/>
       <Rigging now={@now} twitches={@twitches}/>
+      <Head now={@now}/>
+      <Hat now={@now}/>
       <Crowd mood={@mood}/>
       <LooseEnd now={@now}/>
     </svg>

@@ -4,7 +4,7 @@
   display: grid;
   grid-template: 100% / 100%;
   place-items: center;
-  width: max(5.4%, 26px);
+  width: max(5.4%, 24px);
   min-width: 0;
   height: auto;
   min-height: 0;
