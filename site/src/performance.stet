@@ -2,6 +2,7 @@
 import ./progress
 import ./rules/body { Gesture }
 import ./rules/show { Review }
+import ./sound
 import ./workshop
 
 pub type Phase = rehearsing | curtain_down | resting | holding
@@ -33,6 +34,7 @@ pub action perform() {
   (@phase, @beats_played, @review) = (:curtain_down, 0, none)
   workshop.rehearse(0)
   Window.scroll_into_view("theater")
+  sound.overture()
   await sleep(900ms)
   @phase = :resting
   await sleep(800ms)
@@ -47,12 +49,14 @@ fn pass_the_hat() {
   (act, scene) = (workshop.act, workshop.scene)
   outcome = show.review(act.rig, act.gestures(), scene.script(), scene.par)
   progress.earn(scene.id, outcome.coins())
+  sound.clink(outcome.coins())
   @review = outcome
 }
 
 fn play_beat(beat: Size) {
   workshop.rehearse(beat)
   (@phase, @beats_played) = (:holding, beat + 1)
+  sound.accompany(workshop.verdict)
   await sleep(2200ms)
   @phase = :resting
   await sleep(600ms)

@@ -57,3 +57,11 @@ test "a show that's stopped, or whose act is changed, gets no review" {
   wait(20s)
   expect tab.is_visible("Perform") and tab.count(css(".review, .curtains.closed")) == 0
 }
+
+test "the music stays off once it's been turned off" {
+  tab = open_tab("/")
+  expect tab.attribute("Music", "aria-pressed") == "true"
+  tab.click("Music")
+  tab.reload()
+  expect tab.attribute("Music", "aria-pressed") == "false"
+}

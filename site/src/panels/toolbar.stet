@@ -1,5 +1,6 @@
 import icons { Icon }
 
+import ../sound
 import ../workshop
 
 pub view Toolbar() {
@@ -12,6 +13,9 @@ pub view Toolbar() {
     </Tool>
     <Tool label="Start this scene over" on.click={workshop.start_over()}>
       <Icon name={icons.eraser}/>
+    </Tool>
+    <Tool label="Music" aria-pressed={sound.is_on} on.click={sound.toggle()}>
+      <Icon name={if sound.is_on { icons.volume_2 } else { icons.volume_x }}/>
     </Tool>
   </div>
 }
