@@ -3,6 +3,7 @@ import widgets/tabs
 import widgets/toasts
 import widgets/tooltips
 
+import ./commands
 import ./panels/challenge { Challenge }
 import ./panels/gestures { Gestures }
 import ./panels/notes { Notes }
@@ -13,11 +14,10 @@ import ./panels/toolbar { Toolbar }
 import ./performance
 import ./playbill { Playbill }
 import ./stage/theater { Theater }
-import ./stage/tying
 import ./workshop
 
 view Page() {
-  <div class="page dark" on.keydown.escape={tying.let_go()}>
+  <div class="page dark" on.keydown={commands.hear(event)}>
     <header class="masthead">
       <h1>"The Theater in a Coat"</h1>
       <Playbill/>
@@ -43,10 +43,7 @@ view Page() {
 }
 
 view PerformButton() {
-  <button
-    class="primary"
-    on.click={if performance.is_on { performance.stop() } else { performance.perform() }}
-  >
+  <button class="primary" on.click={performance.toggle()}>
     if performance.is_on {
       <Icon name={icons.square}/>"Stop"
     } else {

@@ -28,7 +28,7 @@ pub live credited = show.credits(
   }
 )
 
-pub action perform() {
+action perform() {
   skip if running
 
   (@phase, @beats_played, @review) = (:curtain_down, 0, none)
@@ -65,6 +65,16 @@ fn play_beat(beat: Size) {
 pub fn stop() {
   perform.stop()
   (@phase, @review) = (:rehearsing, none)
+}
+
+pub fn toggle() {
+  if @is_on { stop() } else { perform() }
+}
+
+// Goes back to rehearsing, at this beat.
+pub fn stop_at(beat: Size) {
+  stop()
+  workshop.rehearse(beat)
 }
 
 // A show is of one act, from start to finish.

@@ -47,8 +47,8 @@ pub fn solve_first_scene(tab: BrowserTab) {
   press_square(tab, "tip-3")
 }
 
-// Sits through a whole show, and returns the coins that its review shows. Music needs a real browser,
-// so it's left to the tests that press Perform themselves.
+// Sits through a whole show, and returns the coins that its review shows. Music needs a real
+// browser, so it's left to the tests that press Perform themselves.
 pub fn perform(tab: BrowserTab) -> Int {
   if tab.attribute("Music", "aria-pressed") == "true" { tab.click("Music") }
   tab.set_frame_rate(4)

@@ -61,10 +61,7 @@ view Column(beat: Beat, position: Size) {
       class.twitchy={@is_twitchy}
       aria-label="Rehearse beat {position + 1}"
       aria-pressed={position == workshop.beat}
-      on.click={
-        performance.stop()
-        workshop.rehearse(position)
-      }
+      on.click={performance.stop_at(position)}
     >
       "{position + 1}"
       if @is_clean { <Icon name={icons.check}/> }

@@ -37,14 +37,7 @@ pub view ReviewDialog(review: Review) {
     <footer>
       <button on.click={performance.stop()}>"Back to the strings"</button>
       if @trouble is some(beat) {
-        <button
-          class="primary"
-          autofocus
-          on.click={
-            workshop.rehearse(beat)
-            performance.stop()
-          }
-        >
+        <button class="primary" autofocus on.click={performance.stop_at(beat)}>
           "See what went wrong in beat {beat + 1}"
         </button>
       }

@@ -1,0 +1,37 @@
+import widgets/dialog
+import widgets/shortcuts
+
+import ../commands
+
+pub view Help(on.close) {
+  <dialog.Dialog class="help" aria-label="How to play" on.close={on.close()}>
+    <h2 tabindex="-1" autofocus>"How to play"</h2>
+    <p>
+      "He has four movements, and his puppets have eight limbs. The script says how high each limb should be on each line, from 0 to 3."
+    </p>
+    <ol>
+      <li>
+        <strong>"Tie strings. "</strong>
+        "Drag from an elbow, a knee or the hat, over an eyelet, to a puppet's ring. An eyelet takes one string."
+      </li>
+      <li>
+        <strong>"Write gestures. "</strong>
+        "A small, medium or large movement pulls its strings 1, 2 or 3 notches. He can make several at once."
+      </li>
+      <li>
+        <strong>"Set slack and leverage. "</strong>
+        "A string does nothing until its slack is taken up, and its eyelet multiplies the rest. So a medium pull, with slack 1, through a ×2 eyelet, lifts a limb to 2."
+      </li>
+      <li>
+        <strong>"Chase the twitches. "</strong>
+        "A limb that goes higher than the script wants is traced back in red. When several strings pull one limb, the greatest lift decides."
+      </li>
+      <li>
+        <strong>"Perform. "</strong>
+        "Lines count only in order, and once each. There's a coin for playing them all, another for no twitches, and a third for using no more strings than par."
+      </li>
+    </ol>
+    <shortcuts.Sheet commands={commands.all}/>
+    <footer><button class="primary" on.click={on.close()}>"On with the show"</button></footer>
+  </dialog.Dialog>
+}
