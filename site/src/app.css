@@ -1,5 +1,10 @@
 .page {
   --muted-foreground: #b9aecd;
+  --popover: #33284c;
+  --secondary: #3d3159;
+  --muted: #33284c;
+  --accent: #473a66;
+  --border: #ffffff24;
   min-height: 100dvh;
   padding: 0 16px 16px;
   background: none;

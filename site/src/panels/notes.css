@@ -1,6 +1,8 @@
 .notes h2 { margin: 0; font-size: 1.15rem; }
 .notes h2.clean { color: var(--applause); }
 
+.stuck { color: var(--brass); font-size: 0.85rem; text-decoration: underline; }
+
 ul { display: grid; gap: 4px; margin: 6px 0 0; padding: 0; font-size: 0.9rem; line-height: 1.3; list-style: none; }
 ul:empty { display: none; }
 

@@ -1,6 +1,7 @@
 // The notes on the beat that's being rehearsed, which trace each twitch back along its string.
 import icons { Icon }
 
+import ../performance
 import ../rules/remarks
 import ../rules/show { Twitch }
 import ../workshop
@@ -16,6 +17,12 @@ pub view Notes() {
 
   <div class="notes" role="status">
     <h2 class.clean={@is_clean}>{@headline}</h2>
+    if remarks.stuck_since(workshop.beat, workshop.verdicts, workshop.scene.script())
+        is some(beat) {
+      <button class="link stuck" on.click={performance.stop_at(beat)}>
+        "The script has been stuck since beat {beat + 1}"
+      </button>
+    }
     <ul>
       for twitch in @verdict.twitches key twitch.limb { <TwitchNote twitch={twitch}/> }
       for shortfall in remarks.shortfalls(workshop.act.rig, workshop.gesture, workshop.wanted) {

@@ -60,4 +60,6 @@ test "a pose that's early, repeated or after the end is called so" {
   press_square(tab, "tip-2")
   tab.click("Rehearse beat 3")
   expect headline(tab) == "Beat 3 is line 3's pose, but line 2 has to come first."
+  tab.click("The script has been stuck since beat 2")
+  expect headline(tab) == "Beat 2 doesn't play line 2 yet." and tab.count(css(".stuck")) == 0
 }

@@ -26,6 +26,13 @@ pub fn headline(beat: Size, verdict: Verdict, script: [Pose]) -> Text {
   "{name} doesn't play line {line} yet."
 }
 
+// If this beat misses a line that an earlier one missed too, that one is likelier to be at fault.
+pub fn stuck_since(beat: Size, verdicts: [Verdict], script: [Pose]) -> Size? {
+  verdict = verdicts[beat]
+  if verdict.is_credited or verdict.awaited >= script.size { return none }
+  verdicts[..beat].find_where(earlier => earlier.awaited == verdict.awaited)
+}
+
 pub fn complaint(twitch: Twitch) -> Text {
   should = if twitch.wanted == 0 { "be still" } else { "stop at {twitch.wanted}" }
   "{twitch.limb.label} twitches to {twitch.lift}, and should {should}."
