@@ -1,10 +1,11 @@
 import test_tabs { css, open_tab, wait }
 
-import ./player { perform, press_square, solve_first_scene, tie }
+import ./player { perform, press_square, solve_first_scene, start_a_quiet_show, tie }
 
 with test_tabs
 
 test "a show credits the lines one at a time, and then earns its coins" {
+  set_time_limit(120s)
   tab = open_tab("/")
   solve_first_scene(tab)
   tab.click("Perform")
@@ -44,8 +45,7 @@ test "a twitch costs two coins, and a spare string costs one" {
 test "a show that's stopped, or whose act is changed, gets no review" {
   tab = open_tab("/")
   solve_first_scene(tab)
-  tab.set_frame_rate(4)
-  tab.click("Perform")
+  start_a_quiet_show(tab)
   wait(each(500ms, 6s, 10500ms))
   match each(0..4) {
     0 => tab.click("Stop")

@@ -47,12 +47,16 @@ pub fn solve_first_scene(tab: BrowserTab) {
   press_square(tab, "tip-3")
 }
 
-// Sits through a whole show, and returns the coins that its review shows. Music needs a real
-// browser, so it's left to the tests that press Perform themselves.
-pub fn perform(tab: BrowserTab) -> Int {
+// Music needs a real browser, and frames take time, so this show is cheap to watch.
+pub fn start_a_quiet_show(tab: BrowserTab) {
   if tab.attribute("Music", "aria-pressed") == "true" { tab.click("Music") }
   tab.set_frame_rate(4)
   tab.click("Perform")
+}
+
+// Sits through a whole show, and returns the coins that its review shows.
+pub fn perform(tab: BrowserTab) -> Int {
+  start_a_quiet_show(tab)
   wait(26s)
   tab.count(css(".review .coin.won"))
 }

@@ -1,6 +1,8 @@
 import test_tabs { css, open_tab, wait }
 
-import ./player { open_scene, perform, press_square, purse, row_of, solve_first_scene, strings }
+import ./player {
+  open_scene, perform, press_square, purse, row_of, solve_first_scene, start_a_quiet_show, strings,
+}
 import ./rules/helpers { solution_to }
 
 with test_tabs
@@ -35,7 +37,7 @@ test "a scene keeps its best coins, and a later visit opens at the next one" {
 test "leaving in the middle of a show earns nothing for either scene" {
   tab = open_tab("/")
   solve_first_scene(tab)
-  tab.click("Perform")
+  start_a_quiet_show(tab)
   open_scene(tab, "sleeping-dragons")
   wait(20s)
   expect tab.count(css(".won, .review")) == 0
