@@ -67,17 +67,12 @@ fn peg_at_pointer(now: Figure, reach: F64, is_wanted: fn(Peg) -> Bool) -> Peg? {
   if distance <= reach { peg } else { none }
 }
 
-fn start_drag(peg: Peg) {
-  @draft = Draft { eyelet: @draft.eyelet }
-  take_to(peg)
-}
-
 fn drag_to(place: dragging.Point, now: Figure) {
   follow(place.x, place.y)
   @draft.add(peg_at_pointer(now, eyelet_reach, peg => peg is :eyelet(_)) else return)
 }
 
-// A string that's dropped at its eyelet stays there, to be finished with a press.
+// A string that's dropped at its eyelet stays there, to be finished with a press or another drag.
 fn drop(now: Figure) {
   if peg_at_pointer(now, end_reach, peg => @draft.ends_at(peg)) is some(peg) {
     take_to(peg)
@@ -96,7 +91,7 @@ fn label(peg: Peg) -> Text {
 
 pub view Pegs(now: Figure) {
   live drag = dragging.drag<Peg>(
-    on.lift: start_drag(value),
+    on.lift: take_to(value),
     on.follow: drag_to(@drag.pointer, now),
     on.drop: drop(now),
     on.cancel: let_go(),

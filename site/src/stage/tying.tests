@@ -53,6 +53,19 @@ test "a drag threads the eyelet that it passes over, and leaves nothing in hand"
   expect hand_goes_through(tab, "600.0 270.0") and tab.count(css(".loose-end")) == 0
 }
 
+test "a string can be put down at its eyelet, and dragged on from there" {
+  tab = start_dragging_from_the_hat()
+  move_to(tab, 600.0, 270.0)
+  tab.pointer_up()
+  wait(500ms)
+  tab.pointer_down()
+  move_to(tab, 450.0, 400.0)
+  move_to(tab, 305.0, 570.0)
+  tab.pointer_up()
+  expect strings(tab) == [first_string, "Queen's hand from the hat"]
+  expect hand_goes_through(tab, "600.0 270.0")
+}
+
 test "a drag that's dropped on nothing, or escaped, ties nothing" {
   tab = start_dragging_from_the_hat()
   expect tab.count(css(".loose-end")) == 1
