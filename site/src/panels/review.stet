@@ -30,7 +30,7 @@ pub view ReviewDialog(review: Review) {
       <Prize is_won={@coins >= 2} rule="And no twitches">
         {review.twitches.with_noun("twitch", "twitches")}
       </Prize>
-      <Prize is_won={@coins >= 3} rule="And {review.par} strings at most">
+      <Prize is_won={@coins >= 3} rule="And {review.par.with_noun("string", "strings")} at most">
         "{review.cords} tied"
       </Prize>
     </ul>

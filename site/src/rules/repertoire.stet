@@ -6,7 +6,7 @@ import ./scene { Line, Scene }
 
 pub const scenes: List<Scene> = [
   good_morning, sleeping_dragons, reluctant_knight, serenade,
-  tug_of_war, dancing_lesson, midnight_biscuit, stolen_moon,
+  royal_referee, dancing_lesson, midnight_biscuit, stolen_moon,
 ]
 
 fn line(text: Str, pose: Pose) -> Line { Line { text, pose } }
@@ -96,8 +96,8 @@ const serenade = Scene {
   ],
 }
 
-const tug_of_war = Scene {
-  id: "tug-of-war",
+const royal_referee = Scene {
+  id: "royal-referee",
   title: "The Royal Referee",
   brief: "The queen scolds them both, so her hand needs two strings. When both pull, the one that demands more lift decides.",
   hint: "Give one movement to the sword and the other to the dragon. Then run a string from each to the queen's hand, with a notch of slack.",
@@ -162,7 +162,7 @@ const midnight_biscuit = Scene {
   id: "midnight-biscuit",
   title: "The Midnight Biscuit",
   brief: "All four movements at last. One of these limbs answers to two of them.",
-  hint: "The moon, the queen, the leg and the sword each lead a movement. The dragon's head follows the moon's, and also a large one of the sword's.",
+  hint: "Make four groups: the queen's two limbs, the moon, the leg with the tail, and the sword. Then tie the dragon's head both to the moon's movement and to the sword's.",
   movements: [:shrug, :tip, :kick, :stomp],
   eyelets: [2, 3, 1, 1, 3, 1, 2, 3, 1],
   par: 8,
