@@ -65,3 +65,11 @@ test "the music stays off once it's been turned off" {
   tab.reload()
   expect tab.attribute("Music", "aria-pressed") == "false"
 }
+
+test "a twitch is traced during the show too, and puzzles the crowd" {
+  tab = open_tab("/?scene=sleeping-dragons")
+  start_a_quiet_show(tab)
+  expect tab.count(css(".blame")) == 0
+  wait(3s)
+  expect tab.count(css(".blame")) == 1 and tab.count(css(".crowd.puzzled")) == 1
+}

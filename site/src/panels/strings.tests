@@ -1,6 +1,6 @@
 import test_tabs { css, open_tab }
 
-import ../player { drawn, press_square, responses }
+import ../player { drawn, press_square, responses, tie }
 
 with test_tabs
 
@@ -37,4 +37,34 @@ test "a limb falls when its string is cut" {
   tab.click("Cut string 1, Queen's head")
   expect tab.is_visible("0 tied, of 3 eyelets. Par is 2.") and tab.count(css("[data-cord]")) == 0
   expect drawn(tab, "queen_head").ends_with("rotate(0.0)")
+}
+
+test "of two strings on a limb, the one that demands more lifts it, and the other hangs loose" {
+  tab = open_tab("/?scene=royal-referee")
+  tie(tab, "left elbow", "queen's hand")
+  tie(tab, "right knee", "queen's hand")
+  press_square(tab, "shrug-1")
+  press_square(tab, "stomp-1", times: 2)
+  expect drawn(tab, "queen_hand").ends_with("rotate(-92.0)")
+  expect (tab.attribute(css(".by-shrug .thread"), "d") else "").has('Q')
+  expect not (tab.attribute(css(".by-stomp .thread"), "d") else "").has('Q')
+}
+
+test "swapping eyelets swaps the two strings' leverage" {
+  tab = open_tab("/?scene=reluctant-knight")
+  tab.press_in("Thread eyelet 4 (×3)", "enter")
+  tie(tab, "left knee", "dragon's tail")
+  tie(tab, "left knee", "knight's leg")
+  expect responses(tab) == ["333", "123"] and tab.texts(css("button.leverage")) == ["×3", "×1"]
+  tab.click("Eyelet of string 2, Knight's leg")
+  tab.click("×3, eyelet 4 (swap with Dragon's tail)")
+  expect responses(tab) == ["123", "333"] and tab.texts(css("button.leverage")) == ["×1", "×3"]
+}
+
+test "pointing at a string in the list lights it on the stage" {
+  tab = open_tab("/?scene=sleeping-dragons")
+  tab.hover(css("li.cord-row:last-child"))
+  expect tab.attribute(css(".spotlit"), "data-cord") == "dragon_head"
+  tab.hover(css("h1"))
+  expect tab.count(css(".spotlit")) == 0
 }
