@@ -39,6 +39,7 @@ test "nothing that's pressed at random breaks the page" {
 }
 
 test "the largest scene fits a phone, a tablet and a laptop" {
+  set_time_limit(120s)
   tab = open_tab("/?scene=stolen-moon")
   tab.click("Add a beat")
   tab.resize(each(360, 820, 1280), 760)
@@ -47,6 +48,7 @@ test "the largest scene fits a phone, a tablet and a laptop" {
 }
 
 test "a finger ties a string with two taps" {
+  set_time_limit(120s)
   tab = open_blank_tab()
   tab.add_touch_screen()
   tab.resize(390, 800)

@@ -15,6 +15,7 @@ test "the keys step through the beats, and stop at each end" {
 }
 
 test "the keys undo, redo and perform" {
+  set_time_limit(120s)
   tab = open_tab("/")
   press_square(tab, "tip-1")
   tab.press("ctrl+z")

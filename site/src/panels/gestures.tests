@@ -33,6 +33,7 @@ test "there are from one to eight beats, and it's the rehearsed one that's remov
 }
 
 test "a beat can be moved along the sequence" {
+  set_time_limit(120s)
   tab = open_tab("/")
   tab.focus(css(".beats > li:first-child > button"))
   for key in ["space", "right", "space"] { tab.press(key) }

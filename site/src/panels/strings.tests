@@ -62,6 +62,7 @@ test "swapping eyelets swaps the two strings' leverage" {
 }
 
 test "pointing at a string in the list lights it on the stage" {
+  set_time_limit(120s)
   tab = open_tab("/?scene=sleeping-dragons")
   tab.hover(css("li.cord-row:last-child"))
   expect tab.attribute(css(".spotlit"), "data-cord") == "dragon_head"

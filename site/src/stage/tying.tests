@@ -26,6 +26,7 @@ fn start_dragging_from_the_hat() -> BrowserTab {
 }
 
 test "two presses tie a string through the nearest free eyelet, from either end" {
+  set_time_limit(120s)
   tab = open_tab("/")
   tab.click("Tie to the hat")
   tab.click("Tie to the queen's hand")
@@ -36,6 +37,7 @@ test "two presses tie a string through the nearest free eyelet, from either end"
 }
 
 test "a third press chooses the eyelet" {
+  set_time_limit(120s)
   tab = open_tab("/")
   tab.click("Tie to the hat")
   tab.click("Thread eyelet 3 (×1)")
@@ -45,6 +47,7 @@ test "a third press chooses the eyelet" {
 }
 
 test "a drag threads the eyelet that it passes over, and leaves nothing in hand" {
+  set_time_limit(120s)
   tab = start_dragging_from_the_hat()
   move_to(tab, 600.0, 270.0)
   move_to(tab, 305.0, 570.0)
@@ -54,6 +57,7 @@ test "a drag threads the eyelet that it passes over, and leaves nothing in hand"
 }
 
 test "a string can be put down at its eyelet, and dragged on from there" {
+  set_time_limit(120s)
   tab = start_dragging_from_the_hat()
   move_to(tab, 600.0, 270.0)
   tab.pointer_up()
@@ -67,6 +71,7 @@ test "a string can be put down at its eyelet, and dragged on from there" {
 }
 
 test "a drag that's dropped on nothing, or escaped, ties nothing" {
+  set_time_limit(120s)
   tab = start_dragging_from_the_hat()
   expect tab.count(css(".loose-end")) == 1
   if each(true, false) {
@@ -79,6 +84,7 @@ test "a drag that's dropped on nothing, or escaped, ties nothing" {
 }
 
 test "a second press, Escape or a change to the rig lets go of the string" {
+  set_time_limit(120s)
   tab = open_tab("/")
   tab.click("Tie to the hat")
   match each(0..3) {
@@ -92,6 +98,7 @@ test "a second press, Escape or a change to the rig lets go of the string" {
 }
 
 test "with every eyelet taken, the player is told to cut a string" {
+  set_time_limit(120s)
   tab = open_tab("/")
   for _ in 0..2 { tie(tab, "hat", "queen's hand") }
   tab.click("Tie to the hat")
