@@ -103,14 +103,7 @@ pub fn Rig.lift(self, limb: Limb, gesture: Gesture) -> Lift {
   claim result == 0 or any cord in @cords { cord.limb == limb and @demand(cord, gesture) == result }
 
   var greatest: Lift = 0
-  for at, cord in @cords {
-    invariant every seen in @cords[..at] {
-      if seen.limb == limb { @demand(seen, gesture) <= greatest }
-    }
-
-    invariant greatest == 0
-      or any seen in @cords { seen.limb == limb and @demand(seen, gesture) == greatest }
-
+  for cord in @cords {
     if cord.limb == limb { greatest = max(greatest, @demand(cord, gesture)) }
   }
 

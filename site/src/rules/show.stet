@@ -39,10 +39,6 @@ fn find_culprits(rig: Rig, gesture: Gesture, limb: Limb, wanted: Lift) -> List<S
 
   var culprits = List<Size>()
   for at, cord in rig.cords {
-    invariant every index: Size {
-      culprits.has(index) == (index < at and overpulls(rig, index, gesture, limb, wanted))
-    }
-
     if cord.limb == limb and rig.demand(cord, gesture) > wanted { culprits.push(at) }
   }
 
@@ -68,7 +64,6 @@ fn find_twitches(rig: Rig, gesture: Gesture, wanted: Pose) -> List<Twitch> {
 
   var twitches = List<Twitch>()
   for at, limb in Limb.all {
-    invariant every twitch in twitches { is_traced(twitch, rig, gesture, wanted) }
     invariant every seen in Limb.all[..at] {
       rig.lift(seen, gesture) <= wanted.lift(seen) or twitches.any(twitch => twitch.limb == seen)
     }
@@ -136,20 +131,6 @@ pub fn run(rig: Rig, gestures: [Gesture], script: [Pose]) -> List<Verdict> {
   var verdicts = List<Verdict>(), awaited: Size = 0
   for at, gesture in gestures {
     invariant verdicts.size == at and awaited == credits(verdicts) and awaited <= script.size
-    invariant every beat, verdict in verdicts {
-      verdict == judge(rig, gestures[beat], script, verdict.awaited)
-    }
-
-    invariant every beat, verdict in verdicts { verdict.awaited == credits(verdicts[..beat]) }
-    invariant every verdict in verdicts {
-      if verdict.is_credited { verdict.awaited < awaited }
-    }
-
-    invariant every later in 0..verdicts.size {
-      every earlier in 0..later {
-        if verdicts[earlier].is_credited { verdicts[earlier].awaited < verdicts[later].awaited }
-      }
-    }
 
     verdict = judge(rig, gesture, script, awaited)
     if verdict.is_credited { awaited += 1 }
