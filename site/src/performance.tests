@@ -73,3 +73,20 @@ test "a twitch is traced during the show too, and puzzles the crowd" {
   wait(3s)
   expect tab.count(css(".blame")) == 1 and tab.count(css(".crowd.puzzled")) == 1
 }
+
+test "a pause between lines delays the captions, and isn't what went wrong" {
+  tab = open_tab("/")
+  tie(tab, "hat", "queen's hand")
+  for _ in 0..2 { tab.click("Add a beat") }
+  press_square(tab, "tip-3", times: 3)
+  press_square(tab, "shrug-4", times: 2)
+  press_square(tab, "tip-4")
+  press_square(tab, "tip-5")
+  start_a_quiet_show(tab)
+  wait(6s)
+  expect tab.count(css(".caption em")) == 0
+  wait(3s)
+  expect tab.texts(css(".caption em")) == ["She waves to the back row."]
+  wait(10s)
+  expect tab.is_visible("A polite cough") and tab.is_visible("See what went wrong in beat 5")
+}

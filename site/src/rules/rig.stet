@@ -90,6 +90,8 @@ pub fn Rig.reroute(edit self, index: Size, eyelet: Size) {
 
 pub fn Rig.demand(self, cord: Cord, gesture: Gesture) -> Lift {
   require cord.eyelet < @eyelets.size
+  spec taken_up = gesture.pull(cord.anchor.movement) - cord.slack
+  claim result == if taken_up <= 0 { 0 } else { min(taken_up * @eyelets[cord.eyelet], full_lift) }
 
   lift_for(gesture.pull(cord.anchor.movement), cord.slack, @eyelets[cord.eyelet])
 }
