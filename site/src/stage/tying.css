@@ -25,12 +25,13 @@
   aspect-ratio: 1;
   border: 2.5px solid white;
   border-radius: 50%;
+  background: #1c142880;
   box-shadow: 0 0 0 1.5px #1c1428b0;
   transition: scale 0.12s;
 }
 
 .anchor::before { width: 62%; background: var(--thread); box-shadow: 0 0 12px 2px var(--thread); }
-.eyelet::before { width: 92%; border-color: transparent; box-shadow: none; }
+.eyelet::before { width: 92%; border-color: transparent; background: none; box-shadow: none; }
 
 .peg:hover::before, .peg[aria-pressed="true"]::before { border-color: white; scale: 1.25; }
 .inviting::before { animation: invite 0.7s ease-in-out infinite alternate; }
