@@ -30,17 +30,30 @@ pub type Rig { pub readonly eyelets: List<Leverage>, pub readonly cords: List<Co
   claim every later in 0..@cords.size {
     every earlier in 0..later { @cords[earlier].eyelet != @cords[later].eyelet }
   }
+  // The scene provides the rail, and nothing that's done to the strings changes its leverages.
+  claim every method { @eyelets == old @eyelets }
 
 pub Rig is Json
 
-pub fn Rig.new(eyelets: [Leverage]) -> Rig { Rig { eyelets, cords: [] } }
+pub fn Rig.new(eyelets: [Leverage]) -> Rig {
+  claim result.eyelets == eyelets and result.cords.is_empty()
+
+  Rig { eyelets, cords: [] }
+}
 
 // The position among `cords` of the string that runs through this eyelet.
 pub fn Rig.cord_through(self, eyelet: Size) -> Size? {
+  claim (result is none) == every cord in @cords { cord.eyelet != eyelet }
+  claim if result is some(index) { index < @cords.size and @cords[index].eyelet == eyelet }
+
   @cords.find_where(cord => cord.eyelet == eyelet)
 }
 
 pub fn Rig.free_eyelets(self) -> List<Size> {
+  claim every eyelet: Size {
+    result.has(eyelet) == (eyelet < @eyelets.size and @cord_through(eyelet) is none)
+  }
+
   var free = List<Size>()
   for eyelet in 0..@eyelets.size {
     if @cord_through(eyelet) is none { free.push(eyelet) }
@@ -61,18 +74,21 @@ pub fn Rig.tie(edit self, cord: Cord) -> Bool {
 
 pub fn Rig.cut(edit self, index: Size) {
   require index < @cords.size
+  claim @cords == (old @cords).without(index)
 
   _ = @cords.remove(index)
 }
 
 pub fn Rig.set_slack(edit self, index: Size, slack: Slack) {
   require index < @cords.size
+  claim @cords == (old @cords).with_item_at(index, Cord { ..old @cords[index], slack })
 
   @cords[index].slack = slack
 }
 
 pub fn Rig.set_anchor(edit self, index: Size, anchor: Anchor) {
   require index < @cords.size
+  claim @cords == (old @cords).with_item_at(index, Cord { ..old @cords[index], anchor })
 
   @cords[index].anchor = anchor
 }
@@ -82,6 +98,12 @@ pub fn Rig.reroute(edit self, index: Size, eyelet: Size) {
   require index < @cords.size and eyelet < @eyelets.size
   claim @cords.size == old @cords.size
   claim @cords[index] == Cord { ..old @cords[index], eyelet }
+  claim every other, was in old @cords {
+    if other != index {
+      @cords[other]
+        == if was.eyelet == eyelet { Cord { ..was, eyelet: old @cords[index].eyelet } } else { was }
+    }
+  }
 
   vacated = @cords[index].eyelet
   if @cord_through(eyelet) is some(other) { @cords[other].eyelet = vacated }
@@ -123,4 +145,33 @@ pub fn Rig.pose(self, gesture: Gesture) -> Pose {
   }
 
   Pose.of(limb => @lift(limb, gesture))
+}
+
+// A player who mends one limb mustn't spoil another. Whichever edit made `after`, a limb whose
+// strings are as they were, in any order, moves as it did.
+pub proof fn other_strings_leave_a_limb_alone(
+  before: Rig,
+  after: Rig,
+  limb: Limb,
+  gesture: Gesture,
+) {
+  require before.eyelets == after.eyelets
+  require every cord in before.cords { cord.limb != limb or after.cords.has(cord) }
+  require every cord in after.cords { cord.limb != limb or before.cords.has(cord) }
+  claim after.lift(limb, gesture) == before.lift(limb, gesture)
+}
+
+// The cures for a twitch never make it worse: less pull, more slack or less leverage.
+pub proof fn easing_never_lifts(pull: Pull, slack: Slack, leverage: Leverage) {
+  claim if pull > 0 {
+    lift_for(pull - 1, slack, leverage) <= lift_for(pull, slack, leverage)
+  }
+
+  claim if slack < 2 {
+    lift_for(pull, slack + 1, leverage) <= lift_for(pull, slack, leverage)
+  }
+
+  claim if leverage > 1 {
+    lift_for(pull, slack, leverage - 1) <= lift_for(pull, slack, leverage)
+  }
 }
