@@ -22,7 +22,13 @@ pub fn strikes(pose: Pose, wanted: Pose) -> Bool {
 }
 
 // Once the script is over, the puppets should be still.
-pub fn wanted_at(script: [Pose], awaited: Size) -> Pose { script.get(awaited) else Pose {} }
+pub fn wanted_at(script: [Pose], awaited: Size) -> Pose {
+  claim every limb: Limb {
+    result.lift(limb) == if awaited < script.size { script[awaited].lift(limb) } else { 0 }
+  }
+
+  script.get(awaited) else Pose {}
+}
 
 spec fn overpulls(rig: Rig, index: Int, gesture: Gesture, limb: Limb, wanted: Lift) -> Bool {
   0 <= index < rig.cords.size
@@ -30,11 +36,19 @@ spec fn overpulls(rig: Rig, index: Int, gesture: Gesture, limb: Limb, wanted: Li
     and rig.demand(rig.cords[index], gesture) > wanted
 }
 
+// Positions that only go up, so that none comes twice.
+spec fn is_ascending(positions: [Size]) -> Bool {
+  every later in 0..positions.size {
+    every earlier in 0..later { positions[earlier] < positions[later] }
+  }
+}
+
 fn find_culprits(rig: Rig, gesture: Gesture, limb: Limb, wanted: Lift) -> List<Size> {
   claim every index: Size {
     result.has(index) == overpulls(rig, index, gesture, limb, wanted)
   }
 
+  claim is_ascending(result)
   claim result.is_empty() == (rig.lift(limb, gesture) <= wanted)
 
   var culprits = List<Size>()
@@ -45,18 +59,26 @@ fn find_culprits(rig: Rig, gesture: Gesture, limb: Limb, wanted: Lift) -> List<S
   culprits
 }
 
-// A twitch gives the true heights, and blames at least one string: just those that pulled too far.
+// A twitch gives the true heights, and blames at least one string: just those that pulled too far,
+// and each of them once.
 spec fn is_traced(twitch: Twitch, rig: Rig, gesture: Gesture, wanted: Pose) -> Bool {
   twitch.lift == rig.lift(twitch.limb, gesture)
     and twitch.wanted == wanted.lift(twitch.limb)
     and twitch.lift > twitch.wanted
     and not twitch.culprits.is_empty()
+    and is_ascending(twitch.culprits)
     and every index: Size {
       twitch.culprits.has(index) == overpulls(rig, index, gesture, twitch.limb, twitch.wanted)
     }
 }
 
+// The limbs that a gesture raises higher than they're wanted.
+spec fn too_high(rig: Rig, gesture: Gesture, wanted: Pose) -> [Limb] {
+  Limb.all.filter(limb => rig.lift(limb, gesture) > wanted.lift(limb))
+}
+
 fn find_twitches(rig: Rig, gesture: Gesture, wanted: Pose) -> List<Twitch> {
+  claim result.map(twitch => twitch.limb) == too_high(rig, gesture, wanted)
   claim every twitch in result { is_traced(twitch, rig, gesture, wanted) }
   claim every limb: Limb {
     rig.lift(limb, gesture) <= wanted.lift(limb) or result.any(twitch => twitch.limb == limb)
@@ -67,6 +89,9 @@ fn find_twitches(rig: Rig, gesture: Gesture, wanted: Pose) -> List<Twitch> {
     invariant every seen in Limb.all[..at] {
       rig.lift(seen, gesture) <= wanted.lift(seen) or twitches.any(twitch => twitch.limb == seen)
     }
+
+    invariant twitches.map(twitch => twitch.limb)
+      == Limb.all[..at].filter(seen => rig.lift(seen, gesture) > wanted.lift(seen))
 
     culprits = find_culprits(rig, gesture, limb, wanted.lift(limb))
     if culprits.is_empty() { continue }
@@ -92,6 +117,13 @@ fn judge(rig: Rig, gesture: Gesture, script: [Pose], awaited: Size) -> Verdict {
   claim every limb: Limb {
     result.pose.lift(limb) <= (script.get(awaited)?.lift(limb) else 0)
       or result.twitches.any(twitch => twitch.limb == limb)
+  }
+
+  // Just those limbs are reported, and none of them twice.
+  claim result.twitches.map(twitch => twitch.limb)
+    == too_high(rig, gesture, wanted_at(script, awaited))
+  claim every later in 0..result.twitches.size {
+    every earlier in 0..later { result.twitches[earlier].limb != result.twitches[later].limb }
   }
 
   // A beat that's called clean showed the audience just what the script says.

@@ -36,6 +36,13 @@ test "every string that pulls too far is blamed, and one that stays within bound
     == [Twitch { limb: :queen_head, lift: 3, wanted: 1, culprits: [0, 2] }]
 }
 
+test "a limb twitches once on a beat, however many strings pull it, and again on the next" {
+  cords = [to_queen, Cord { ..to_queen, eyelet: 1 }, Cord { ..to_dragon, eyelet: 2 }]
+  rig = rig_of([1, 1, 1], cords)
+  expect review(rig, shrugs([2]), [nod], 3).twitches == 2
+  expect review(rig, shrugs([2, 2, 1, 1]), [nod], 3).twitches == 5
+}
+
 test "coins go to the whole script, then to no twitches, then to few strings" {
   lean = rig_of([1, 1], [to_queen])
   twitchy = rig_of([1, 1], [to_queen, to_dragon])
