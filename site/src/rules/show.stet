@@ -141,6 +141,32 @@ fn judge(rig: Rig, gesture: Gesture, script: [Pose], awaited: Size) -> Verdict {
   }
 }
 
+// These three give a show's totals from the limbs' heights alone. They're the measure of the code
+// here, so they mustn't call it.
+spec fn plays(rig: Rig, gesture: Gesture, line: Pose) -> Bool {
+  every limb: Limb {
+    line.lift(limb) == 0 or rig.lift(limb, gesture) == line.lift(limb)
+  }
+}
+
+spec fn lines_played(rig: Rig, gestures: [Gesture], script: [Pose]) -> Int {
+  claim 0 <= result <= min(gestures.size, script.size)
+
+  gesture = gestures.last() else return 0
+  next = lines_played(rig, gestures[..gestures.size - 1], script)
+  if next < script.size and plays(rig, gesture, script[next]) { next + 1 } else { next }
+}
+
+spec fn twitches_made(rig: Rig, gestures: [Gesture], script: [Pose]) -> Int {
+  claim result >= 0
+
+  gesture = gestures.last() else return 0
+  earlier = gestures[..gestures.size - 1]
+  next = lines_played(rig, earlier, script)
+  wanted = if next < script.size { script[next] } else { Pose {} }
+  twitches_made(rig, earlier, script) + too_high(rig, gesture, wanted).size
+}
+
 // Gives a verdict on each gesture.
 pub fn run(rig: Rig, gestures: [Gesture], script: [Pose]) -> List<Verdict> {
   claim result.size == gestures.size
@@ -159,10 +185,15 @@ pub fn run(rig: Rig, gestures: [Gesture], script: [Pose]) -> List<Verdict> {
   }
 
   claim credits(result) <= script.size
+  claim credits(result) == lines_played(rig, gestures, script)
+  claim result.sum(verdict => verdict.twitches.size) == twitches_made(rig, gestures, script)
 
   var verdicts = List<Verdict>(), awaited: Size = 0
   for at, gesture in gestures {
     invariant verdicts.size == at and awaited == credits(verdicts) and awaited <= script.size
+    invariant awaited == lines_played(rig, gestures[..at], script)
+    invariant verdicts.sum(verdict => verdict.twitches.size)
+      == twitches_made(rig, gestures[..at], script)
 
     verdict = judge(rig, gesture, script, awaited)
     if verdict.is_credited { awaited += 1 }
@@ -180,6 +211,14 @@ pub type Coins = Int where 0 <= it <= 3
 pub data Review { lines: Size, credited: Size, twitches: Int, cords: Size, par: Size }
 
 pub fn review(rig: Rig, gestures: [Gesture], script: [Pose], par: Size) -> Review {
+  claim result.lines == script.size and result.cords == rig.cords.size and result.par == par
+  claim result.credited == lines_played(rig, gestures, script)
+  claim result.twitches == twitches_made(rig, gestures, script)
+
+  spec is_whole = lines_played(rig, gestures, script) == script.size
+  spec is_clean = is_whole and twitches_made(rig, gestures, script) == 0
+  claim result.coins() == Int(is_whole) + Int(is_clean) + Int(is_clean and rig.cords.size <= par)
+
   verdicts = run(rig, gestures, script)
   Review {
     lines: script.size,
