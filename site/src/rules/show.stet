@@ -3,6 +3,8 @@ import ./body { Gesture }
 import ./cast { Lift, Limb, Pose }
 import ./rig { Rig }
 
+part fair_pay
+
 // A limb that went higher than the script wanted. `culprits` are the strings that pulled it too
 // far, by their positions in the rig. Mending only the strongest would leave the others to take
 // over.
@@ -211,6 +213,7 @@ pub type Coins = Int where 0 <= it <= 3
 pub data Review { lines: Size, credited: Size, twitches: Int, cords: Size, par: Size }
 
 pub fn review(rig: Rig, gestures: [Gesture], script: [Pose], par: Size) -> Review {
+  claim never panics
   claim result.lines == script.size and result.cords == rig.cords.size and result.par == par
   claim result.credited == lines_played(rig, gestures, script)
   claim result.twitches == twitches_made(rig, gestures, script)
