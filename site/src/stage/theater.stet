@@ -10,7 +10,7 @@ import ./rigging { Rigging }
 import ./scenery { Backdrop, Proscenium, Street }
 import ./tying { LooseEnd, Pegs }
 
-var now = Figure {}
+var now = Figure.at_rest()
 
 live goal = Figure.holding(workshop.act.rig, performance.gesture)
 
