@@ -1,7 +1,9 @@
+import json
 import test_tabs { css, open_tab, wait }
 
 import ./player {
   open_scene, perform, press_square, purse, row_of, solve_first_scene, start_a_quiet_show, strings,
+  tie,
 }
 import ./rules/helpers { solution_to }
 
@@ -67,8 +69,9 @@ test "two tabs share their work, and neither can undo the other's" {
 
 test "a saved act that doesn't fit its scene, or can't be read, gives way to a fresh one" {
   tab = open_tab("/")
-  misfit =
-    json.encode(Progress { acts: Map.of([6], position => ("good-morning", solution_to(position))) })
+  var strayed = Progress()
+  strayed.keep_act("good-morning", solution_to(6))
+  misfit = json.encode(strayed)
   tab.store(
     :local,
     "theater-in-a-coat",
@@ -82,5 +85,50 @@ test "the game goes on when there's no room to save" {
   tab = open_tab("/")
   tab.set_storage_full(true)
   solve_first_scene(tab)
-  expect perform(tab) == 3
+  expect perform(tab) == 3 and purse(tab, "good-morning") == 3
+}
+
+// This is written out, so that a change to the types can't change it too.
+const earlier_visit = `{"acts":{"good-morning":{"rig":{"eyelets":[1,1,1],"cords":[{"anchor":"hat","eyelet":2,"limb":"queen_hand","slack":1}]},"beats":[{"id":0,"gesture":{"shrug":0,"tip":3,"kick":0,"stomp":0}}]}},"coins":{"good-morning":2,"serenade":1}}`
+
+test "what an earlier visit saved is read, and a worse show takes nothing from it" {
+  tab = open_tab("/?scene=good-morning")
+  tab.store(:local, "theater-in-a-coat", earlier_visit)
+  tab.reload()
+  expect strings(tab) == ["Queen's hand from the hat"] and row_of(tab, "tip") == "L"
+  expect perform(tab) == 0
+  tab.reload()
+  expect purse(tab, "good-morning") == 2 and purse(tab, "serenade") == 1
+}
+
+test "a better show raises a scene's coins, and they're never added up" {
+  set_time_limit(120s)
+  tab = open_tab("/?scene=good-morning")
+  solve_first_scene(tab)
+  tie(tab, "hat", "queen's head")
+  expect perform(tab) == 1 and purse(tab, "good-morning") == 1
+  tab.click("Back to the strings")
+  expect perform(tab) == 1 and purse(tab, "good-morning") == 1
+  tab.click("Back to the strings")
+  tab.click("Anchor of string 3, Queen's head")
+  tab.click("Shrug: right elbow")
+  expect perform(tab) == 2 and purse(tab, "good-morning") == 2
+  tab.click("Back to the strings")
+  tab.click("Undo")
+  expect perform(tab) == 1 and purse(tab, "good-morning") == 2
+}
+
+test "shows that run in two tabs at once both keep their coins" {
+  set_time_limit(120s)
+  (one, other) = (open_tab("/?scene=good-morning"), open_tab("/?scene=sleeping-dragons"))
+  solve_first_scene(one)
+  other.click("Slack 2 for string 2, Dragon's head")
+  start_a_quiet_show(one)
+  wait(each(100ms, 3s))
+  start_a_quiet_show(other)
+  wait(15s)
+  for tab in [one, other] {
+    expect tab.count(css(".review .coin.won")) == 3
+    expect purse(tab, "good-morning") == 3 and purse(tab, "sleeping-dragons") == 3
+  }
 }

@@ -1,0 +1,46 @@
+// A player's career so far: the act for each scene, and the most coins that it has earned.
+import json { Json }
+
+import ./act { Act }
+import ./scene { Scene }
+import ./show { Coins }
+
+// Both maps go by the scene's id.
+pub type Progress { acts: Map<Text, Act> = Map(), coins: Map<Text, Coins> = Map() }
+  // A scene keeps its best result, whatever is done afterward.
+  claim every method {
+    every id: Text { @coins_for(id) >= old @coins_for(id) }
+  }
+
+pub Progress is Json
+
+pub fn Progress.new() -> Progress {
+  claim result.acts.is_empty() and every id: Text { result.coins_for(id) == 0 }
+
+  Progress {}
+}
+
+// A saved act that doesn't fit its scene gives way to a fresh one.
+pub fn Progress.act_for(self, wanted: Scene) -> Act {
+  claim wanted.allows(result) or result == wanted.first_act()
+  claim if @acts.get(wanted.id) is some(kept) and wanted.allows(kept) { result == kept }
+
+  if @acts.get(wanted.id) is some(kept) and wanted.allows(kept) { return kept }
+  wanted.first_act()
+}
+
+pub fn Progress.keep_act(edit self, id: Str, changed: Act) {
+  claim @acts.get(id) == changed and identical(@coins, old @coins)
+  claim every other: Text { other == id or @acts.get(other) == (old @acts).get(other) }
+
+  @acts[id] = changed
+}
+
+pub fn Progress.coins_for(self, id: Str) -> Coins { @coins.get(id) else 0 }
+
+pub fn Progress.earn(edit self, id: Str, coins: Coins) {
+  claim @coins_for(id) == max(old @coins_for(id), coins) and identical(@acts, old @acts)
+  claim every other: Text { other == id or @coins_for(other) == old @coins_for(other) }
+
+  @coins[id] = max(coins, @coins_for(id))
+}
