@@ -13,8 +13,22 @@ import ./panels/strings { Strings }
 import ./panels/toolbar { Toolbar }
 import ./performance
 import ./playbill { Playbill }
+import ./progress
+import ./rules/career { Progress }
+import ./sound
 import ./stage/theater { Theater }
 import ./workshop
+
+// Whichever handler, action or task is running, coins are only earned once each beat of the act has
+// been played to its end, and never in free play.
+claim before progress.earn(scene, act) {
+  not scene.is_free_play
+    and every beat in 0..act.beats.size { performance.play_beat(beat) returned _ }
+}
+
+// There's no other way to earn them, or to save.
+claim never uses Progress.earn except [progress.earn]
+claim never uses Storage.set except [progress.earn, progress.save_act, sound.toggle]
 
 view Page() {
   <div class="page dark" on.keydown={commands.hear(event)}>

@@ -1,6 +1,8 @@
 // Plays the act from curtain to curtain. It only presents the verdicts that the rules have given.
 import ./progress
+import ./rules/act { Act }
 import ./rules/body { Gesture }
+import ./rules/scene { Scene }
 import ./rules/show { Review }
 import ./sound
 import ./workshop
@@ -31,6 +33,7 @@ pub live credited = show.credits(
 action perform() {
   skip if running
 
+  (scene, act) = (workshop.scene, workshop.act)
   (@phase, @beats_played, @review) = (:curtain_down, 0, none)
   workshop.rehearse(0)
   Window.scroll_into_view("theater")
@@ -38,17 +41,15 @@ action perform() {
   await sleep(900ms)
   @phase = :resting
   await sleep(800ms)
-  for beat in 0..workshop.act.beats.size { await play_beat(beat) }
+  for beat in 0..act.beats.size { await play_beat(beat) }
   @phase = :curtain_down
   await sleep(800ms)
   @phase = :rehearsing
-  if not workshop.scene.is_free_play { pass_the_hat() }
+  if not scene.is_free_play { pass_the_hat(scene, act) }
 }
 
-fn pass_the_hat() {
-  (act, scene) = (workshop.act, workshop.scene)
-  outcome = show.review(act.rig, act.gestures(), scene.script(), scene.par)
-  progress.earn(scene.id, outcome.coins())
+fn pass_the_hat(scene: Scene, act: Act) {
+  outcome = progress.earn(scene, act)
   sound.clink(outcome.coins())
   @review = outcome
 }

@@ -1,6 +1,6 @@
 import test_tabs { css, open_tab, wait }
 
-import ./player { perform, press_square, solve_first_scene, start_a_quiet_show, tie }
+import ./player { perform, press_square, purse, solve_first_scene, start_a_quiet_show, tie }
 
 with test_tabs
 
@@ -42,20 +42,40 @@ test "a twitch costs two coins, and a spare string costs one" {
   expect tab.is_visible("See what went wrong in beat 2")
 }
 
-test "a show that's stopped, or whose act is changed, gets no review" {
+test "a show that's stopped, or whose act is changed, gets no review and no coins" {
+  set_time_limit(120s)
   tab = open_tab("/")
   solve_first_scene(tab)
   start_a_quiet_show(tab)
   wait(each(500ms, 6s, 10500ms))
-  match each(0..4) {
+  match each(0..7) {
     0 => tab.click("Stop")
     1 => tab.click("Rehearse beat 1")
     2 => tab.click("Cut string 2, Queen's hand")
+    3 => tab.click("Undo")
+    4 => tab.reload()
+    5 => open_tab("/").click("Add a beat")
     else => tab.click("Add a beat")
   }
 
   wait(20s)
   expect tab.is_visible("Perform") and tab.count(css(".review, .curtains.closed")) == 0
+  expect purse(tab, "good-morning") == 0
+}
+
+test "a show that's stopped and begun again has to be played from the start" {
+  tab = open_tab("/")
+  solve_first_scene(tab)
+  start_a_quiet_show(tab)
+  wait(8s)
+  tab.click("Stop")
+  tab.click("Perform")
+
+  // Three beats and the curtains take 10.9 seconds.
+  wait(10500ms)
+  expect purse(tab, "good-morning") == 0 and tab.count(css(".review")) == 0
+  wait(1s)
+  expect purse(tab, "good-morning") == 3 and tab.count(css(".review")) == 1
 }
 
 test "the music stays off once it's been turned off" {

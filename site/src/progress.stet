@@ -4,7 +4,7 @@ import storage
 import ./rules/act { Act }
 import ./rules/career { Progress }
 import ./rules/scene { Scene }
-import ./rules/show { Coins }
+import ./rules/show { Coins, Review }
 
 // How many times another tab has saved.
 pub var outside_changes = 0
@@ -17,4 +17,6 @@ pub fn save_act(id: Text, changed: Act) { @saved.change(it => it.keep_act(id, ch
 
 pub fn coins_for(id: Str) -> Coins { @saved.value.coins_for(id) }
 
-pub fn earn(id: Text, coins: Coins) { @saved.change(it => it.earn(id, coins)) }
+pub fn earn(played: Scene, performed: Act) -> Review {
+  @saved.change(it => it.earn(played, performed))
+}

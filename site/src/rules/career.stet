@@ -3,7 +3,7 @@ import json { Json }
 
 import ./act { Act }
 import ./scene { Scene }
-import ./show { Coins }
+import ./show { Coins, Review }
 
 // Both maps go by the scene's id.
 pub type Progress { acts: Map<Text, Act> = Map(), coins: Map<Text, Coins> = Map() }
@@ -11,6 +11,7 @@ pub type Progress { acts: Map<Text, Act> = Map(), coins: Map<Text, Coins> = Map(
   claim every method {
     every id: Text { @coins_for(id) >= old @coins_for(id) }
   }
+  claim every method except [earn] { identical(@coins, old @coins) }
 
 pub Progress is Json
 
@@ -30,7 +31,7 @@ pub fn Progress.act_for(self, wanted: Scene) -> Act {
 }
 
 pub fn Progress.keep_act(edit self, id: Str, changed: Act) {
-  claim @acts.get(id) == changed and identical(@coins, old @coins)
+  claim @acts.get(id) == changed
   claim every other: Text { other == id or @acts.get(other) == (old @acts).get(other) }
 
   @acts[id] = changed
@@ -38,9 +39,18 @@ pub fn Progress.keep_act(edit self, id: Str, changed: Act) {
 
 pub fn Progress.coins_for(self, id: Str) -> Coins { @coins.get(id) else 0 }
 
-pub fn Progress.earn(edit self, id: Str, coins: Coins) {
-  claim @coins_for(id) == max(old @coins_for(id), coins) and identical(@acts, old @acts)
-  claim every other: Text { other == id or @coins_for(other) == old @coins_for(other) }
+// This takes the act and not a number of coins, so that no caller can pay more than the act is
+// worth.
+pub fn Progress.earn(edit self, played: Scene, performed: Act) -> Review {
+  claim result == show.review(performed.rig, performed.gestures(), played.script(), played.par)
+  claim @coins_for(played.id) == max(old @coins_for(played.id), result.coins())
+  claim every other: Text {
+    other == played.id or @coins_for(other) == old @coins_for(other)
+  }
 
-  @coins[id] = max(coins, @coins_for(id))
+  claim identical(@acts, old @acts)
+
+  outcome = show.review(performed.rig, performed.gestures(), played.script(), played.par)
+  @coins[played.id] = max(outcome.coins(), @coins_for(played.id))
+  outcome
 }
