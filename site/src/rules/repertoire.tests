@@ -1,5 +1,6 @@
 import ./act { Act }
-import ./helpers { solution_to }
+import ./free_play
+import ./helpers { rig_of, solution_to }
 import ./show
 
 fn coins(scene: Scene, act: Act) -> Int {
@@ -25,6 +26,24 @@ test "an act from another scene isn't allowed" {
   expect not good_morning.allows(solution_to(1))
   expect not sleeping_dragons.allows(solution_to(0))
   expect not serenade.allows(solution_to(4))
+}
+
+test "an act is refused for any one thing that its scene lacks" {
+  fair = solution_to(0)
+  (cords, beats) = (fair.rig.cords, fair.beats)
+  expect good_morning.allows(fair)
+  expect not good_morning.allows(Act { rig: rig_of([1, 1, 2], cords), beats })
+  expect not good_morning.allows(Act { rig: rig_of([1, 1, 1, 1], cords), beats })
+  expect not good_morning.allows(Act { ..fair, beats: [beats[0], beats[0]] })
+  for stray in [Cord { ..cords[0], anchor: :left_knee }, Cord { ..cords[0], limb: :moon }] {
+    expect not good_morning.allows(Act { rig: rig_of([1, 1, 1], [stray]), beats })
+  }
+}
+
+test "each scene has its own id, under which its coins are kept, and no challenge can take it" {
+  ids = scenes.map(scene => scene.id) + [free_play.blank.id]
+  expect Set.of(ids).size == ids.size
+  expect ids.all(id => free_play.read_challenge(id) is none)
 }
 
 test "an act has from one to eight beats, each with its own id" {

@@ -24,7 +24,11 @@ pub data Scene {
   first_gestures: List<Gesture> = [],
 }
 
-pub fn Scene.script(self) -> List<Pose> { @lines.map(line => line.pose) }
+pub fn Scene.script(self) -> List<Pose> {
+  claim result.size == @lines.size and every at, line in @lines { result[at] == line.pose }
+
+  @lines.map(line => line.pose)
+}
 
 pub fn Scene.anchors(self) -> List<Anchor> {
   Anchor.all.filter(anchor => @movements.has(anchor.movement))
@@ -49,6 +53,12 @@ pub fn Scene.first_act(self) -> Act {
 
 // Whether an act uses only what this scene provides. A saved one might not.
 pub fn Scene.allows(self, candidate: Act) -> Bool {
+  // No act gets leverage or a movement that its scene lacks, so par is judged on equal terms.
+  claim if result {
+    candidate.rig.eyelets == @eyelets
+      and every cord in candidate.rig.cords { @movements.has(cord.anchor.movement) }
+  }
+
   candidate.rig.eyelets == @eyelets
     and candidate.has_distinct_ids()
     and candidate.rig.cords.all(cord => @anchors().has(cord.anchor) and @limbs().has(cord.limb))

@@ -55,6 +55,23 @@ pub fn Draft.ends_at(self, peg: Peg) -> Bool {
 
 // The string, once it has both its ends and there's an eyelet for it.
 pub fn Draft.finished(self, rigged: Rig) -> Cord? {
+  claim (result is not none)
+    == (@anchor is not none
+      and @limb is not none
+      and (@eyelet is not none or not rigged.free_eyelets().is_empty()))
+  claim if result is some(cord) {
+    @anchor == cord.anchor and @limb == cord.limb and cord.slack == 0
+  }
+
+  claim if result is some(cord) and @eyelet is some(chosen) { cord.eyelet == chosen }
+
+  // A player who chooses no eyelet isn't given a taken one, or more leverage than is needed.
+  claim if result is some(cord) and @eyelet is none {
+    rigged.free_eyelets().has(cord.eyelet) and every free in rigged.free_eyelets() {
+      rigged.eyelets[cord.eyelet] <= rigged.eyelets[free]
+    }
+  }
+
   limb = try @limb
   Cord { anchor: try @anchor, limb, eyelet: @eyelet else try plainest_eyelet(rigged, limb) }
 }
