@@ -1,0 +1,150 @@
+// Reads a whole show back from the page, and compares it with a plain model of README.md's rules.
+// No claim covers the code between the rules and the screen. The model calls none of the rules.
+import json
+import random
+import test_tabs { BrowserTab, css, open_tab }
+
+import ./player { perform, purse }
+import ./rules/act { Act, Beat }
+import ./rules/body { Anchor, Gesture, Pull }
+import ./rules/career { Progress }
+import ./rules/cast { Limb, Pose }
+import ./rules/helpers { rig_of, solution_to }
+import ./rules/repertoire { scenes }
+import ./rules/rig { Cord, Slack }
+
+with test_tabs
+
+// In the fifth scene, two strings already share a limb, and the spare eyelet has the most leverage.
+const position = 4
+const referee = scenes[position]
+
+// An act that's made at random seldom plays a line, so these spoil one that's faultless.
+
+type Slip =
+  | spare_string(Int, Int, Slack)
+  | slack(Int, Slack)
+  | swap(Int, Int)
+  | extra_beat(Int, Pull, Pull)
+
+fn draw_slip(edit dice: random.Rng) -> Slip {
+  match dice.below(4) {
+    0 => :spare_string(dice.below(3), dice.below(3), Slack(dice.below(3)))
+    1 => :slack(dice.below(4), Slack(dice.below(3)))
+    2 => :swap(dice.below(5), dice.below(5))
+    else => :extra_beat(dice.below(6), Pull(dice.below(4)), Pull(dice.below(4)))
+  }
+}
+
+fn spoiled_by(slips: [Slip]) -> Act {
+  var cords = copy solution_to(position).rig.cords, beats = copy solution_to(position).beats
+  for slip in slips {
+    match slip {
+      :spare_string(anchor, limb, slack) => {
+        cords.truncate(4)
+        cords.push(Cord {
+          anchor: referee.anchors()[anchor],
+          eyelet: 4,
+          limb: referee.limbs()[limb],
+          slack,
+        })
+      }
+      :slack(cord, slack) => cords[cord].slack = slack
+      :swap(one, other) => beats.swap(one, other)
+      :extra_beat(at, shrug, stomp) =>
+        beats.insert(at, Beat { id: beats.size, gesture: Gesture { shrug, stomp } })
+    }
+  }
+
+  Act { rig: rig_of(referee.eyelets, cords), beats }
+}
+
+// What the notes should say of one beat, and the limbs of the strings that are traced in red.
+data Told { complaints: List<Text> = [], traces: List<Text> = [], blamed: List<Size> = [] }
+
+fn pull_on(cord: Cord, gesture: Gesture) -> Int {
+  if cord.anchor == :right_knee { gesture.stomp } else { gesture.shrug }
+}
+
+fn demand_of(cord: Cord, gesture: Gesture) -> Int {
+  ((pull_on(cord, gesture) - cord.slack) * referee.eyelets[cord.eyelet]).clamp(0, 3)
+}
+
+fn height(cords: [Cord], limb: Limb, gesture: Gesture) -> Int {
+  cords.filter(cord => cord.limb == limb).map(cord => demand_of(cord, gesture)).max() else 0
+}
+
+fn tell(cords: [Cord], gesture: Gesture, line: Pose) -> Told {
+  var told = Told {}
+  for limb in Limb.all {
+    (lift, wanted) = (height(cords, limb, gesture), line.lift(limb))
+    if lift <= wanted { continue }
+    should = if wanted == 0 { "be still" } else { "stop at {wanted}" }
+    told.complaints.push("{limb.label} twitches to {lift}, and should {should}.")
+    for index, cord in cords {
+      if cord.limb != limb or demand_of(cord, gesture) <= wanted { continue }
+      size = ["still", "small", "medium", "large"][pull_on(cord, gesture)]
+      movement = if cord.anchor == :right_knee { "stomp" } else { "shrug" }
+      eyelet = "eyelet {cord.eyelet + 1} (×{referee.eyelets[cord.eyelet]})"
+      told.traces.push(
+        "lift {demand_of(cord, gesture)} ← {eyelet} ← slack {cord.slack} ← {cord.anchor.label} ← {size} {movement}"
+      )
+      told.blamed.push(index)
+    }
+  }
+
+  told
+}
+
+fn is_traced_in_red(tab: BrowserTab, index: Size) -> Bool {
+  line = tab.attribute(css(".cord:nth-child({index + 1} of .cord) .thread"), "d") else return false
+  tab.count(css(".blame[d=\"{line}\"]")) == 1
+}
+
+// Rehearses each beat and then performs, and returns the coins.
+fn read_back(played: Act) -> Int {
+  var kept = Progress()
+  kept.keep_act(referee.id, played)
+  tab = open_tab("/?scene={referee.id}")
+  tab.store(:local, "theater-in-a-coat", json.encode(kept))
+  tab.reload()
+
+  cords = played.rig.cords
+  var credited = 0, twitches = 0
+  for at, beat in played.beats {
+    line = referee.lines.get(credited)?.pose else Pose {}
+    told = tell(cords, beat.gesture, line)
+    tab.click("Rehearse beat {at + 1}")
+    expect tab.texts(css(".twitch strong")) == told.complaints
+    expect tab.texts(css(".trace")) == told.traces
+    expect tab.count(css(".blame")) == told.blamed.size
+    expect told.blamed.all(index => is_traced_in_red(tab, index))
+
+    is_struck = Limb.all.all(
+      limb => line.lift(limb) == 0 or line.lift(limb) == height(cords, limb, beat.gesture)
+    )
+    if credited < 5 and is_struck { credited += 1 }
+    twitches += told.complaints.size
+  }
+
+  expect tab.count(css(".credited")) == credited
+  coins = if credited < 5 { 0 } else if twitches > 0 { 1 } else if cords.size > 4 { 2 } else { 3 }
+  expect perform(tab) == coins and purse(tab, referee.id) == coins
+  expect tab.texts(css(".review .aside"))
+    == ["{credited} of 5 played", twitches.with_noun("twitch", "twitches"), "{cords.size} tied"]
+  coins
+}
+
+// A show takes a second or two to read back, so this draws a dozen acts and not the usual hundreds.
+test "the page's traces, credits and coins agree with a plain model" {
+  set_time_limit(120s)
+  var dice = random.new(u64(each(0..12)))
+  _ = read_back(spoiled_by(List.filled_by(3, _ => draw_slip(edit dice))))
+}
+
+test "they agree for each number of coins, and when two strings share the blame" {
+  set_time_limit(120s)
+  (slips, coins): (List<Slip>, Int) =
+    each(([], 3), ([:spare_string(2, 0, 2)], 2), ([:extra_beat(5, 3, 3)], 1), ([:swap(0, 1)], 0))
+  expect read_back(spoiled_by(slips)) == coins
+}
