@@ -42,31 +42,86 @@ The brief left these open:
   doesn't stop the credit, and nor does a pause between lines.
 - One coin is for playing every line, a second for no twitches as well, and a third for also using
   no more strings than the scene's par. A scene keeps its best result.
+- Only a show that's played to its end earns coins, and free play earns none.
+- A scene's par is the fewest strings that play it cleanly. A challenge's is the number that its
+  sender tied, which may be more than it needs.
 
 ## What's proved
 
-For every rig, sequence and script, in `site/src/rules/rig.stet` and `show.stet`:
+**Strings** (`rules/rig.stet`), for every rig and gesture:
 
 - A limb rises if, and only if, one of its own strings is pulled past its slack.
 - Each string demands what the formula above says, and a limb's lift is the greatest of its strings'
-  demands.
+  demands. Strings on other limbs don't affect it.
 - Each string runs through an eyelet that exists, and no two share one.
+- Tying, cutting, or setting a slack or an anchor changes just that. Moving a string to a taken
+  eyelet also moves the string that was there, and no other. No edit changes the rail's leverages.
+
+**Judging** (`rules/show.stet` and `fair_pay.stet`), for every rig, sequence and script:
+
 - A beat is credited just when it strikes the first pose that has no credit. No pose is credited
   twice or out of order.
-- Every limb that goes too high is reported as a twitch, and no other is. A twitch names at least
-  one string, and names just those that pulled too far.
+- Every limb that goes too high on a beat is reported as one twitch, and no other is. A twitch names
+  at least one string, and names just those that pulled too far, once each.
 - A credited beat with no twitches shows exactly the scripted pose.
-- The coins follow from a show's totals as described. Adding up those totals is only tested.
+- A review's totals and coins follow from the rig, the gestures and the script, as described above.
+- There's a coin if, and only if, each line is played by a beat of its own, in order. There's no
+  second unless each line was shown exactly. Showing just the script, with any pauses and within
+  par, earns all three.
+
+**Keeping coins** (`rules/career.stet` and `app.stet`):
+
+- A show sets its scene's coins to the greater of what it had and what the act is worth. No other
+  method of `Progress` changes any coins, and none lowers them.
+- No handler, action or task earns coins in free play, or before the step that plays each of the
+  act's beats has run to its end. Only earning, saving an act and the music switch write to storage.
+  These claims rest on Stet's experimental model of a page.
+
+**The animation** (`stage/figure.stet`), which has its own copy of the rule, in fractions of a notch:
+
+- On any frame, a limb only moves toward the greatest of its strings' demands, and never past it. It
+  doesn't rise unless one of those strings is past its slack.
+- At each whole notch of pull, a string demands just what the rig says. The figure that the
+  animation aims for is the pose that's judged.
+
+**Making an act** (`rules/act.stet`, `scene.stet`, `career.stet` and `stage/draft.stet`):
+
+- Adding or removing a beat leaves the rig and the other beats alone.
+- A saved act is only used if it has its scene's rail, and no string on a movement that the scene
+  lacks.
+- If you choose no eyelet, you get a free one of the least leverage.
+
+## Where the proofs stop
+
+- No claim says what's drawn, that a control makes the right edit, or that the act which earns the
+  coins is the one on the stage.
+- The claims and the code share the tables that say which movement pulls each anchor, and which
+  field holds each pull and lift. Those are only tested.
+- The proofs about coins end at the `Progress` value. Handing it to the browser, in
+  `progress.stet`, is only tested. Coins can still be lost there: if two tabs save within a few
+  milliseconds, if the browser is killed or has no room, or if the saved text has been damaged, in
+  which case the game starts afresh.
+
+## What's checked at run time
+
+- An act has 1 to 8 beats, and an edit names a string and an eyelet that exist.
+- Saved text is checked against the ranges of its numbers and the rule about eyelets as it's read,
+  and a challenge link is checked as it's opened.
 
 ## What's only tested
 
-- Each scene can be won for three coins with the page's own controls. Nothing checks that its par
-  is the fewest strings possible.
+- Each scene can be won for three coins with the page's own controls.
+- Each scene's par is the fewest strings that play it cleanly. `rules/par.tests` searches every rig
+  that has fewer, and tries its search on generated rigs.
 - A link from free play can be won for three coins. One that's been edited by hand may not be.
-- The animation works in fractions of a notch, with its own copy of the rule. Tests check that it
-  waits for slack and comes to rest in the pose that's judged.
-- What the page shows and does: the script, notes, traces and review, tying by pointer and by keys,
-  interrupted shows, undo, saving, two tabs, and fitting a phone.
+- On generated rigs, with leverage and several strings to a limb, the animation has each limb just
+  where the formula puts it on every frame, and comes to rest in the pose that's judged.
+- The page's traces, credits and coins agree with a plain model, for sixteen acts of one scene.
+- A show that's finished does get its coins. One is stopped, and earns nothing, if its act or its
+  scene changes, even from another tab.
+- The eyelet that's chosen for you is the nearest of its kind.
+- The rest of what the page shows and does: the script, notes and review, tying by pointer and by
+  keys, undo, saving, two tabs that perform at once, and fitting a phone.
 
 The music is played in a test, but nothing checks how it sounds.
 
