@@ -74,8 +74,8 @@ The brief left these open:
 - A show sets its scene's coins to the greater of what it had and what the act is worth. No other
   method of `Progress` changes any coins, and none lowers them.
 - No handler, action or task earns coins in free play, or before the step that plays each of the
-  act's beats has run to its end. Only earning, saving an act and the music switch write to storage.
-  These claims rest on Stet's experimental model of a page.
+  act's beats has run to its end. Only earning, saving an act and the music switch can reach
+  `Storage.set`. These claims rest on Stet's experimental model of a page.
 
 **The animation** (`stage/figure.stet`), which has its own copy of the rule, in fractions of a notch:
 
@@ -99,8 +99,8 @@ The brief left these open:
   field holds each pull and lift. Those are only tested.
 - The proofs about coins end at the `Progress` value. Handing it to the browser, in
   `progress.stet`, is only tested. Coins can still be lost there: if two tabs save within a few
-  milliseconds, if the browser is killed or has no room, or if the saved text has been damaged, in
-  which case the game starts afresh.
+  milliseconds, or if the browser is killed or has no room. If any part of the saved text can't be
+  read, the whole game starts afresh.
 
 ## What's checked at run time
 
