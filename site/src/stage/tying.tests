@@ -1,6 +1,6 @@
 import test_tabs { BrowserTab, css, open_tab, wait }
 
-import ../player { strings, tie }
+import ../player { open_scene, row_of, solve_first_scene, strings, tie }
 
 with test_tabs
 
@@ -81,6 +81,27 @@ test "a drag that's dropped on nothing, or escaped, ties nothing" {
 
   tab.pointer_up()
   expect strings(tab) == [first_string] and tab.count(css(".loose-end")) == 0
+}
+
+test "a peg that's held while Back changes the scene ties nothing, and costs nothing" {
+  set_time_limit(120s)
+  tab = open_tab("/")
+  solve_first_scene(tab)
+  tab.click("Rehearse beat 1")
+  open_scene(tab, "stolen-moon")
+  wait(2s)
+
+  // The first scene has no knee and no moon. They're dragged to the queen's hand and to the hat.
+  (held, x, y) = each(("Tie to the left knee", 305.0, 570.0), ("Tie to the moon", 560.0, 136.0))
+  tab.hover(held)
+  tab.pointer_down()
+  tab.back()
+  wait(2s)
+  move_to(tab, 400.0, 400.0)
+  move_to(tab, x, y)
+  tab.pointer_up()
+  expect strings(tab) == [first_string, "Queen's hand from the hat"]
+  expect row_of(tab, "tip") == "-LS" and tab.count(css(".loose-end")) == 0
 }
 
 test "a second press, Escape or a change to the rig lets go of the string" {
