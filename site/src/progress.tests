@@ -69,9 +69,7 @@ test "two tabs share their work, and neither can undo the other's" {
 
 test "a saved act that doesn't fit its scene, or can't be read, gives way to a fresh one" {
   tab = open_tab("/")
-  var strayed = Progress()
-  strayed.keep_act("good-morning", solution_to(6))
-  misfit = json.encode(strayed)
+  misfit = json.fill(`{"acts": {"good-morning": ?}}`, solution_to(6))
   tab.store(
     :local,
     "theater-in-a-coat",

@@ -30,11 +30,13 @@ pub fn Progress.act_for(self, wanted: Scene) -> Act {
   wanted.first_act()
 }
 
-pub fn Progress.keep_act(edit self, id: Str, changed: Act) {
-  claim @acts.get(id) == changed
-  claim every other: Text { other == id or @acts.get(other) == (old @acts).get(other) }
+pub fn Progress.keep_act(edit self, staged: Scene, changed: Act) {
+  // What's saved is what the player gets back, and never a fresh act in its place.
+  claim @act_for(staged) == changed
+  claim @acts.get(staged.id) == changed
+  claim every other: Text { other == staged.id or @acts.get(other) == (old @acts).get(other) }
 
-  @acts[id] = changed
+  @acts[staged.id] = changed
 }
 
 pub fn Progress.coins_for(self, id: Str) -> Coins { @coins.get(id) else 0 }
