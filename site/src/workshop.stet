@@ -96,7 +96,10 @@ pub fn move_beat(move: sortable.Move<Int>) {
 
 pub fn spotlight(cord: Size?) { @spotlit = cord }
 
-pub fn tie(cord: Cord) { change(it => _ = it.rig.tie(cord)) }
+pub fn tie(cord: Cord) {
+  change(it => if not it.rig.tie(cord) { panic("only free eyelets are offered") })
+}
+
 pub fn set_slack(cord: Size, slack: Slack) { change(it => it.rig.set_slack(cord, slack)) }
 pub fn set_anchor(cord: Size, anchor: Anchor) { change(it => it.rig.set_anchor(cord, anchor)) }
 pub fn reroute(cord: Size, eyelet: Size) { change(it => it.rig.reroute(cord, eyelet)) }

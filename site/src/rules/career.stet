@@ -31,10 +31,14 @@ pub fn Progress.act_for(self, wanted: Scene) -> Act {
 }
 
 pub fn Progress.keep_act(edit self, staged: Scene, changed: Act) {
+  require staged.allows(changed)
+
   // What's saved is what the player gets back, and never a fresh act in its place.
   claim @act_for(staged) == changed
   claim @acts.get(staged.id) == changed
-  claim every other: Text { other == staged.id or @acts.get(other) == (old @acts).get(other) }
+  claim every other: Text {
+    other == staged.id or @acts.get(other) == (old @acts).get(other)
+  }
 
   @acts[staged.id] = changed
 }

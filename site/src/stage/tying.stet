@@ -50,6 +50,8 @@ fn take_to(peg: Peg) {
     return
   }
 
+  // A drag begins a moment after its press, and the scene or the rig may have changed in between.
+  if not @pegs.has(peg) { return }
   @draft.add(peg)
   workshop.tie(@draft.finished(workshop.act.rig) else return)
   let_go()
