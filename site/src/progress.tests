@@ -67,6 +67,23 @@ test "two tabs share their work, and neither can undo the other's" {
   expect one.is_disabled("Undo")
 }
 
+test "a tab that missed another's save catches up, and doesn't write over it" {
+  tab = open_tab("/?scene=good-morning")
+  for square in ["tip-1", "tip-2"] { press_square(tab, square) }
+  tab.click("Undo")
+
+  other = open_tab("/?scene=good-morning", browser: "other")
+  solve_first_scene(other)
+  tab.store(:local, "theater-in-a-coat", other.stored(:local, "theater-in-a-coat"), is_heard: false)
+  tab.click(each("Add a beat", "Cut string 1, Queen's head", "Undo", "Redo"))
+  expect row_of(tab, "tip") == "-LS" and strings(tab).size == 2
+  expect tab.is_disabled("Undo") and tab.is_disabled("Redo")
+  expect tab.is_visible("This scene had been changed in another tab. Here it is as it stands.")
+  press_square(tab, "tip-1")
+  tab.reload()
+  expect row_of(tab, "tip") == "SLS"
+}
+
 test "a saved act that doesn't fit its scene, or can't be read, gives way to a fresh one" {
   tab = open_tab("/")
   misfit = json.fill(`{"acts": {"good-morning": ?}}`, solution_to(6))
