@@ -37,7 +37,7 @@ fn change(make_change: fn(edit Act)) {
   make_change(edit changed)
   if changed == @act { return }
   @history.record(@act)
-  progress.save_act(@scene, changed)
+  progress.save_act(@scene, @act, changed)
 }
 
 pub live can_undo = @history.can_undo()
@@ -45,12 +45,12 @@ pub live can_redo = @history.can_redo()
 
 pub fn step_back() {
   var earlier = copy @act
-  if @history.undo(edit earlier) { progress.save_act(@scene, earlier) }
+  if @history.undo(edit earlier) { progress.save_act(@scene, @act, earlier) }
 }
 
 pub fn step_forward() {
   var later = copy @act
-  if @history.redo(edit later) { progress.save_act(@scene, later) }
+  if @history.redo(edit later) { progress.save_act(@scene, @act, later) }
 }
 
 pub fn start_over() {

@@ -30,8 +30,12 @@ pub fn Progress.act_for(self, wanted: Scene) -> Act {
   wanted.first_act()
 }
 
-pub fn Progress.keep_act(edit self, staged: Scene, changed: Act) {
+// `seen` is the act that the player made the change to.
+pub fn Progress.keep_act(edit self, staged: Scene, seen: Act, changed: Act) {
   require staged.allows(changed)
+
+  // Nobody replaces an act that they haven't seen.
+  claim if old @act_for(staged) != seen { identical(self, old self) }
 
   // What's saved is what the player gets back, and never a fresh act in its place.
   claim @act_for(staged) == changed
