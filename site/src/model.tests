@@ -104,7 +104,7 @@ fn is_traced_in_red(tab: BrowserTab, index: Size) -> Bool {
 // Rehearses each beat and then performs, and returns the coins.
 fn read_back(played: Act) -> Int {
   var kept = Progress()
-  kept.keep_act(referee, referee.first_act(), played)
+  expect kept.keep_act(referee, referee.first_act(), played)
   tab = open_tab("/?scene={referee.id}")
   tab.store(:local, "theater-in-a-coat", json.encode(kept))
   tab.reload()

@@ -13,7 +13,7 @@ live saved = storage.slot("theater-in-a-coat", Progress(), on.outside_change: @o
 
 pub fn act_for(wanted: Scene) -> Act { @saved.value.act_for(wanted) }
 
-pub fn save_act(staged: Scene, seen: Act, changed: Act) {
+pub fn save_act(staged: Scene, seen: Act, changed: Act) -> Bool {
   // allow(slow-guard): An act has ten strings and eight beats at most.
   @saved.change(it => it.keep_act(staged, seen, changed))
 }

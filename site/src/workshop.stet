@@ -1,6 +1,7 @@
 // The scene that the player is working on, the act so far, and the beat that's being rehearsed.
 import extra/sortable
 import extra/undo
+import widgets/toasts
 
 import ./playbill
 import ./progress
@@ -37,7 +38,13 @@ fn change(make_change: fn(edit Act)) {
   make_change(edit changed)
   if changed == @act { return }
   @history.record(@act)
-  progress.save_act(@scene, @act, changed)
+  save(changed)
+}
+
+fn save(changed: Act) {
+  if not progress.save_act(@scene, @act, changed) {
+    toasts.show("This scene had been changed in another tab. Here it is as it stands.")
+  }
 }
 
 pub live can_undo = @history.can_undo()
@@ -45,12 +52,12 @@ pub live can_redo = @history.can_redo()
 
 pub fn step_back() {
   var earlier = copy @act
-  if @history.undo(edit earlier) { progress.save_act(@scene, @act, earlier) }
+  if @history.undo(edit earlier) { save(earlier) }
 }
 
 pub fn step_forward() {
   var later = copy @act
-  if @history.redo(edit later) { progress.save_act(@scene, @act, later) }
+  if @history.redo(edit later) { save(later) }
 }
 
 pub fn start_over() {

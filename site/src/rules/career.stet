@@ -30,21 +30,23 @@ pub fn Progress.act_for(self, wanted: Scene) -> Act {
   wanted.first_act()
 }
 
-// `seen` is the act that the player made the change to.
-pub fn Progress.keep_act(edit self, staged: Scene, seen: Act, changed: Act) {
+// `seen` is the act that the player made the change to. Returns false if another has taken its place.
+pub fn Progress.keep_act(edit self, staged: Scene, seen: Act, changed: Act) -> Bool {
   require staged.allows(changed)
 
   // Nobody replaces an act that they haven't seen.
-  claim if old @act_for(staged) != seen { identical(self, old self) }
+  claim result == (old @act_for(staged) == seen)
+  claim if not result { identical(self, old self) }
 
   // What's saved is what the player gets back, and never a fresh act in its place.
-  claim @act_for(staged) == changed
-  claim @acts.get(staged.id) == changed
+  claim if result { @act_for(staged) == changed and @acts.get(staged.id) == changed }
   claim every other: Text {
     other == staged.id or @acts.get(other) == (old @acts).get(other)
   }
 
+  if @act_for(staged) != seen { return false }
   @acts[staged.id] = changed
+  true
 }
 
 pub fn Progress.coins_for(self, id: Str) -> Coins { @coins.get(id) else 0 }
