@@ -59,6 +59,22 @@ test "a cut, and starting over, can be undone and redone" {
   expect strings(tab) == ["Queen's hand from the hat"]
 }
 
+test "starting over can be undone after a look at another scene, or work on one in another tab" {
+  tab = open_tab("/")
+  solve_first_scene(tab)
+  tab.click("Start this scene over")
+  if each(true, false) {
+    open_scene(tab, "serenade")
+    tab.back()
+  } else {
+    press_square(open_tab("/?scene=serenade"), "tip-1")
+  }
+
+  expect tab.is_enabled("Undo")
+  tab.click("Undo")
+  expect row_of(tab, "tip") == "-LS" and strings(tab).size == 2
+}
+
 test "two tabs share their work, and neither can undo the other's" {
   (one, other) = (open_tab("/"), open_tab("/"))
   press_square(one, "tip-1")
