@@ -6,10 +6,7 @@ import ./rules/career { Progress }
 import ./rules/scene { Scene }
 import ./rules/show { Coins, Review }
 
-// How many times another tab has saved.
-pub var outside_changes = 0
-
-live saved = storage.slot("theater-in-a-coat", Progress(), on.outside_change: @outside_changes += 1)
+live saved = storage.slot("theater-in-a-coat", Progress())
 
 pub fn act_for(wanted: Scene) -> Act { @saved.value.act_for(wanted) }
 

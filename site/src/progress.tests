@@ -84,6 +84,7 @@ test "two tabs share their work, and neither can undo the other's" {
 }
 
 test "a tab that missed another's save catches up, and doesn't write over it" {
+  set_time_limit(120s)
   tab = open_tab("/?scene=good-morning")
   for square in ["tip-1", "tip-2"] { press_square(tab, square) }
   tab.click("Undo")

@@ -1,6 +1,6 @@
 // The scene that the player is working on, the act so far, and the beat that's being rehearsed.
 import extra/sortable
-import extra/undo
+import extra/undo { History }
 import widgets/toasts
 
 import ./playbill
@@ -19,7 +19,19 @@ pub live scene = if playbill.current.is_free_play {
   playbill.current
 }
 
-var history = undo.History<Act>.new()
+// The steps that this tab has taken in one scene, and the act that they led to.
+data Trail { steps: History<Act>, end: Act }
+
+// These go by the scene's id.
+var trails = Map<Text, Trail>()
+
+// If the act isn't as this tab left it, Undo would erase what was done in another.
+live history = if @trails.get(@scene.id) is some(trail) and trail.end == @act {
+  trail.steps
+} else {
+  History<Act>.new()
+}
+
 var chosen_beat = 0
 
 // The position in the rig of the string that the player is pointing at, in the list or the notes.
@@ -34,42 +46,34 @@ pub live wanted = show.wanted_at(@scene.script(), @verdict.awaited)
 
 // Every change to the act comes through here.
 fn change(make_change: fn(edit Act)) {
-  var changed = copy @act
-  make_change(edit changed)
-  if changed == @act { return }
-  @history.record(@act)
-  save(changed)
-}
-
-fn save(changed: Act) {
-  if not progress.save_act(@scene, @act, changed) {
-    toasts.show("This scene had been changed in another tab. Here it is as it stands.")
-  }
+  revise((edit steps, edit changed) => steps.change(edit changed, make_change))
 }
 
 pub live can_undo = @history.can_undo()
 pub live can_redo = @history.can_redo()
 
 pub fn step_back() {
-  var earlier = copy @act
-  if @history.undo(edit earlier) { save(earlier) }
+  revise((edit steps, edit changed) => steps.undo(edit changed))
 }
 
 pub fn step_forward() {
-  var later = copy @act
-  if @history.redo(edit later) { save(later) }
+  revise((edit steps, edit changed) => steps.redo(edit changed))
+}
+
+fn revise(take_step: fn(edit History<Act>, edit Act)) {
+  var steps = copy @history, changed = copy @act
+  take_step(edit steps, edit changed)
+  if changed == @act { return }
+  if progress.save_act(@scene, @act, changed) {
+    @trails[@scene.id] = Trail { steps, end: changed }
+  } else {
+    toasts.show("This scene had been changed in another tab. Here it is as it stands.")
+  }
 }
 
 pub fn start_over() {
   change(it => it = @scene.first_act())
   rehearse(0)
-}
-
-// Undo mustn't bring one scene's act into another, or erase what was done in another tab.
-task forget_history {
-  restart on @scene.id, progress.outside_changes
-
-  @history.clear()
 }
 
 task arrive_at_a_scene {

@@ -29,6 +29,7 @@ test "each scene has its own Undo, which only another tab's change to that scene
   // A fourth press could bring a square back to where this tab had left it.
   var presses_left = 3
   (tab, other) = (open_tab("/"), open_tab("/"))
+  for it in [tab, other] { it.set_frame_rate(4) }
   for _ in 0..40 {
     edit draft = drafts[shown]
     match dice.below(12) {
