@@ -133,6 +133,18 @@ test "what an earlier visit saved is read, and a worse show takes nothing from i
   expect purse(tab, "good-morning") == 2 and purse(tab, "serenade") == 1
 }
 
+test "an act that can't be read costs no other act, and no coins" {
+  damaged = earlier_visit.replace(`"acts":{`, `"acts":{"serenade":{"rig":"tangled"},`)
+  tab = open_tab("/?scene=good-morning")
+  tab.store(:local, "theater-in-a-coat", damaged)
+  tab.reload()
+  expect strings(tab) == ["Queen's hand from the hat"]
+  press_square(tab, "tip-1", times: 2)
+  tab.reload()
+  expect strings(tab) == ["Queen's hand from the hat"] and row_of(tab, "tip") == "S"
+  expect purse(tab, "good-morning") == 2 and purse(tab, "serenade") == 1
+}
+
 test "a better show raises a scene's coins, and they're never added up" {
   set_time_limit(120s)
   tab = open_tab("/?scene=good-morning")
