@@ -6,7 +6,7 @@ import ./rules/career { Progress }
 import ./rules/scene { Scene }
 import ./rules/show { Coins, Review }
 
-live saved = storage.slot("theater-in-a-coat", Progress())
+live saved = storage.slot("theater-in-a-coat", Progress(), from_text: career.read_progress)
 
 pub fn act_for(wanted: Scene) -> Act { @saved.value.act_for(wanted) }
 

@@ -21,6 +21,8 @@ pub fn Progress.new() -> Progress {
   Progress {}
 }
 
+pub fn read_progress(saved: Str) -> Progress? { json.try_decode<Progress>(saved) }
+
 // A saved act that doesn't fit its scene gives way to a fresh one.
 pub fn Progress.act_for(self, wanted: Scene) -> Act {
   claim wanted.allows(result) or result == wanted.first_act()
@@ -30,7 +32,8 @@ pub fn Progress.act_for(self, wanted: Scene) -> Act {
   wanted.first_act()
 }
 
-// `seen` is the act that the player made the change to. Returns false if another has taken its place.
+// `seen` is the act that the player made the change to. Returns false if another has taken its
+// place.
 pub fn Progress.keep_act(edit self, staged: Scene, seen: Act, changed: Act) -> Bool {
   require staged.allows(changed)
 
@@ -39,7 +42,10 @@ pub fn Progress.keep_act(edit self, staged: Scene, seen: Act, changed: Act) -> B
   claim if not result { identical(self, old self) }
 
   // What's saved is what the player gets back, and never a fresh act in its place.
-  claim if result { @act_for(staged) == changed and @acts.get(staged.id) == changed }
+  claim if result {
+    @act_for(staged) == changed and @acts.get(staged.id) == changed
+  }
+
   claim every other: Text {
     other == staged.id or @acts.get(other) == (old @acts).get(other)
   }

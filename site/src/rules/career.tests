@@ -1,0 +1,37 @@
+import ./helpers { solution_to }
+import ./repertoire { scenes }
+
+// Each of these spoils any act's text, by replacing the one piece with the other.
+table Damage   | sound: Str   | spoiled: Str {
+  unknown_limb | `"limb":"`   | `"limb":"third_`
+  wrong_type   | `"beats":[`  | `"beats":[7,`
+  out_of_range | `"tip":`     | `"tip":9`
+  missing_part | `"rig":`     | `"gear":`
+  off_the_rail | `"eyelet":0` | `"eyelet":10`
+  shared_hole  | `"eyelet":1` | `"eyelet":0`
+}
+
+test "whichever acts and coins are damaged, all the others are read" (
+  entries: [(Damage?, Coins, Bool); 8],
+) {
+  var acts = List<Text>(), purses = List<Text>(), spared = Progress()
+  for position, (damage, coins, are_coins_spoiled) in entries {
+    (id, act) = (scenes[position].id, json.encode(solution_to(position)))
+    if damage is some(kind) {
+      acts.push("\"{id}\":{act.replace(kind.sound, kind.spoiled)}")
+    } else {
+      acts.push("\"{id}\":{act}")
+      spared.acts[id] = solution_to(position)
+    }
+
+    if are_coins_spoiled {
+      purses.push("\"{id}\":{["4", "-1", "null", "[]"][coins]}")
+    } else {
+      purses.push("\"{id}\":{coins}")
+      spared.coins[id] = coins
+    }
+  }
+
+  saved = "\{\"acts\":\{{acts.join(",")}},\"coins\":\{{purses.join(",")}}}"
+  expect read_progress(saved) == spared
+}
