@@ -143,6 +143,7 @@ test "an act that can't be read costs no other act, and no coins" {
   tab.reload()
   expect strings(tab) == ["Queen's hand from the hat"] and row_of(tab, "tip") == "S"
   expect purse(tab, "good-morning") == 2 and purse(tab, "serenade") == 1
+  expect tab.stored(:local, "theater-in-a-coat.replaced") == damaged
 }
 
 test "a better show raises a scene's coins, and they're never added up" {

@@ -1,5 +1,5 @@
 // A player's career so far: the act for each scene, and the most coins that it has earned.
-import json { Json }
+import json { Json, RawJson }
 
 import ./act { Act }
 import ./scene { Scene }
@@ -21,7 +21,26 @@ pub fn Progress.new() -> Progress {
   Progress {}
 }
 
-pub fn read_progress(saved: Str) -> Progress? { json.try_decode<Progress>(saved) }
+// A saved Progress whose entries haven't been read yet.
+data Entries { acts: Map<Text, RawJson> = Map(), coins: Map<Text, RawJson> = Map() }
+Entries is Json
+
+// Reading it whole is also what lets Stet check changes to the saved type.
+pub fn read_progress(saved: Str) -> Progress? {
+  json.try_decode<Progress>(saved) else salvage(saved)
+}
+
+// Reads each entry by itself, so that one that's damaged doesn't cost the player the others.
+fn salvage(saved: Str) -> Progress? {
+  entries = try json.try_decode<Entries>(saved)
+  Progress { acts: readable<Act>(entries.acts), coins: readable<Coins>(entries.coins) }
+}
+
+fn readable<T: Json + Owned>(entries: Map<Text, RawJson>) -> Map<Text, T> {
+  var values = Map<Text, T>()
+  for id, entry in entries { values[id] = json.try_decode<T>(entry.text()) else continue }
+  values
+}
 
 // A saved act that doesn't fit its scene gives way to a fresh one.
 pub fn Progress.act_for(self, wanted: Scene) -> Act {

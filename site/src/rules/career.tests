@@ -8,7 +8,7 @@ table Damage   | sound: Str   | spoiled: Str {
   out_of_range | `"tip":`     | `"tip":9`
   missing_part | `"rig":`     | `"gear":`
   off_the_rail | `"eyelet":0` | `"eyelet":10`
-  shared_hole  | `"eyelet":1` | `"eyelet":0`
+  eyelet_twice | `"cords":[`  | `"cords":[{"anchor":"hat","eyelet":0,"limb":"moon"},`
 }
 
 test "whichever acts and coins are damaged, all the others are read" (
@@ -34,4 +34,15 @@ test "whichever acts and coins are damaged, all the others are read" (
 
   saved = "\{\"acts\":\{{acts.join(",")}},\"coins\":\{{purses.join(",")}}}"
   expect read_progress(saved) == spared
+}
+
+test "what's saved is read back whole, and text that isn't a career isn't taken for an empty one" {
+  var kept = Progress()
+  for position, scene in scenes {
+    expect kept.keep_act(scene, scene.first_act(), solution_to(position))
+    _ = kept.earn(scene, solution_to(position))
+  }
+
+  expect read_progress(json.encode(kept)) == kept
+  expect read_progress(each("", "]", "[]", `{"acts":`)) is none
 }
