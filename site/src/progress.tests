@@ -6,6 +6,7 @@ import ./player {
   tie,
 }
 import ./rules/helpers { solution_to }
+import ./rules/repertoire { scenes }
 
 with test_tabs
 
@@ -118,6 +119,15 @@ test "the game goes on when there's no room to save" {
   tab.set_storage_full(true)
   solve_first_scene(tab)
   expect perform(tab) == 3 and purse(tab, "good-morning") == 3
+}
+
+// A test can't kill its browser, so this looks in the one area that Stet puts back after a crash.
+test "acts and coins are kept where they outlast a browser that's killed" {
+  tab = open_tab("/")
+  solve_first_scene(tab)
+  expect perform(tab) == 3
+  kept = json.decode<Progress>(tab.stored(:unsent, "theater-in-a-coat") else "\{}")
+  expect kept.coins_for("good-morning") == 3 and kept.act_for(scenes[0]) == solution_to(0)
 }
 
 // This is written out, so that a change to the types can't change it too.
