@@ -106,7 +106,7 @@ fn read_back(played: Act) -> Int {
   var kept = Progress()
   expect kept.keep_act(referee, referee.first_act(), played)
   tab = open_tab("/?scene={referee.id}")
-  tab.store(:local, "theater-in-a-coat", json.encode(kept))
+  tab.store(:unsent, "theater-in-a-coat", json.encode(kept))
   tab.reload()
 
   cords = played.rig.cords

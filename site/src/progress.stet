@@ -6,7 +6,13 @@ import ./rules/career { Progress }
 import ./rules/scene { Scene }
 import ./rules/show { Coins, Review }
 
-live saved = storage.slot("theater-in-a-coat", Progress(), from_text: career.read_progress)
+const slot_name = "theater-in-a-coat"
+
+// Earlier versions saved in the local area. What they left is the start for the first save here.
+var inherited = career.read_progress(Storage.get(:local, slot_name) else "") else Progress()
+
+// This area is the one that outlasts a browser that's killed.
+live saved = storage.slot(slot_name, @inherited, from_text: career.read_progress, area: :unsent)
 
 pub fn act_for(wanted: Scene) -> Act { @saved.value.act_for(wanted) }
 

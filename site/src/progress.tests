@@ -1,5 +1,5 @@
 import json
-import test_tabs { css, open_tab, wait }
+import test_tabs { TabStorageArea, css, open_tab, wait }
 
 import ./player {
   open_scene, perform, press_square, purse, row_of, solve_first_scene, start_a_quiet_show, strings,
@@ -92,7 +92,12 @@ test "a tab that missed another's save catches up, and doesn't write over it" {
 
   other = open_tab("/?scene=good-morning", browser: "other")
   solve_first_scene(other)
-  tab.store(:local, "theater-in-a-coat", other.stored(:local, "theater-in-a-coat"), is_heard: false)
+  tab.store(
+    :unsent,
+    "theater-in-a-coat",
+    other.stored(:unsent, "theater-in-a-coat"),
+    is_heard: false,
+  )
   tab.click(each("Add a beat", "Cut string 1, Queen's head", "Undo", "Redo"))
   expect row_of(tab, "tip") == "-LS" and strings(tab).size == 2
   expect tab.is_disabled("Undo") and tab.is_disabled("Redo")
@@ -106,7 +111,7 @@ test "a saved act that doesn't fit its scene, or can't be read, gives way to a f
   tab = open_tab("/")
   misfit = json.fill(`{"acts": {"good-morning": ?}}`, solution_to(6))
   tab.store(
-    :local,
+    :unsent,
     "theater-in-a-coat",
     each(misfit, misfit.replace(`"eyelet":1`, `"eyelet":0`), "]"),
   )
@@ -135,25 +140,28 @@ const earlier_visit = `{"acts":{"good-morning":{"rig":{"eyelets":[1,1,1],"cords"
 
 test "what an earlier visit saved is read, and a worse show takes nothing from it" {
   tab = open_tab("/?scene=good-morning")
-  tab.store(:local, "theater-in-a-coat", earlier_visit)
+  tab.store(each(TabStorageArea.local, :unsent), "theater-in-a-coat", earlier_visit)
   tab.reload()
   expect strings(tab) == ["Queen's hand from the hat"] and row_of(tab, "tip") == "L"
   expect perform(tab) == 0
+  tab.click("Back to the strings")
+  press_square(tab, "tip-1", times: 2)
   tab.reload()
+  expect strings(tab) == ["Queen's hand from the hat"] and row_of(tab, "tip") == "S"
   expect purse(tab, "good-morning") == 2 and purse(tab, "serenade") == 1
 }
 
 test "an act that can't be read costs no other act, and no coins" {
   damaged = earlier_visit.replace(`"acts":{`, `"acts":{"serenade":{"rig":"tangled"},`)
   tab = open_tab("/?scene=good-morning")
-  tab.store(:local, "theater-in-a-coat", damaged)
+  tab.store(:unsent, "theater-in-a-coat", damaged)
   tab.reload()
   expect strings(tab) == ["Queen's hand from the hat"]
   press_square(tab, "tip-1", times: 2)
   tab.reload()
   expect strings(tab) == ["Queen's hand from the hat"] and row_of(tab, "tip") == "S"
   expect purse(tab, "good-morning") == 2 and purse(tab, "serenade") == 1
-  expect tab.stored(:local, "theater-in-a-coat.replaced") == damaged
+  expect tab.stored(:unsent, "theater-in-a-coat.replaced") == damaged
 }
 
 test "a better show raises a scene's coins, and they're never added up" {
