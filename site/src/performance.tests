@@ -110,3 +110,20 @@ test "a pause between lines delays the captions, and isn't what went wrong" {
   wait(10s)
   expect tab.is_visible("A polite cough") and tab.is_visible("See what went wrong in beat 5")
 }
+
+test "pauses aren't blamed for a later line that's missed" {
+  tab = open_tab("/")
+  tie(tab, "hat", "queen's hand")
+  for _ in 0..2 { tab.click("Add a beat") }
+  press_square(tab, "tip-4", times: 3)
+  press_square(tab, "shrug-5")
+  if each(true, false) {
+    expect perform(tab) == 0
+    expect tab.texts(css(".review .primary")) == ["See what went wrong in beat 5"]
+  } else {
+    tab.click("Rehearse beat 3")
+    expect tab.count(css(".stuck")) == 0
+    press_square(tab, "tip-4")
+    expect tab.texts(css(".stuck")) == ["The script has been stuck since beat 2"]
+  }
+}
