@@ -3,6 +3,7 @@ import widgets/dialog
 
 import ../performance
 import ../playbill
+import ../rules/remarks
 import ../rules/show { Coins, Review }
 import ../workshop
 
@@ -15,11 +16,7 @@ table title(coins: Coins) -> Str {
 
 pub view ReviewDialog(review: Review) {
   live coins = review.coins()
-
-  // A twitch after the script has gone wrong may only be a symptom, so this is the earliest fault.
-  live trouble = workshop.verdicts.find_where(
-    verdict => not verdict.twitches.is_empty() or (@coins == 0 and not verdict.is_credited)
-  )
+  live trouble = remarks.first_fault(workshop.verdicts, workshop.scene.script())
 
   <dialog.Dialog class="review" aria-label="Review" on.close={performance.stop()}>
     <h2>{title(@coins)}</h2>

@@ -26,8 +26,32 @@ pub fn headline(beat: Size, verdict: Verdict, script: [Pose]) -> Text {
   "{name} doesn't play line {line} yet."
 }
 
+// Whether a beat did the show no harm: nothing twitched, and the script was over or still went on.
+spec fn is_harmless(beat: Int, verdicts: [Verdict], script: [Pose]) -> Bool {
+  verdicts[beat].twitches.is_empty()
+    and (verdicts[beat].awaited >= script.size
+      or any later in beat..verdicts.size { verdicts[later].is_credited })
+}
+
+// A twitch after the script has gone wrong may only be a symptom, so this is the earliest fault.
+pub fn first_fault(verdicts: [Verdict], script: [Pose]) -> Size? {
+  claim if result is some(beat) {
+    beat < verdicts.size and not is_harmless(beat, verdicts, script)
+  }
+
+  claim every beat in 0..(result else verdicts.size) { is_harmless(beat, verdicts, script) }
+
+  is_short = show.credits(verdicts) < script.size
+  verdicts.find_where(
+    verdict => not verdict.twitches.is_empty() or (is_short and not verdict.is_credited)
+  )
+}
+
 // If this beat misses a line that an earlier one missed too, that one is likelier to be at fault.
 pub fn stuck_since(beat: Size, verdicts: [Verdict], script: [Pose]) -> Size? {
+  require beat < verdicts.size
+  claim result is none or not is_harmless(beat, verdicts, script)
+
   verdict = verdicts[beat]
   if verdict.is_credited or verdict.awaited >= script.size { return none }
   verdicts[..beat].find_where(earlier => earlier.awaited == verdict.awaited)
