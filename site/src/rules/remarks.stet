@@ -41,10 +41,18 @@ pub fn first_fault(verdicts: [Verdict], script: [Pose]) -> Size? {
 
   claim every beat in 0..(result else verdicts.size) { is_harmless(beat, verdicts, script) }
 
-  is_short = show.credits(verdicts) < script.size
-  verdicts.find_where(
-    verdict => not verdict.twitches.is_empty() or (is_short and not verdict.is_credited)
-  )
+  stall = after_last_credit(verdicts)
+  for beat, verdict in verdicts {
+    is_stuck = beat >= stall and verdict.awaited < script.size
+    if is_stuck or not verdict.twitches.is_empty() { return beat }
+  }
+
+  none
+}
+
+// The beat from which the script gets no further.
+fn after_last_credit(verdicts: [Verdict]) -> Int {
+  (verdicts.find_last_where(verdict => verdict.is_credited) else return 0) + 1
 }
 
 // If this beat misses a line that an earlier one missed too, that one is likelier to be at fault.
@@ -54,6 +62,7 @@ pub fn stuck_since(beat: Size, verdicts: [Verdict], script: [Pose]) -> Size? {
 
   verdict = verdicts[beat]
   if verdict.is_credited or verdict.awaited >= script.size { return none }
+  if verdict.twitches.is_empty() and beat < after_last_credit(verdicts) { return none }
   verdicts[..beat].find_where(earlier => earlier.awaited == verdict.awaited)
 }
 
