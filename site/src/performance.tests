@@ -63,6 +63,15 @@ test "a show that's stopped, or whose act is changed, gets no review and no coin
   expect purse(tab, "good-morning") == 0
 }
 
+test "typing the size that a square already has doesn't play its line out of turn" {
+  tab = open_tab("/")
+  solve_first_scene(tab)
+  start_a_quiet_show(tab)
+  wait(2s)
+  tab.press_in(css("[data-square=tip-3]"), "1")
+  expect tab.is_visible("Perform") and tab.count(css(".caption em")) == 0
+}
+
 test "a show that's stopped and begun again has to be played from the start" {
   tab = open_tab("/")
   solve_first_scene(tab)
