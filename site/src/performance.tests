@@ -1,6 +1,8 @@
 import test_tabs { css, open_tab, wait }
 
-import ./player { perform, press_square, purse, solve_first_scene, start_a_quiet_show, tie }
+import ./player {
+  open_scene, perform, press_square, purse, solve_first_scene, start_a_quiet_show, tie,
+}
 
 with test_tabs
 
@@ -70,6 +72,28 @@ test "typing the size that a square already has doesn't play its line out of tur
   wait(2s)
   tab.press_in(css("[data-square=tip-3]"), "1")
   expect tab.is_visible("Perform") and tab.count(css(".caption em")) == 0
+}
+
+test "whatever is pressed, a show either stops or keeps to its beat" {
+  set_time_limit(120s)
+  tab = open_tab("/?scene=sleeping-dragons")
+  start_a_quiet_show(tab)
+  wait(5s)
+  match each(0..10) {
+    0 => tab.click("Start this scene over")
+    1 => tab.press_in(css("[data-square=shrug-1]"), "1")
+    2 => tab.press_in(css("[data-square=shrug-3]"), "3")
+    3 => tab.click("Slack 0 for string 1, Queen's head")
+    4 => tab.click("Rehearse beat 3")
+    5 => tab.click("Remove beat 2")
+    6 => tab.click("Add a beat")
+    7 => tab.press(each(",", ".", "ctrl+z", "ctrl+shift+z", "escape"))
+    8 => open_scene(tab, each("sleeping-dragons", "serenade"))
+    else => open_tab("/?scene=sleeping-dragons").click("Rehearse beat 1")
+  }
+
+  expect tab.texts(css(".caption em"))
+    == if tab.is_visible("Stop") { ["She bows. The dragon snores on."] } else { [] }
 }
 
 test "a show that's stopped and begun again has to be played from the start" {
