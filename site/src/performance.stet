@@ -84,3 +84,10 @@ task stop_when_the_act_changes {
 
   stop()
 }
+
+// The stage shows the workshop's beat, so a show can't go on once the player has turned to another.
+task stop_when_the_beat_is_changed {
+  run while @is_on and workshop.beat != max(@beats_played - 1, 0)
+
+  stop()
+}
