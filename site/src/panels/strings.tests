@@ -1,4 +1,4 @@
-import test_tabs { css, open_tab }
+import test_tabs { BrowserTab, css, open_tab }
 
 import ../player { drawn, press_square, responses, tie }
 
@@ -68,4 +68,15 @@ test "pointing at a string in the list lights it on the stage" {
   expect tab.attribute(css(".spotlit"), "data-cord") == "dragon_head"
   tab.hover(css("h1"))
   expect tab.count(css(".spotlit")) == 0
+}
+
+test "the keyboard's focus lights a string too" {
+  tab = open_tab("/?scene=sleeping-dragons")
+  tab.focus("Slack 0 for string 2, Dragon's head")
+  expect lit(tab) == "dragon_head"
+}
+
+fn lit(tab: BrowserTab) -> Text? {
+  if tab.count(css(".spotlit")) == 0 { return none }
+  tab.attribute(css(".spotlit"), "data-cord")
 }
