@@ -76,6 +76,30 @@ test "the keyboard's focus lights a string too" {
   expect lit(tab) == "dragon_head"
 }
 
+test "at each stop of the Tab key, just the string whose row has the focus is lit" {
+  tab = open_tab("/?scene=sleeping-dragons")
+  tab.focus("Beat 3 shrug: large")
+  expect lit(tab) is none
+  for limb in ["queen_head", "dragon_head"] {
+    // A row has an anchor, an eyelet, three slacks and the scissors.
+    for _ in 0..6 {
+      tab.press("tab")
+      expect lit(tab) == limb
+    }
+  }
+
+  tab.focus("Perform")
+  expect lit(tab) is none
+}
+
+test "a string that goes while its row has the focus doesn't leave the next one lit" {
+  tab = open_tab("/")
+  tie(tab, "hat", "queen's hand")
+  tab.press_in("Cut string 2, Queen's hand", each("enter", "ctrl+z"))
+  tie(tab, "hat", "queen's head")
+  expect lit(tab) is none
+}
+
 fn lit(tab: BrowserTab) -> Text? {
   if tab.count(css(".spotlit")) == 0 { return none }
   tab.attribute(css(".spotlit"), "data-cord")
