@@ -34,7 +34,7 @@ live history = if @trails.get(@scene.id) is some(trail) and trail.end == @act {
 
 var chosen_beat = 0
 
-// The position in the rig of the string that the player is pointing at, in the list or the notes.
+// The position in the rig of the string whose row or trace has the pointer or the focus.
 pub var spotlit: Size? = none
 
 // The position of the beat that the performer holds while the player works.
@@ -80,6 +80,12 @@ task arrive_at_a_scene {
   restart on @scene.id
 
   rehearse(0)
+}
+
+// The spotlight goes by position, and a row that's removed isn't told that it has lost the focus.
+task forget_the_spotlight {
+  restart on @scene.id, @act.rig.cords.size
+
   spotlight(none)
 }
 
@@ -114,8 +120,4 @@ pub fn tie(cord: Cord) {
 pub fn set_slack(cord: Size, slack: Slack) { change(it => it.rig.set_slack(cord, slack)) }
 pub fn set_anchor(cord: Size, anchor: Anchor) { change(it => it.rig.set_anchor(cord, anchor)) }
 pub fn reroute(cord: Size, eyelet: Size) { change(it => it.rig.reroute(cord, eyelet)) }
-
-pub fn cut(cord: Size) {
-  change(it => it.rig.cut(cord))
-  @spotlit = none
-}
+pub fn cut(cord: Size) { change(it => it.rig.cut(cord)) }

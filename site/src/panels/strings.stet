@@ -44,6 +44,8 @@ view Row(rigged: Rig, index: Size, cord: Cord) {
     class="cord-row by-{cord.anchor.movement.name}"
     on.pointerenter={workshop.spotlight(index)}
     on.pointerleave={workshop.spotlight(none)}
+    on.focusin={workshop.spotlight(index)}
+    on.focusout={workshop.spotlight(none)}
   >
     <div class="ends">
       <strong>{cord.limb.label}</strong>
