@@ -47,6 +47,28 @@ test "the largest scene fits a phone, a tablet and a laptop" {
   expect not tab.overflows_horizontally(css(".score"))
 }
 
+test "in a narrow or zoomed window, the focus is never under the notes or the stage" {
+  set_time_limit(120s)
+  tab = open_tab("/?scene=sleeping-dragons")
+  (width, height) = each((700, 800), (390, 800), (640, 400))
+  tab.resize(width, height)
+  tab.set_frame_rate(4)
+  tab.focus("Perform")
+
+  // These are all the stops in the gestures and the strings.
+  for key in ["tab", "shift+tab"] {
+    for _ in 0..22 {
+      tab.press(key)
+      if tab.count(css(".making :focus")) == 0 { continue }
+      focus = tab.bounding_box(css(":focus"))
+      expect not focus.overlaps(tab.bounding_box(css(".prompt-box")))
+      expect not focus.overlaps(tab.bounding_box(css("#theater")))
+    }
+  }
+
+  expect tab.is_focused("Perform")
+}
+
 test "a finger ties a string with two taps" {
   set_time_limit(120s)
   tab = open_blank_tab()
