@@ -65,8 +65,12 @@
   }
 
   .prompt-box > button { position: sticky; top: 0; min-width: 0; padding: 0 10px; font-size: 0.95rem; }
+
+  /* Tab has to scroll a control clear of the notes, and of the stage when that's stuck to the top. */
+  .reading :global(*), .making :global(*) { scroll-margin-block: var(--stage-height, 0) 7.5rem; }
 }
 
 @media (max-width: 799px) and (min-height: 760px) {
   .middle { position: sticky; top: 0; }
+  .workbench { --stage-height: calc(min(100vw, 480px) * 880 / 960 + 8px); }
 }
