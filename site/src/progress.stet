@@ -24,5 +24,6 @@ pub fn save_act(staged: Scene, seen: Act, changed: Act) -> Bool {
 pub fn coins_for(id: Str) -> Coins { @saved.value.coins_for(id) }
 
 pub fn earn(played: Scene, performed: Act) -> Review {
+  // allow(slow-guard): An act has ten strings and eight beats at most.
   @saved.change(it => it.earn(played, performed))
 }

@@ -79,6 +79,7 @@ pub fn Progress.coins_for(self, id: Str) -> Coins { @coins.get(id) else 0 }
 // This takes the act and not a number of coins, so that no caller can pay more than the act is
 // worth.
 pub fn Progress.earn(edit self, played: Scene, performed: Act) -> Review {
+  require played.allows(performed)
   claim result == show.review(performed.rig, performed.gestures(), played.script(), played.par)
   claim @coins_for(played.id) == max(old @coins_for(played.id), result.coins())
   claim every other: Text {

@@ -59,6 +59,16 @@ pub fn Scene.allows(self, candidate: Act) -> Bool {
       and every cord in candidate.rig.cords { @movements.has(cord.anchor.movement) }
   }
 
+  // An act that's refused is lost to its player, so there has to be something wrong with it.
+  claim if not result {
+    candidate.rig.eyelets != @eyelets
+      or not candidate.has_distinct_ids()
+      or any cord in candidate.rig.cords {
+        not @movements.has(cord.anchor.movement)
+          or (not @is_free_play and every line in @lines { line.pose.lift(cord.limb) == 0 })
+      }
+  }
+
   candidate.rig.eyelets == @eyelets
     and candidate.has_distinct_ids()
     and candidate.rig.cords.all(cord => @anchors().has(cord.anchor) and @limbs().has(cord.limb))
