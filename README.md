@@ -11,6 +11,21 @@ only been tried in Chromium.
     stet prove --thorough && stet test --thorough --scripts
     stet release        # writes the site to site/dist
 
+## Questions for the owner
+
+1. **Is a limb that moves out of turn, but not too high, a twitch?** Today it isn't. In the first
+   scene, the queen can point before she waves and nod again before she bows, and the show gets
+   three coins and "0 twitches". The alternative is to count any movement on a beat that plays no
+   line. Every attempt that falls short would then be traced in red too.
+2. **Should a challenge's par be the fewest strings?** Today it's the number that the sender tied,
+   even idle ones, and a link that's edited by hand may ask for what no rig can do. The alternative
+   is a search for the best rig, as `rules/par.tests` does for the scenes.
+3. **Should the eraser ask first?** Today it doesn't. Undo brings the act back, but not after a
+   reload.
+4. **Do saves in the same instant matter?** All progress is in one slot, so if two tabs save within
+   about 3 ms, one change can be lost, even in another scene. A record for each scene would confine
+   that to one scene, but the page would have to wait for its records as it opens.
+
 ## How to play
 
 1. **Tie strings.** Drag from a glowing button on the performer, over an eyelet, to a ring on a
@@ -43,8 +58,11 @@ The brief left these open:
 - One coin is for playing every line, a second for no twitches as well, and a third for also using
   no more strings than the scene's par. A scene keeps its best result.
 - Only a show that's played to its end earns coins, and free play earns none.
+- A show stops if its act or its scene changes, or if you turn to another beat.
 - A scene's par is the fewest strings that play it cleanly. A challenge's is the number that its
   sender tied, which may be more than it needs.
+- Each scene has its own Undo, until the page is reloaded or another tab changes that scene's act.
+- An address that names no scene opens the first one that has no coins.
 
 ## What's proved
 
@@ -69,8 +87,16 @@ The brief left these open:
   second unless each line was shown exactly. Showing just the script, with any pauses and within
   par, earns all three.
 
-**Keeping coins** (`rules/career.stet` and `app.stet`):
+**Finding fault** (`rules/remarks.stet`):
 
+- The beat that a review leads to is the first that twitches, or that leaves a line waiting which
+  no later beat plays. So a pause before a line that's played is never blamed, and nor is the script
+  called stuck there.
+
+**Keeping acts and coins** (`rules/career.stet` and `app.stet`):
+
+- A change is saved just when the scene's act is still the one that it was made to. It's then the
+  act that the player gets back, and no other scene's is touched.
 - A show sets its scene's coins to the greater of what it had and what the act is worth. No other
   method of `Progress` changes any coins, and none lowers them.
 - No handler, action or task earns coins in free play, or before the step that plays each of the
@@ -80,7 +106,7 @@ The brief left these open:
 **The animation** (`stage/figure.stet`), which has its own copy of the rule, in fractions of a notch:
 
 - On any frame, a limb only moves toward the greatest of its strings' demands, and never past it. It
-  doesn't rise unless one of those strings is past its slack.
+  doesn't rise unless one of those strings is past its slack. That it gets there is only tested.
 - At each whole notch of pull, a string demands just what the rig says. The figure that the
   animation aims for is the pose that's judged.
 
@@ -88,7 +114,8 @@ The brief left these open:
 
 - Adding or removing a beat leaves the rig and the other beats alone.
 - A saved act is only used if it has its scene's rail, and no string on a movement that the scene
-  lacks.
+  lacks. One that can be read is only refused for those reasons, for a string on a limb that the
+  script never raises, or for two beats with one id.
 - If you choose no eyelet, you get a free one of the least leverage.
 
 ## Where the proofs stop
@@ -97,14 +124,17 @@ The brief left these open:
   coins is the one on the stage.
 - The claims and the code share the tables that say which movement pulls each anchor, and which
   field holds each pull and lift. Those are only tested.
-- The proofs about coins end at the `Progress` value. Handing it to the browser, in
-  `progress.stet`, is only tested. Coins can still be lost there: if two tabs save within a few
-  milliseconds, or if the browser is killed or has no room. If any part of the saved text can't be
-  read, the whole game starts afresh.
+- The proofs about acts and coins end at the `Progress` value. Handing it to the browser, in
+  `progress.stet`, and reading it back are only tested. A change can still be lost there if two tabs
+  save in the same instant, or if the browser has no room, which the page says.
+- An act or a scene's coins that can't be read start afresh by themselves. If the saved text's outer
+  shape is broken, the whole game goes back to what an earlier version saved, or else starts afresh.
+  Either way the player isn't told, and the next save keeps a copy of the damaged text.
 
 ## What's checked at run time
 
 - An act has 1 to 8 beats, and an edit names a string and an eyelet that exist.
+- An act is only saved, or paid for, if its scene allows it.
 - Saved text is checked against the ranges of its numbers and the rule about eyelets as it's read,
   and a challenge link is checked as it's opened.
 
@@ -118,10 +148,13 @@ The brief left these open:
   where the formula puts it on every frame, and comes to rest in the pose that's judged.
 - The page's traces, credits and coins agree with a plain model, for sixteen acts of one scene.
 - A show that's finished does get its coins. One is stopped, and earns nothing, if its act or its
-  scene changes, even from another tab.
+  scene changes, even from another tab. It never plays a beat out of turn.
+- Undo and Redo agree with a plain model, for six runs of steps in two scenes and two tabs.
+- A damaged act, or a damaged count of coins, costs no other.
+- Progress is saved where Stet puts it back after a crash. No test kills a browser.
 - The eyelet that's chosen for you is the nearest of its kind.
 - The rest of what the page shows and does: the script, notes and review, tying by pointer and by
-  keys, undo, saving, two tabs that perform at once, and fitting a phone.
+  keys, saving, two tabs that perform at once, fitting a phone, and keeping the focus in sight.
 
 The music is played in a test, but nothing checks how it sounds.
 

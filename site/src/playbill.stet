@@ -1,4 +1,4 @@
-// The row of scenes. The one that's open is in the address, so that Back and a reload keep to it.
+// The row of scenes. One that's chosen goes in the address, so that Back and a reload keep to it.
 import router
 import widgets/tabs
 import widgets/toasts
