@@ -11,21 +11,6 @@ only been tried in Chromium.
     stet prove --thorough && stet test --thorough --scripts
     stet release        # writes the site to site/dist
 
-## Questions for the owner
-
-1. **Is a limb that moves out of turn, but not too high, a twitch?** Today it isn't. In the first
-   scene, the queen can point before she waves and nod again before she bows, and the show gets
-   three coins and "0 twitches". The alternative is to count any movement on a beat that plays no
-   line. Every attempt that falls short would then be traced in red too.
-2. **Should a challenge's par be the fewest strings?** Today it's the number that the sender tied,
-   even idle ones, and a link that's edited by hand may ask for what no rig can do. The alternative
-   is a search for the best rig, as `rules/par.tests` does for the scenes.
-3. **Should the eraser ask first?** Today it doesn't. Undo brings the act back, but not after a
-   reload.
-4. **Do saves in the same instant matter?** All progress is in one slot, so if two tabs save within
-   about 3 ms, one change can be lost, even in another scene. A record for each scene would confine
-   that to one scene, but the page would have to wait for its records as it opens.
-
 ## How to play
 
 1. **Tie strings.** Drag from a glowing button on the performer, over an eyelet, to a ring on a
@@ -60,8 +45,11 @@ The brief left these open:
 - Only a show that's played to its end earns coins, and free play earns none.
 - A show stops if its act or its scene changes, or if you turn to another beat.
 - A scene's par is the fewest strings that play it cleanly. A challenge's is the number that its
-  sender tied, which may be more than it needs.
+  sender tied, even idle ones, so it may be more than it needs.
 - Each scene has its own Undo, until the page is reloaded or another tab changes that scene's act.
+- The eraser doesn't ask first. Undo brings the act back, but not after a reload.
+- All progress is saved as one value. If two tabs save within about 3 ms, one change may be lost,
+  even in another scene.
 - An address that names no scene opens the first one that has no coins.
 
 ## What's proved
