@@ -1,7 +1,7 @@
 import test_tabs { css, open_tab, wait }
 
 import ./player {
-  open_scene, perform, press_square, purse, solve_first_scene, start_a_quiet_show, tie,
+  open_scene, perform, press_square, purse, solve_first_scene, start_a_quiet_show, tie, write_row,
 }
 
 with test_tabs
@@ -159,4 +159,31 @@ test "pauses aren't blamed for a later line that's missed" {
     press_square(tab, "tip-4")
     expect tab.texts(css(".stuck")) == ["The script has been stuck since beat 2"]
   }
+}
+
+test "a show that strays from the script between its lines gets one coin, and keeps those it had" {
+  set_time_limit(120s)
+  tab = open_tab("/")
+  solve_first_scene(tab)
+  had_three = each(false, true)
+  if had_three {
+    expect perform(tab) == 3
+    tab.click("Back to the strings")
+  }
+
+  for _ in 0..2 { tab.click("Add a beat") }
+  write_row(tab, "shrug", "S--SM")
+  write_row(tab, "tip", "-SL-S")
+  expect perform(tab) == 1 and purse(tab, "good-morning") == if had_three { 3 } else { 1 }
+  expect tab.texts(css(".review .aside")) == ["3 of 3 played", "2 twitches", "2 tied"]
+
+  tab.click("See what went wrong in beat 2")
+  expect tab.texts(css(".notes h2")) == ["Beat 2 is extra. Beat 3 plays line 2."]
+  expect tab.texts(css(".twitch strong")) == ["Queen's hand twitches to 1, and should be still."]
+  expect tab.texts(css(".trace")) == ["lift 1 ← eyelet 2 (×1) ← slack 0 ← hat ← small tip"]
+
+  tab.click("Rehearse beat 4")
+  expect tab.texts(css(".notes h2")) == ["Beat 4 is extra. Beat 5 plays line 3."]
+  expect tab.texts(css(".twitch strong")) == ["Queen's head twitches to 1, and should be still."]
+  expect tab.texts(css(".trace")) == ["lift 1 ← eyelet 1 (×1) ← slack 0 ← left elbow ← small shrug"]
 }

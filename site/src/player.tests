@@ -15,6 +15,14 @@ pub fn row_of(tab: BrowserTab, movement: Str) -> Text {
     .join("")
 }
 
+// Types a movement's row, from beat 1 on, as `row_of` would give it.
+pub fn write_row(tab: BrowserTab, movement: Str, row: Str) {
+  for beat, letter in row.bytes {
+    pull = "-SML".find(letter) else panic("that isn't a size")
+    tab.press_in(css("[data-square={movement}-{beat + 1}]"), "{pull}")
+  }
+}
+
 // How a limb is drawn, once the performer has stopped moving.
 pub fn drawn(tab: BrowserTab, limb: Str) -> Text {
   wait(1500ms)
