@@ -37,6 +37,20 @@ pub proof fn no_coin_is_unearned(rig: Rig, gestures: [Gesture], script: [Pose], 
   credited_beats_play(rig, gestures, script)
 }
 
+// The second coin is for showing the script's poses, in order, and being still on every other beat.
+// A line in which nobody moves would look like a pause, but only free play has those.
+pub proof fn the_second_coin_is_for_just_the_script(
+  rig: Rig,
+  gestures: [Gesture],
+  script: [Pose],
+  par: Size,
+) {
+  require every line in script { line != Pose {} }
+  claim (review(rig, gestures, script, par).coins() >= 2) == (shown(rig, gestures) == script)
+
+  if shown(rig, gestures) == script { follows_the_script(rig, gestures, script) }
+}
+
 // Showing just the script, with any pauses, and within par, earns all three.
 pub proof fn a_faultless_show_is_paid_in_full(
   rig: Rig,

@@ -22,6 +22,10 @@ test "no scene starts out solved, and each has a spare eyelet" {
   expect scene.eyelets.size > scene.par
 }
 
+test "every line moves a limb, so that none can be taken for a pause" {
+  expect scenes.all(scene => scene.script().all(pose => not pose.raised().is_empty()))
+}
+
 test "an act from another scene isn't allowed" {
   expect not good_morning.allows(solution_to(1))
   expect not sleeping_dragons.allows(solution_to(0))
