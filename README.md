@@ -39,7 +39,12 @@ The brief left these open:
 - A beat is compared with the first line that has no credit yet. It earns that credit if each limb
   that the line raises is at just that height.
 - A twitch is a limb that's higher than that line wants, or that moves after the last line. It
-  doesn't stop the credit, and nor does a pause between lines.
+  doesn't stop the credit.
+- A beat is *extra* if it earns no credit and a later beat does. The puppets should be still on it,
+  so each limb that it raises is a twitch. Its notes name the beat that plays the line, nothing on
+  it falls short, and the script colors no heights for it. If no limb rises, it's a harmless pause,
+  even if the performer moves.
+- Beats after the last credit aren't extra, so an attempt that only falls short has no twitch.
 - One coin is for playing every line, a second for no twitches as well, and a third for also using
   no more strings than the scene's par. A scene keeps its best result.
 - Only a show that's played to its end earns coins, and free play earns none.
@@ -67,19 +72,22 @@ The brief left these open:
 
 - A beat is credited just when it strikes the first pose that has no credit. No pose is credited
   twice or out of order.
-- Every limb that goes too high on a beat is reported as one twitch, and no other is. A twitch names
-  at least one string, and names just those that pulled too far, once each.
+- A beat is extra just when it earns no credit and a later beat does. The beat that it names is the
+  one that gets the credit for its line.
+- Every limb that goes higher than its beat allows is reported as one twitch, and no other is. A
+  twitch names at least one string, and names just those that pulled too far, once each.
 - A credited beat with no twitches shows exactly the scripted pose.
 - A review's totals and coins follow from the rig, the gestures and the script, as described above.
-- There's a coin if, and only if, each line is played by a beat of its own, in order. There's no
-  second unless each line was shown exactly. Showing just the script, with any pauses and within
-  par, earns all three.
+- There's a coin if, and only if, each line is played by a beat of its own, in order. There's a
+  second if, and only if, the puppets strike exactly the script's poses, in order, and are still on
+  every other beat. Doing that within par earns all three. Those two are for scripts in which every
+  line moves a limb. That the scenes' scripts do, and that a challenge's must, is only tested.
 
 **Finding fault** (`rules/remarks.stet`):
 
 - The beat that a review leads to is the first that twitches, or that leaves a line waiting which
-  no later beat plays. So a pause before a line that's played is never blamed, and nor is the script
-  called stuck there.
+  no later beat plays. So a pause before a line that's played is never blamed.
+- The script is never called stuck at a line that it gets past.
 
 **Keeping acts and coins** (`rules/career.stet` and `app.stet`):
 
@@ -134,7 +142,7 @@ The brief left these open:
 - A link from free play can be won for three coins. One that's been edited by hand may not be.
 - On generated rigs, with leverage and several strings to a limb, the animation has each limb just
   where the formula puts it on every frame, and comes to rest in the pose that's judged.
-- The page's traces, credits and coins agree with a plain model, for sixteen acts of one scene.
+- The page's traces, credits and coins agree with a plain model, for seventeen acts of one scene.
 - A show that's finished does get its coins. One is stopped, and earns nothing, if its act or its
   scene changes, even from another tab. It never plays a beat out of turn.
 - Undo and Redo agree with a plain model, for six runs of steps in two scenes and two tabs.

@@ -96,6 +96,22 @@ fn tell(cords: [Cord], gesture: Gesture, line: Pose) -> Told {
   told
 }
 
+// Whether each beat earns a credit.
+fn find_credits(played: Act) -> List<Bool> {
+  var earns = List<Bool>()
+  for beat in played.beats {
+    earns.push(
+      referee.lines.get(earns.count(it => it)) is some(line)
+        and Limb.all.all(
+          limb => line.pose.lift(limb) == 0
+            or line.pose.lift(limb) == height(played.rig.cords, limb, beat.gesture)
+        )
+    )
+  }
+
+  earns
+}
+
 fn is_traced_in_red(tab: BrowserTab, index: Size) -> Bool {
   line = tab.attribute(css(".cord:nth-child({index + 1} of .cord) .thread"), "d") else return false
   tab.count(css(".blame[d=\"{line}\"]")) == 1
@@ -110,20 +126,24 @@ fn read_back(played: Act) -> Int {
   tab.reload()
 
   cords = played.rig.cords
+  earns = find_credits(played)
   var credited = 0, twitches = 0
   for at, beat in played.beats {
+    is_extra = not earns[at] and earns[at + 1..].has(true)
     line = referee.lines.get(credited)?.pose else Pose {}
-    told = tell(cords, beat.gesture, line)
+    told = tell(cords, beat.gesture, if is_extra { Pose {} } else { line })
     tab.click("Rehearse beat {at + 1}")
     expect tab.texts(css(".twitch strong")) == told.complaints
     expect tab.texts(css(".trace")) == told.traces
     expect tab.count(css(".blame")) == told.blamed.size
     expect told.blamed.all(index => is_traced_in_red(tab, index))
+    if is_extra {
+      cue = (at + 1 + (earns[at + 1..].find(true) else panic("it's extra"))) + 1
+      expect tab.texts(css(".notes h2"))[0].ends_with("Beat {cue} plays line {credited + 1}.")
+      expect tab.count(css(".shortfall, .stuck, .ghost-limb, .wanted.met")) == 0
+    }
 
-    is_struck = Limb.all.all(
-      limb => line.lift(limb) == 0 or line.lift(limb) == height(cords, limb, beat.gesture)
-    )
-    if credited < 5 and is_struck { credited += 1 }
+    if earns[at] { credited += 1 }
     twitches += told.complaints.size
   }
 
@@ -144,7 +164,12 @@ test "the page's traces, credits and coins agree with a plain model" {
 
 test "they agree for each number of coins, and when two strings share the blame" {
   set_time_limit(120s)
-  (slips, coins): (List<Slip>, Int) =
-    each(([], 3), ([:spare_string(2, 0, 2)], 2), ([:extra_beat(5, 3, 3)], 1), ([:swap(0, 1)], 0))
+  (slips, coins): (List<Slip>, Int) = each(
+    ([], 3),
+    ([:spare_string(2, 0, 2)], 2),
+    ([:extra_beat(5, 3, 3)], 1),
+    ([:swap(0, 1)], 0),
+    ([:extra_beat(1, 0, 0), :extra_beat(2, 2, 0)], 1),
+  )
   expect read_back(spoiled_by(slips)) == coins
 }

@@ -42,7 +42,6 @@ pub live beat: Size = min(@chosen_beat, @act.beats.size - 1)
 pub live gesture = @act.beats[@beat].gesture
 pub live verdicts = show.run(@act.rig, @act.gestures(), @scene.script())
 pub live verdict = @verdicts[@beat]
-pub live wanted = show.wanted_at(@scene.script(), @verdict.awaited)
 
 // Every change to the act comes through here.
 fn change(make_change: fn(edit Act)) {

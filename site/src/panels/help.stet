@@ -27,6 +27,10 @@ pub view Help(on.close) {
         "A limb that goes higher than the script wants is traced back in red. When several strings pull one limb, the greatest lift decides."
       </li>
       <li>
+        <strong>"Keep still between lines. "</strong>
+        "A beat is extra if it plays no line and a later beat does. Every limb that it raises is a twitch. If none rises, it's a harmless pause."
+      </li>
+      <li>
         <strong>"Perform. "</strong>
         "Lines count only in order, and once each. There's a coin for playing them all, another for no twitches, and a third for using no more strings than par."
       </li>

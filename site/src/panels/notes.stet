@@ -25,7 +25,7 @@ pub view Notes() {
     }
     <ul>
       for twitch in @verdict.twitches key twitch.limb { <TwitchNote twitch={twitch}/> }
-      for shortfall in remarks.shortfalls(workshop.act.rig, workshop.gesture, workshop.wanted) {
+      for shortfall in remarks.shortfalls(workshop.act.rig, workshop.gesture, @verdict.wanted) {
         <li class="shortfall"><Icon name={icons.arrow_up}/><span>{shortfall}</span></li>
       }
     </ul>

@@ -1,6 +1,6 @@
 import test_tabs { BrowserTab, css, open_tab }
 
-import ../player { press_square, solve_first_scene, tie }
+import ../player { perform, press_square, solve_first_scene, tie, write_row }
 
 with test_tabs
 
@@ -62,4 +62,70 @@ test "a pose that's early, repeated or after the end is called so" {
   expect headline(tab) == "Beat 3 is line 3's pose, but line 2 has to come first."
   tab.click("The script has been stuck since beat 2")
   expect headline(tab) == "Beat 2 doesn't play line 2 yet." and tab.count(css(".stuck")) == 0
+}
+
+test "a beat that falls short only twitches once a later beat plays its line" {
+  tab = open_tab("/")
+  tie(tab, "hat", "queen's hand")
+  tab.click("Rehearse beat 3")
+  tab.click("Remove beat 3")
+  press_square(tab, "tip-2")
+  falls_short: List<Text> = ["Queen's hand should be at 3, but only reaches 1."]
+  expect tab.count(css(".twitch, .blame")) == 0 and shortfalls(tab) == falls_short
+
+  tab.click("Add a beat")
+  write_row(tab, "tip", "-SL")
+  tab.click("Rehearse beat 2")
+  expect tab.texts(css(".twitch strong")) == ["Queen's hand twitches to 1, and should be still."]
+  expect tab.count(css(".blame")) == 1 and tab.count(css(".shortfall, .ghost-limb")) == 0
+
+  tab.click("Undo")
+  expect tab.count(css(".twitch, .blame")) == 0 and shortfalls(tab) == falls_short
+}
+
+test "an extra beat is traced along every string that lifts a limb, and can be removed" {
+  set_time_limit(120s)
+  tab = open_tab("/?scene=royal-referee")
+  for (anchor, eyelet, limb) in [
+    ("left elbow", "1 (×1)", "queen's hand"),
+    ("right knee", "3 (×1)", "queen's hand"),
+    ("right knee", "4 (×1)", "knight's sword"),
+    ("left elbow", "2 (×2)", "dragon's head"),
+  ] {
+    tab.press_in("Thread eyelet {eyelet}", "enter")
+    tie(tab, anchor, limb)
+  }
+
+  tab.click("Slack 1 for string 2, Queen's hand")
+  tab.click("Slack 1 for string 4, Dragon's head")
+  tab.click("Add a beat")
+  write_row(tab, "shrug", "-S-MLM")
+  write_row(tab, "stomp", "SML-MM")
+  expect perform(tab) == 1
+  tab.click("See what went wrong in beat 2")
+  expect tab.texts(css(".twitch strong")) == [
+    "Queen's hand twitches to 1, and should be still.",
+    "Knight's sword twitches to 2, and should be still.",
+  ]
+  expect tab.texts(css(".trace")) == [
+    "lift 1 ← eyelet 1 (×1) ← slack 0 ← left elbow ← small shrug",
+    "lift 1 ← eyelet 3 (×1) ← slack 1 ← right knee ← medium stomp",
+    "lift 2 ← eyelet 4 (×1) ← slack 0 ← right knee ← medium stomp",
+  ]
+  expect tab.count(css(".blame")) == 3
+  tab.click("Remove beat 2")
+  expect perform(tab) == 3
+}
+
+test "a beat that only takes up slack is a harmless pause" {
+  tab = open_tab("/?scene=1-10000000")
+  tie(tab, "hat", "queen's head")
+  tab.click("Slack 1 for string 1, Queen's head")
+  tab.click("Add a beat")
+  write_row(tab, "tip", "SM")
+  tab.click("Rehearse beat 1")
+  expect headline(tab) == "Beat 1 is a pause. Beat 2 plays line 1."
+  expect tab.count(css(".twitch, .shortfall")) == 0
+  expect perform(tab) == 3
+  expect tab.texts(css(".review .aside")) == ["1 of 1 played", "0 twitches", "1 tied"]
 }

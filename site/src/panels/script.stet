@@ -40,21 +40,25 @@ view ScriptLine(number: Size, line: Line, is_credited: Bool) {
     </p>
     <div class="lifts">
       for limb in workshop.scene.limbs() {
-        <Wanted limb={limb} line={line} is_awaited={@is_awaited}/>
+        <Wanted
+          limb={limb}
+          line={line}
+          is_compared={@is_awaited and not workshop.verdict.is_extra()}
+        />
       }
     </div>
   </li>
 }
 
-// On the line that's awaited, each height is colored by whether the limb is there.
-view Wanted(limb: Limb, line: Line, is_awaited: Bool) {
+// On the line that the beat is compared with, each height is colored by whether the limb is there.
+view Wanted(limb: Limb, line: Line, is_compared: Bool) {
   live wanted = line.pose.lift(limb)
   live lift = workshop.verdict.pose.lift(limb)
 
   <span
     class="wanted lift-{@wanted}"
-    class.met={is_awaited and @wanted > 0 and @lift == @wanted}
-    class.over={is_awaited and @lift > @wanted}
+    class.met={is_compared and @wanted > 0 and @lift == @wanted}
+    class.over={is_compared and @lift > @wanted}
     role="img"
     aria-label="{limb.label} at {@wanted}"
   >

@@ -35,6 +35,9 @@ pub proof fn no_coin_is_unearned(rig: Rig, gestures: [Gesture], script: [Pose], 
   }
 
   credited_beats_play(rig, gestures, script)
+  if coins >= 2 {
+    clean_credits_are_exact(rig, gestures, script, gestures.size)
+  }
 }
 
 // The second coin is for showing the script's poses, in order, and being still on every other beat.
@@ -48,7 +51,10 @@ pub proof fn the_second_coin_is_for_just_the_script(
   require every line in script { line != Pose {} }
   claim (review(rig, gestures, script, par).coins() >= 2) == (shown(rig, gestures) == script)
 
-  if shown(rig, gestures) == script { follows_the_script(rig, gestures, script) }
+  if shown(rig, gestures) == script { follows_the_script(rig, gestures, script, gestures.size) }
+  if review(rig, gestures, script, par).coins() >= 2 {
+    never_strays(rig, gestures, script, gestures.size)
+  }
 }
 
 // Showing just the script, with any pauses, and within par, earns all three.
@@ -61,7 +67,7 @@ pub proof fn a_faultless_show_is_paid_in_full(
   require shown(rig, gestures) == script and rig.cords.size <= par
   claim review(rig, gestures, script, par).coins() == 3
 
-  follows_the_script(rig, gestures, script)
+  follows_the_script(rig, gestures, script, gestures.size)
 }
 
 // The poses that the audience sees, without the pauses.
@@ -113,22 +119,34 @@ proof fn credited_beats_play(rig: Rig, gestures: [Gesture], script: [Pose]) {
     0 <= beat < gestures.size and plays(rig, gestures[beat], script[line])
   }
 
-  claim if twitches_made(rig, gestures, script) == 0 {
-    every line, beat in cues { rig.pose(gestures[beat]) == script[line] }
-  }
-
   if gestures.size > 0 {
     credited_beats_play(rig, gestures[..gestures.size - 1], script)
   }
 }
 
-proof fn follows_the_script(rig: Rig, gestures: [Gesture], script: [Pose]) {
-  require shown(rig, gestures).is_prefix_of(script)
-  require every line in script { line != Pose {} }
-  claim lines_played(rig, gestures, script) == shown(rig, gestures).size
-  claim twitches_made(rig, gestures, script) == 0
-
-  if gestures.size > 0 {
-    follows_the_script(rig, gestures[..gestures.size - 1], script)
+proof fn clean_credits_are_exact(rig: Rig, gestures: [Gesture], script: [Pose], beats: Int) {
+  require 0 <= beats <= gestures.size and twitches_made(rig, gestures, script, beats) == 0
+  claim every line, beat in credited_beats(rig, gestures[..beats], script) {
+    0 <= beat < beats and rig.pose(gestures[beat]) == script[line]
   }
+
+  if beats > 0 { clean_credits_are_exact(rig, gestures, script, beats - 1) }
+}
+
+proof fn follows_the_script(rig: Rig, gestures: [Gesture], script: [Pose], beats: Int) {
+  require 0 <= beats <= gestures.size and shown(rig, gestures[..beats]).is_prefix_of(script)
+  require every line in script { line != Pose {} }
+  claim lines_played(rig, gestures[..beats], script) == shown(rig, gestures[..beats]).size
+  claim twitches_made(rig, gestures, script, beats) == 0
+
+  if beats > 0 { follows_the_script(rig, gestures, script, beats - 1) }
+}
+
+proof fn never_strays(rig: Rig, gestures: [Gesture], script: [Pose], beats: Int) {
+  require 0 <= beats <= gestures.size and twitches_made(rig, gestures, script, beats) == 0
+  require lines_played(rig, gestures, script) == script.size
+  require every line in script { line != Pose {} }
+  claim shown(rig, gestures[..beats]) == script[..lines_played(rig, gestures[..beats], script)]
+
+  if beats > 0 { never_strays(rig, gestures, script, beats - 1) }
 }

@@ -11,6 +11,10 @@ pub fn headline(beat: Size, verdict: Verdict, script: [Pose]) -> Text {
     return "{name} plays line {line}{if is_clean { " cleanly" } else { ", with a twitch" }}."
   }
 
+  if verdict.played_on is some(later) {
+    return "{name} is {if is_clean { "a pause" } else { "extra" }}. Beat {later + 1} plays line {line}."
+  }
+
   if verdict.awaited >= script.size {
     return "{name} comes after the last line{if is_clean { "" } else { ", and should be still" }}."
   }
@@ -60,9 +64,11 @@ pub fn stuck_since(beat: Size, verdicts: [Verdict], script: [Pose]) -> Size? {
   require beat < verdicts.size
   claim result is none or not is_harmless(beat, verdicts, script)
 
+  // The script is never called stuck at a line that it gets past.
+  claim result is none or every later in beat..verdicts.size { not verdicts[later].is_credited }
+
   verdict = verdicts[beat]
-  if verdict.is_credited or verdict.awaited >= script.size { return none }
-  if verdict.twitches.is_empty() and beat < after_last_credit(verdicts) { return none }
+  if beat < after_last_credit(verdicts) or verdict.awaited >= script.size { return none }
   verdicts[..beat].find_where(earlier => earlier.awaited == verdict.awaited)
 }
 

@@ -5,14 +5,30 @@ import ./rig { Rig }
 
 part fair_pay
 
-// A limb that went higher than the script wanted. `culprits` are the strings that pulled it too
+// A limb that went higher than its beat wanted. `culprits` are the strings that pulled it too
 // far, by their positions in the rig. Mending only the strongest would leave the others to take
 // over.
 pub data Twitch { limb: Limb, lift: Lift, wanted: Lift, culprits: List<Size> }
 
-// What came of one gesture. `awaited` is the position of the first scripted pose that had no credit
-// yet, and is past the script's end once they all have.
-pub data Verdict { pose: Pose, awaited: Size, is_credited: Bool, twitches: List<Twitch> }
+// What came of one gesture.
+pub data Verdict {
+  pose: Pose,
+
+  // The position of the first scripted pose that had no credit yet. It's past the script's end once
+  // they all have.
+  awaited: Size,
+  is_credited: Bool,
+
+  // A beat is extra if it earns no credit and a later beat does. For an extra beat, and no other,
+  // this is the beat that plays the awaited line.
+  played_on: Size?,
+
+  // The heights that this beat should have, above which a limb twitches.
+  wanted: Pose,
+  twitches: List<Twitch>,
+}
+
+pub fn Verdict.is_extra(self) -> Bool { @played_on is not none }
 
 // Whether each limb that `wanted` raises is at just that height. The others may twitch.
 pub fn strikes(pose: Pose, wanted: Pose) -> Bool {
@@ -21,15 +37,6 @@ pub fn strikes(pose: Pose, wanted: Pose) -> Bool {
   }
 
   Limb.all.all(limb => wanted.lift(limb) == 0 or pose.lift(limb) == wanted.lift(limb))
-}
-
-// Once the script is over, the puppets should be still.
-pub fn wanted_at(script: [Pose], awaited: Size) -> Pose {
-  claim every limb: Limb {
-    result.lift(limb) == if awaited < script.size { script[awaited].lift(limb) } else { 0 }
-  }
-
-  script.get(awaited) else Pose {}
 }
 
 spec fn overpulls(rig: Rig, index: Int, gesture: Gesture, limb: Limb, wanted: Lift) -> Bool {
@@ -108,22 +115,53 @@ fn find_twitches(rig: Rig, gesture: Gesture, wanted: Pose) -> List<Twitch> {
   twitches
 }
 
-fn judge(rig: Rig, gesture: Gesture, script: [Pose], awaited: Size) -> Verdict {
-  claim result.pose == rig.pose(gesture) and result.awaited == awaited
-  claim result.is_credited == (awaited < script.size and strikes(result.pose, script[awaited]))
-  claim every twitch in result.twitches {
-    is_traced(twitch, rig, gesture, wanted_at(script, awaited))
+// The first beat, from this one on, that strikes a line's pose.
+fn next_to_strike(rig: Rig, gestures: [Gesture], from: Size, line: Pose) -> Size? {
+  claim if result is some(beat) {
+    from <= beat < gestures.size and plays(rig, gestures[beat], line)
   }
 
-  // No limb goes higher than the script wants without being reported.
+  claim every beat in from..(result else gestures.size) { not plays(rig, gestures[beat], line) }
+
+  for beat in from..gestures.size {
+    if strikes(rig.pose(gestures[beat]), line) { return beat }
+  }
+
+  none
+}
+
+fn judge(rig: Rig, gestures: [Gesture], beat: Size, script: [Pose], awaited: Size) -> Verdict {
+  require beat < gestures.size
+  spec gesture = gestures[beat]
+  claim result.pose == rig.pose(gesture) and result.awaited == awaited
+  claim result.is_credited == (awaited < script.size and strikes(result.pose, script[awaited]))
+
+  // An extra beat names the first that strikes the line which it missed.
+  claim if result.played_on is some(later) {
+    beat < later < gestures.size
+      and awaited < script.size
+      and plays(rig, gestures[later], script[awaited])
+  }
+
+  claim if not result.is_credited and awaited < script.size {
+    every missed in beat..(result.played_on else gestures.size) {
+      not plays(rig, gestures[missed], script[awaited])
+    }
+  }
+
+  // The puppets should be still on an extra beat, and once the script is over.
+  claim result.wanted
+    == if result.is_extra() or awaited >= script.size { Pose {} } else { script[awaited] }
+  claim every twitch in result.twitches { is_traced(twitch, rig, gesture, result.wanted) }
+
+  // No limb goes higher than it's wanted without being reported.
   claim every limb: Limb {
-    result.pose.lift(limb) <= (script.get(awaited)?.lift(limb) else 0)
+    result.pose.lift(limb) <= result.wanted.lift(limb)
       or result.twitches.any(twitch => twitch.limb == limb)
   }
 
   // Just those limbs are reported, and none of them twice.
-  claim result.twitches.map(twitch => twitch.limb)
-    == too_high(rig, gesture, wanted_at(script, awaited))
+  claim result.twitches.map(twitch => twitch.limb) == too_high(rig, gesture, result.wanted)
   claim every later in 0..result.twitches.size {
     every earlier in 0..later { result.twitches[earlier].limb != result.twitches[later].limb }
   }
@@ -133,17 +171,25 @@ fn judge(rig: Rig, gesture: Gesture, script: [Pose], awaited: Size) -> Verdict {
     every limb: Limb { result.pose.lift(limb) == script[awaited].lift(limb) }
   }
 
-  pose = rig.pose(gesture)
-  wanted = wanted_at(script, awaited)
+  cue = if awaited < script.size {
+    next_to_strike(rig, gestures, beat, script[awaited])
+  } else {
+    none
+  }
+
+  played_on = if cue == beat { none } else { cue }
+  wanted = if played_on is none and awaited < script.size { script[awaited] } else { Pose {} }
   Verdict {
-    pose,
+    pose: rig.pose(gestures[beat]),
     awaited,
-    is_credited: awaited < script.size and strikes(pose, wanted),
-    twitches: find_twitches(rig, gesture, wanted),
+    is_credited: cue == beat,
+    played_on,
+    wanted,
+    twitches: find_twitches(rig, gestures[beat], wanted),
   }
 }
 
-// These three give a show's totals from the limbs' heights alone. They're the measure of the code
+// These four give a show's totals from the limbs' heights alone. They're the measure of the code
 // here, so they mustn't call it.
 spec fn plays(rig: Rig, gesture: Gesture, line: Pose) -> Bool {
   every limb: Limb {
@@ -159,21 +205,40 @@ spec fn lines_played(rig: Rig, gestures: [Gesture], script: [Pose]) -> Int {
   if next < script.size and plays(rig, gesture, script[next]) { next + 1 } else { next }
 }
 
-spec fn twitches_made(rig: Rig, gestures: [Gesture], script: [Pose]) -> Int {
+// The highest that each limb may go on a beat.
+spec fn allowed(rig: Rig, gestures: [Gesture], script: [Pose], beat: Int) -> Pose {
+  next = lines_played(rig, gestures[..beat], script)
+  is_extra = lines_played(rig, gestures[..beat + 1], script) == next
+    and lines_played(rig, gestures, script) > next
+  if is_extra or next >= script.size { Pose {} } else { script[next] }
+}
+
+// This counts the twitches on the first so many beats.
+spec fn twitches_made(rig: Rig, gestures: [Gesture], script: [Pose], beats: Int) -> Int {
   claim result >= 0
 
-  gesture = gestures.last() else return 0
-  earlier = gestures[..gestures.size - 1]
-  next = lines_played(rig, earlier, script)
-  wanted = if next < script.size { script[next] } else { Pose {} }
-  twitches_made(rig, earlier, script) + too_high(rig, gesture, wanted).size
+  if beats <= 0 or beats > gestures.size { return 0 }
+  twitches_made(rig, gestures, script, beats - 1)
+    + too_high(rig, gestures[beats - 1], allowed(rig, gestures, script, beats - 1)).size
+}
+
+// The script gets past a line just when some beat plays it.
+proof fn waits_for_its_cue(rig: Rig, gestures: [Gesture], script: [Pose], from: Int, to: Int) {
+  require 0 <= from <= to <= gestures.size
+
+  spec next = lines_played(rig, gestures[..from], script)
+  claim lines_played(rig, gestures[..to], script) >= next
+  claim (lines_played(rig, gestures[..to], script) > next)
+    == (next < script.size and any beat in from..to { plays(rig, gestures[beat], script[next]) })
+
+  if from < to { waits_for_its_cue(rig, gestures, script, from, to - 1) }
 }
 
 // Gives a verdict on each gesture.
 pub fn run(rig: Rig, gestures: [Gesture], script: [Pose]) -> List<Verdict> {
   claim result.size == gestures.size
   claim every beat, verdict in result {
-    verdict == judge(rig, gestures[beat], script, verdict.awaited)
+    verdict == judge(rig, gestures, beat, script, verdict.awaited)
   }
 
   // The script moves on by one pose for each credit, and in no other way.
@@ -186,18 +251,64 @@ pub fn run(rig: Rig, gestures: [Gesture], script: [Pose]) -> List<Verdict> {
     }
   }
 
+  // A beat is extra just when it earns no credit and a later one does.
+  claim every beat, verdict in result {
+    verdict.is_extra()
+      == (not verdict.is_credited
+        and any later in beat + 1..result.size { result[later].is_credited })
+  }
+
+  // The beat that it names is the one that gets the credit for its line.
+  claim every beat, verdict in result {
+    if verdict.played_on is some(later) {
+      beat < later < result.size
+        and result[later].is_credited
+        and result[later].awaited == verdict.awaited
+    }
+  }
+
+  // Each twitch is traced to just the strings that lifted its limb higher than that beat allows.
+  claim every beat, verdict in result { verdict.wanted == allowed(rig, gestures, script, beat) }
+  claim every beat, verdict in result {
+    every twitch in verdict.twitches { is_traced(twitch, rig, gestures[beat], verdict.wanted) }
+  }
+
   claim credits(result) <= script.size
   claim credits(result) == lines_played(rig, gestures, script)
-  claim result.sum(verdict => verdict.twitches.size) == twitches_made(rig, gestures, script)
+  claim result.sum(verdict => verdict.twitches.size)
+    == twitches_made(rig, gestures, script, gestures.size)
 
   var verdicts = List<Verdict>(), awaited: Size = 0
-  for at, gesture in gestures {
+  for at in 0..gestures.size {
     invariant verdicts.size == at and awaited == credits(verdicts) and awaited <= script.size
     invariant awaited == lines_played(rig, gestures[..at], script)
     invariant verdicts.sum(verdict => verdict.twitches.size)
-      == twitches_made(rig, gestures[..at], script)
+      == twitches_made(rig, gestures, script, at)
 
-    verdict = judge(rig, gesture, script, awaited)
+    invariant every beat, seen in verdicts {
+      seen.awaited == lines_played(rig, gestures[..beat], script)
+        and seen.is_credited == (lines_played(rig, gestures[..beat + 1], script) > seen.awaited)
+    }
+
+    invariant every beat, seen in verdicts {
+      if seen.played_on is some(later) {
+        beat < later < gestures.size
+          and lines_played(rig, gestures[..later], script) == seen.awaited
+          and lines_played(rig, gestures[..later + 1], script) > seen.awaited
+      }
+    }
+
+    // A line that's never played holds up all the beats that follow.
+    invariant every beat, seen in verdicts {
+      if not seen.is_credited and not seen.is_extra() {
+        lines_played(rig, gestures, script) == awaited
+          and every later in beat..at { not verdicts[later].is_credited }
+      }
+    }
+
+    verdict = judge(rig, gestures, at, script, awaited)
+    proof waits_for_its_cue(rig, gestures, script, at, gestures.size)
+    proof waits_for_its_cue(rig, gestures, script, at, verdict.played_on else at)
     if verdict.is_credited { awaited += 1 }
     verdicts.push(verdict)
   }
@@ -216,10 +327,10 @@ pub fn review(rig: Rig, gestures: [Gesture], script: [Pose], par: Size) -> Revie
   claim never panics
   claim result.lines == script.size and result.cords == rig.cords.size and result.par == par
   claim result.credited == lines_played(rig, gestures, script)
-  claim result.twitches == twitches_made(rig, gestures, script)
+  claim result.twitches == twitches_made(rig, gestures, script, gestures.size)
 
   spec is_whole = lines_played(rig, gestures, script) == script.size
-  spec is_clean = is_whole and twitches_made(rig, gestures, script) == 0
+  spec is_clean = is_whole and twitches_made(rig, gestures, script, gestures.size) == 0
   claim result.coins() == Int(is_whole) + Int(is_clean) + Int(is_clean and rig.cords.size <= par)
 
   verdicts = run(rig, gestures, script)

@@ -43,6 +43,15 @@ test "a limb twitches once on a beat, however many strings pull it, and again on
   expect review(rig, shrugs([2, 2, 1, 1]), [nod], 3).twitches == 5
 }
 
+test "a limb that rises on an extra beat twitches, and one that falls short at the end doesn't" {
+  verdicts =
+    run(rig_of([1], [to_queen]), shrugs([1, 0, 2, 1, 3, 2, 1]), [bow, bow, Pose { queen_head: 3 }])
+  expect verdicts.map(verdict => verdict.played_on)
+    == [some(2), some(2), none, some(5), some(5), none, none]
+  expect verdicts.map(verdict => verdict.twitches.size) == [1, 0, 0, 1, 1, 0, 0]
+  expect verdicts[4].twitches == [Twitch { limb: :queen_head, lift: 3, wanted: 0, culprits: [0] }]
+}
+
 test "coins go to the whole script, then to no twitches, then to few strings" {
   lean = rig_of([1, 1], [to_queen])
   twitchy = rig_of([1, 1], [to_queen, to_dragon])

@@ -59,7 +59,7 @@ pub view Theater() {
       <Body now={@now}/>
       <Backdrop moon={@now.lift(:moon)}/>
       if not performance.is_on {
-        <Ghosts wanted={workshop.wanted} struck={workshop.verdict.pose}/>
+        <Ghosts wanted={workshop.verdict.wanted} struck={workshop.verdict.pose}/>
       }
       <Puppets now={@now}/>
       <Proscenium is_closed={performance.phase == :curtain_down}/>
