@@ -1,6 +1,6 @@
 import test_tabs { BrowserTab, css, open_tab }
 
-import ../player { drawn, press_square, responses, tie }
+import ../player { drawn, press_square, responses, strings, tie }
 
 with test_tabs
 
@@ -37,6 +37,29 @@ test "a limb falls when its string is cut" {
   tab.click("Cut string 1, Queen's head")
   expect tab.is_visible("0 tied, of 3 eyelets. Par is 2.") and tab.count(css("[data-cord]")) == 0
   expect drawn(tab, "queen_head").ends_with("rotate(0.0)")
+}
+
+test "a double click on the scissors cuts one string, and one Undo brings it back" {
+  set_time_limit(120s)
+  tab = open_tab("/?scene=sleeping-dragons")
+  tab.double_click("Cut string 1, Queen's head")
+  expect strings(tab) == ["Dragon's head from the right elbow"]
+  tab.click("Undo")
+  expect strings(tab) == ["Queen's head from the left elbow", "Dragon's head from the right elbow"]
+  expect tab.is_disabled("Undo")
+}
+
+test "after a double click, a separate click or key press cuts the next string" {
+  set_time_limit(120s)
+  tab = open_tab("/?scene=sleeping-dragons")
+  tab.double_click("Cut string 1, Queen's head")
+  match each(0..3) {
+    0 => tab.click("Cut string 1, Dragon's head")
+    1 => tab.press("enter")
+    else => tab.press("space")
+  }
+
+  expect strings(tab).is_empty()
 }
 
 test "of two strings on a limb, the one that demands more lifts it, and the other hangs loose" {
