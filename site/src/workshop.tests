@@ -2,7 +2,8 @@
 import random
 import test_tabs { open_tab }
 
-import ./player { open_scene, press_square, row_of }
+import ./player { open_scene, press_square, row_of, solve, strings }
+import ./rules/helpers { solution_to }
 
 with test_tabs
 
@@ -67,4 +68,26 @@ test "each scene has its own Undo, which only another tab's change to that scene
     expect tab.is_disabled("Undo") == drafts[shown].past.is_empty()
     expect tab.is_disabled("Redo") == drafts[shown].future.is_empty()
   }
+}
+
+test "a double click takes away just the beat or the string that it was aimed at" {
+  set_time_limit(120s)
+  tab = open_tab("/")
+  tab.set_frame_rate(4)
+  solve(tab, 4)
+  (tied, shrugs) = (strings(tab), row_of(tab, "shrug"))
+  for beat in 0..shrugs.size {
+    tab.click("Rehearse beat {beat + 1}")
+    tab.double_click("Remove beat {beat + 1}")
+    expect row_of(tab, "shrug") == "{shrugs[..beat]}{shrugs[beat + 1..]}"
+    tab.click("Undo")
+  }
+
+  for index, cord in solution_to(4).rig.cords {
+    tab.double_click("Cut string {index + 1}, {cord.limb.label}")
+    expect strings(tab) == tied[..index].list() + tied[index + 1..].list()
+    tab.click("Undo")
+  }
+
+  expect strings(tab) == tied and row_of(tab, "shrug") == shrugs
 }
