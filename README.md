@@ -52,6 +52,7 @@ The brief left these open:
 - A scene's par is the fewest strings that play it cleanly. A challenge's is the number that its
   sender tied, even idle ones, so it may be more than it needs.
 - Each scene has its own Undo, until the page is reloaded or another tab changes that scene's act.
+- A double click cuts one string, or removes one beat. A separate click or key press takes the next.
 - The eraser doesn't ask first. Undo brings the act back, but not after a reload.
 - All progress is saved as one value. If two tabs save within about 3 ms, one change may be lost,
   even in another scene.

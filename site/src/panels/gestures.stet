@@ -13,7 +13,12 @@ pub view Gestures() {
   <section class="panel" aria-label="Gestures">
     <header>
       <h2>"Gestures"</h2>
-      <button class="ghost small" disabled={@beats.size == 1} on.click={workshop.remove_beat()}>
+      // The second half of a double click would remove the next beat too.
+      <button
+        class="ghost small"
+        disabled={@beats.size == 1}
+        on.click={if event.click_count <= 1 { workshop.remove_beat() }}
+      >
         "Remove beat {workshop.beat + 1}"
       </button>
       <button class="small" disabled={@beats.size == max_beats} on.click={workshop.add_beat()}>

@@ -65,11 +65,12 @@ view Row(rigged: Rig, index: Size, cord: Cord) {
       }
     </div>
     <Response slack={cord.slack} leverage={rigged.eyelets[cord.eyelet]}/>
+    // The second half of a double click lands on the next string's scissors.
     <button
       class="ghost icon small"
       aria-label="Cut {@name}"
       data-tip="Cut this string"
-      on.click={workshop.cut(index)}
+      on.click={if event.click_count <= 1 { workshop.cut(index) }}
     >
       <Icon name={icons.scissors}/>
     </button>
