@@ -164,6 +164,20 @@ test "an act that can't be read costs no other act, and no coins" {
   expect tab.stored(:unsent, "theater-in-a-coat.replaced") == damaged
 }
 
+const all_lost = "Your saved progress couldn't be read."
+
+test "the page says when saved progress can't be read, and only then" {
+  tab = open_tab("/")
+  expect tab.count(css(".toast")) == 0
+  tab.store(each(TabStorageArea.local, :unsent), "theater-in-a-coat", "]")
+  tab.reload()
+  wait(1m)
+  expect tab.is_visible("Good Morning, Majesty") and tab.is_visible(all_lost)
+  press_square(tab, "tip-1")
+  tab.reload()
+  expect row_of(tab, "tip") == "S--" and tab.count(css(".toast")) == 0
+}
+
 test "a better show raises a scene's coins, and they're never added up" {
   set_time_limit(120s)
   tab = open_tab("/?scene=good-morning")
