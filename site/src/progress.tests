@@ -165,6 +165,7 @@ test "an act that can't be read costs no other act, and no coins" {
 }
 
 const all_lost = "Your saved progress couldn't be read."
+const some_lost = "Some of your saved progress couldn't be read."
 
 test "the page says when saved progress can't be read, and only then" {
   tab = open_tab("/")
@@ -176,6 +177,54 @@ test "the page says when saved progress can't be read, and only then" {
   press_square(tab, "tip-1")
   tab.reload()
   expect row_of(tab, "tip") == "S--" and tab.count(css(".toast")) == 0
+}
+
+test "whatever part of a save is lost, the page says so, and a sound save opens without a word" {
+  set_time_limit(120s)
+
+  // Each of these replaces one piece of a sound save with another.
+  (sound, spoiled, notice): (Str, Str, Str?) = each(
+    (`:`, ` : `, none),
+    (`"kick":0,`, "", none),
+    (`"good-morning":{`, `"1-03000000":{`, some_lost),
+    (earlier_visit, "", all_lost),
+    (`"serenade":1}}`, `"seren`, all_lost),
+    (`{"good-morning":2,"serenade":1}`, `7`, all_lost),
+    (`"serenade":1`, `"serenade":4`, some_lost),
+    (`"queen_hand"`, `"third_hand"`, some_lost),
+    (`"eyelet":2`, `"eyelet":3`, some_lost),
+    (`[1,1,1]`, `[1,1,3]`, some_lost),
+    (`"hat"`, `"left_knee"`, some_lost),
+    (`"acts"`, `"axts"`, some_lost),
+    (`"coins"`, `"corns"`, some_lost),
+    (`"tip"`, `"top"`, some_lost),
+  )
+
+  expect earlier_visit.contains(sound)
+  tab = open_tab("/?scene=serenade")
+  tab.store(
+    each(TabStorageArea.local, :unsent),
+    "theater-in-a-coat",
+    earlier_visit.replace(sound, spoiled),
+  )
+  tab.reload()
+  expect tab.count(css(".toast")) == Int(notice is not none)
+  expect tab.is_visible(notice else return)
+}
+
+test "the page says so when it falls back on what an earlier version saved" {
+  tab = open_tab("/?scene=good-morning")
+  tab.store(:local, "theater-in-a-coat", earlier_visit)
+  tab.store(:unsent, "theater-in-a-coat", "]")
+  tab.reload()
+  expect tab.is_visible(all_lost) and purse(tab, "good-morning") == 2
+}
+
+test "acts for free play and for a challenge are read without a word" {
+  tab = open_tab("/?scene={each("free-play", "1-00000002")}")
+  tie(tab, "hat", "moon")
+  tab.reload()
+  expect strings(tab) == ["Moon from the hat"] and tab.count(css(".toast")) == 0
 }
 
 test "a better show raises a scene's coins, and they're never added up" {
