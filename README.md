@@ -56,6 +56,9 @@ The brief left these open:
 - The eraser doesn't ask first. Undo brings the act back, but not after a reload.
 - All progress is saved as one value. If two tabs save within about 3 ms, one change may be lost,
   even in another scene.
+- If the page opens and can't read some or all of the saved progress, it says so until that's
+  dismissed. A field that it doesn't know counts, and so does an act that no longer fits its scene.
+  The next save clears the damage, except that such an act stays until its own scene is changed.
 - An address that names no scene opens the first one that has no coins.
 
 ## What's proved
@@ -126,7 +129,7 @@ The brief left these open:
   save in the same instant, or if the browser has no room, which the page says.
 - An act or a scene's coins that can't be read start afresh by themselves. If the saved text's outer
   shape is broken, the whole game goes back to what an earlier version saved, or else starts afresh.
-  Either way the player isn't told, and the next save keeps a copy of the damaged text.
+  Either way the next save keeps a copy of the damaged text.
 
 ## What's checked at run time
 
@@ -147,7 +150,7 @@ The brief left these open:
 - A show that's finished does get its coins. One is stopped, and earns nothing, if its act or its
   scene changes, even from another tab. It never plays a beat out of turn.
 - Undo and Redo agree with a plain model, for six runs of steps in two scenes and two tabs.
-- A damaged act, or a damaged count of coins, costs no other.
+- A damaged act, or a damaged count of coins, costs no other, and the player is told of the loss.
 - Progress is saved where Stet puts it back after a crash. No test kills a browser.
 - The eyelet that's chosen for you is the nearest of its kind.
 - The rest of what the page shows and does: the script, notes and review, tying by pointer and by

@@ -4,17 +4,14 @@ import widgets/tabs
 import widgets/toasts
 
 import ./progress
-import ./rules/free_play
-import ./rules/repertoire { scenes }
+import ./rules/repertoire { find_scene, regulars, scenes }
 import ./rules/scene { Scene }
 
 // Someone who comes back starts at the first scene that they haven't played through.
 var opening: Scene = scenes.first_where(it => progress.coins_for(it.id) == 0) else scenes[0]
 
-const regulars: List<Scene> = scenes + [free_play.blank]
-
 live asked_for: Scene? = if router.query("scene") is some(id) {
-  regulars.first_where(it => it.id == id) else free_play.read_challenge(id)
+  find_scene(id)
 } else {
   @opening
 }

@@ -1,5 +1,6 @@
 // Keeps the player's progress in the browser between visits.
 import storage
+import widgets/toasts
 
 import ./rules/act { Act }
 import ./rules/career { Progress }
@@ -13,6 +14,13 @@ var inherited = career.read_progress(Storage.get(:local, slot_name) else "") els
 
 // This area is the one that outlasts a browser that's killed.
 live saved = storage.slot(slot_name, @inherited, from_text: career.read_progress, area: :unsent)
+
+task report_lost_progress {
+  text = Storage.get(:unsent, slot_name) else Storage.get(:local, slot_name) else return
+  if career.is_intact(text) { return }
+  what = if career.read_progress(text) is none { "Your" } else { "Some of your" }
+  toasts.show("{what} saved progress couldn't be read.", kind: :warning, duration: 0s)
+}
 
 pub fn act_for(wanted: Scene) -> Act { @saved.value.act_for(wanted) }
 

@@ -2,6 +2,7 @@
 import json { Json, RawJson }
 
 import ./act { Act }
+import ./repertoire
 import ./scene { Scene }
 import ./show { Coins, Review }
 
@@ -40,6 +41,13 @@ fn readable<T: Json + Owned>(entries: Map<Text, RawJson>) -> Map<Text, T> {
   var values = Map<Text, T>()
   for id, entry in entries { values[id] = json.try_decode<T>(entry.text()) else continue }
   values
+}
+
+// Whether the player gets back all that this text holds. The reading is strict, since a field whose
+// name is damaged would otherwise be skipped.
+pub fn is_intact(saved: Str) -> Bool {
+  kept = json.decode_strict<Progress>(saved) catch _ { return false }
+  kept.acts.all((id, act) => repertoire.find_scene(id)?.allows(act) else true)
 }
 
 // A saved act that doesn't fit its scene gives way to a fresh one.

@@ -34,6 +34,7 @@ test "whichever acts and coins are damaged, all the others are read" (
 
   saved = "\{\"acts\":\{{acts.join(",")}},\"coins\":\{{purses.join(",")}}}"
   expect read_progress(saved) == spared
+  expect is_intact(saved) == (spared.acts.size == 8 and spared.coins.size == 8)
 }
 
 test "what's saved is read back whole, and text that isn't a career isn't taken for an empty one" {
@@ -43,6 +44,6 @@ test "what's saved is read back whole, and text that isn't a career isn't taken 
     _ = kept.earn(scene, solution_to(position))
   }
 
-  expect read_progress(json.encode(kept)) == kept
+  expect read_progress(json.encode(kept)) == kept and is_intact(json.encode(kept))
   expect read_progress(each("", "]", "[]", `{"acts":`)) is none
 }

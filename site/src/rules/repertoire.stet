@@ -1,6 +1,7 @@
 // The eight scenes, from the easiest. repertoire.tests has a three-coin act for each.
 import ./body { Gesture }
 import ./cast { Pose }
+import ./free_play
 import ./rig { Cord }
 import ./scene { Line, Scene }
 
@@ -8,6 +9,13 @@ pub const scenes: List<Scene> = [
   good_morning, sleeping_dragons, reluctant_knight, serenade,
   royal_referee, dancing_lesson, midnight_biscuit, stolen_moon,
 ]
+
+// What's always on the bill.
+pub const regulars: List<Scene> = scenes + [free_play.blank]
+
+pub fn find_scene(id: Str) -> Scene? {
+  regulars.first_where(it => it.id == id) else free_play.read_challenge(id)
+}
 
 fn line(text: Str, pose: Pose) -> Line { Line { text, pose } }
 
