@@ -17,7 +17,8 @@ only been tried in Chromium.
    puppet. Or press each in turn, with a mouse, a finger or the keyboard.
 2. **Write gestures.** On each beat, each movement is still, small, medium or large.
 3. **Set slack and leverage** in the list of strings. The performer holds the beat that you're on,
-   and each twitch is traced back along its string in red.
+   and each twitch is traced back along its string in red. The notes open with the beat's count of
+   twitches, and "Next twitch" steps through them.
 4. **Perform,** to earn up to three coins. Your acts and coins are kept in the browser.
 
 ## The rules

@@ -14,8 +14,10 @@
 .masthead h1 { margin: 0; color: var(--brass); font-size: 1.55rem; }
 
 .workbench {
+  /* The height that the page is fitted to. With less, the notes would be too narrow to read. */
+  --room: max(100dvh, 630px);
   display: grid;
-  grid-template-columns: 344px minmax(0, calc((100dvh - 170px) * 960 / 880)) 396px;
+  grid-template-columns: 344px minmax(0, calc((var(--room) - 205px) * 960 / 880)) 396px;
   justify-content: center;
   align-items: start;
   gap: 16px;
@@ -25,17 +27,17 @@
 
 .column { display: grid; grid-template-columns: minmax(0, 1fr); gap: 12px; }
 
-.prompt-box { grid-template-columns: minmax(0, 1fr) auto; align-items: start; }
-.prompt-box > button { min-width: 7.6rem; min-height: 2.8rem; font-size: 1.05rem; }
+.prompt-box { grid-template: auto minmax(0, 1fr) / minmax(0, 1fr) auto; gap: 0 10px; padding-block: 10px; }
+.prompt-box > button { grid-area: 1 / 2; align-self: start; min-width: 7.6rem; min-height: 2.8rem; font-size: 1.05rem; }
 
-/* The stage stays in sight while a long list of strings is scrolled. */
-.middle { position: sticky; top: 8px; }
+/* The stage stays in sight while a long list of strings is scrolled. Long notes scroll by themselves. */
+.middle { position: sticky; top: 8px; grid-template-rows: auto minmax(0, 1fr); max-height: calc(var(--room) - 68px); }
 
 @media (max-width: 1239px) {
   .masthead { flex-wrap: wrap; padding: 8px 0; }
 
   .workbench {
-    grid-template-columns: minmax(0, calc((100dvh - 170px) * 960 / 880)) 396px;
+    grid-template-columns: minmax(0, calc((var(--room) - 205px) * 960 / 880)) 396px;
     grid-template-rows: auto 1fr;
     gap: 12px;
   }
@@ -45,29 +47,28 @@
 
 /* On a phone, the notes are a bar of one height, so that nothing moves under a finger. */
 @media (max-width: 799px) {
-  .page { padding: 0 8px 7.5rem; }
+  .page { --notes-height: 8rem; padding: 0 8px calc(var(--notes-height) + 10px); }
   .masthead { gap: 4px 0; }
   .masthead h1 { font-size: 1.2rem; }
   .masthead > :global([role="tablist"]) { order: 1; width: 100%; }
 
   .workbench { display: flex; flex-direction: column; align-items: stretch; max-width: 480px; margin: auto; }
-  .middle { position: static; z-index: 2; order: -1; }
+  .middle { position: static; z-index: 2; order: -1; grid-template-rows: none; max-height: none; }
 
   .prompt-box {
     position: fixed;
     z-index: 3;
     inset: auto 0 0;
-    height: 6.8rem;
-    padding: 10px 12px;
-    overflow-y: auto;
+    height: var(--notes-height);
+    padding: 6px 8px 4px;
     border-radius: 0;
     box-shadow: 0 -4px 16px #0008;
   }
 
-  .prompt-box > button { position: sticky; top: 0; min-width: 0; padding: 0 10px; font-size: 0.95rem; }
+  .prompt-box > button { min-width: 0; padding: 0 10px; font-size: 0.95rem; }
 
   /* Tab has to scroll a control clear of the notes, and of the stage when that's stuck to the top. */
-  .reading :global(*), .making :global(*) { scroll-margin-block: var(--stage-height, 0) 7.5rem; }
+  .reading :global(*), .making :global(*) { scroll-margin-block: var(--stage-height, 0) calc(var(--notes-height) + 10px); }
 }
 
 @media (max-width: 799px) and (min-height: 760px) {

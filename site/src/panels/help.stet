@@ -24,7 +24,7 @@ pub view Help(on.close) {
       </li>
       <li>
         <strong>"Chase the twitches. "</strong>
-        "A limb that goes higher than the script wants is traced back in red. When several strings pull one limb, the greatest lift decides."
+        "A limb that goes higher than the script wants is traced back in red, to its eyelet and on to the performer. The notes count a beat's twitches, and “Next twitch” steps through them. When several strings pull one limb, the greatest lift decides."
       </li>
       <li>
         <strong>"Keep still between lines. "</strong>

@@ -1,15 +1,35 @@
-.notes h2 { margin: 0; font-size: 1.15rem; }
+/* The header shares its row with the Perform button, and the rest has the whole width. */
+.notes { display: grid; grid-area: 1 / 1 / -1 / -1; grid-template: subgrid / subgrid; }
+
+header { display: flex; flex-wrap: wrap; align-content: center; align-items: center; gap: 1px 10px; }
+
+.notes h2 { width: 100%; margin: 0; font-size: 1.15rem; }
 .notes h2.clean { color: var(--applause); }
+
+.tally { color: #ff9a94; }
+.next { height: 24px; min-height: 0; padding: 0 4px 0 8px; gap: 2px; font-size: 0.8rem; }
+
+/* A glow along the bottom shows that there's more, until the cover scrolls over it at the end. */
+.remarks {
+  grid-area: 2 / 1 / 3 / -1;
+  overflow-y: auto;
+  background:
+    linear-gradient(#281f3c, #281f3c) bottom / 100% 12px no-repeat local,
+    radial-gradient(farthest-side at bottom, #f0c06090, transparent) bottom / 100% 8px no-repeat;
+  scrollbar-width: thin;
+}
 
 .stuck { color: var(--brass); font-size: 0.85rem; text-decoration: underline; }
 
-ul { display: grid; gap: 4px; margin: 6px 0 0; padding: 0; font-size: 0.9rem; line-height: 1.3; list-style: none; }
+ul { display: grid; gap: 4px; margin: 4px 0 0; padding: 0; font-size: 0.9rem; line-height: 1.3; list-style: none; }
 ul:empty { display: none; }
 
 li { display: grid; grid-template-columns: 16px minmax(0, 1fr); gap: 0 6px; }
 li :global(svg) { margin-top: 2px; }
 
-.twitch { color: #ff9a94; }
+.twitch { border-radius: 6px; color: #ff9a94; }
+.twitch small { color: var(--muted-foreground); font-size: inherit; white-space: nowrap; }
+.chosen { background: #ffffff14; }
 .trace { grid-column: 2; color: var(--thread); }
 .shortfall :global(svg) { color: var(--brass); }
 

@@ -15,27 +15,66 @@ pub view Notes() {
     remarks.headline(workshop.beat, @verdict, workshop.scene.script())
   }
 
+  live count = @verdict.twitches.size
+
+  // The position of the twitch that the player has stepped to.
+  var chosen = 0
+
+  task start_from_the_top {
+    restart on workshop.scene.id, workshop.beat, @count
+
+    @chosen = 0
+    Window.scroll("remarks", 0, 0)
+  }
+
+  fn step_to_next_twitch() {
+    @chosen = (@chosen + 1) % @count
+    Window.scroll_into_view("twitch-{@chosen}")
+  }
+
   <div class="notes" role="status">
-    <h2 class.clean={@is_clean}>{@headline}</h2>
-    if remarks.stuck_since(workshop.beat, workshop.verdicts, workshop.scene.script())
-        is some(beat) {
-      <button class="link stuck" on.click={performance.stop_at(beat)}>
-        "The script has been stuck since beat {beat + 1}"
-      </button>
-    }
-    <ul>
-      for twitch in @verdict.twitches key twitch.limb { <TwitchNote twitch={twitch}/> }
-      for shortfall in remarks.shortfalls(workshop.act.rig, workshop.gesture, @verdict.wanted) {
-        <li class="shortfall"><Icon name={icons.arrow_up}/><span>{shortfall}</span></li>
+    <header>
+      if @count > 0 {
+        <strong class="tally">{@count.with_noun("twitch", "twitches")}</strong>
       }
-    </ul>
+      if @count > 1 {
+        <button class="small next" on.click={step_to_next_twitch()}>
+          "Next twitch"<Icon name={icons.chevron_down}/>
+        </button>
+      }
+      <h2 class.clean={@is_clean}>{@headline}</h2>
+    </header>
+    <div class="remarks" id="remarks">
+      if remarks.stuck_since(workshop.beat, workshop.verdicts, workshop.scene.script())
+          is some(beat) {
+        <button class="link stuck" on.click={performance.stop_at(beat)}>
+          "The script has been stuck since beat {beat + 1}"
+        </button>
+      }
+      <ul>
+        for position, twitch in @verdict.twitches key twitch.limb {
+          <TwitchNote
+            twitch={twitch}
+            position={position}
+            count={@count}
+            is_chosen={position == @chosen}
+          />
+        }
+        for shortfall in remarks.shortfalls(workshop.act.rig, workshop.gesture, @verdict.wanted) {
+          <li class="shortfall"><Icon name={icons.arrow_up}/><span>{shortfall}</span></li>
+        }
+      </ul>
+    </div>
   </div>
 }
 
-view TwitchNote(twitch: Twitch) {
-  <li class="twitch">
+view TwitchNote(twitch: Twitch, position: Size, count: Size, is_chosen: Bool) {
+  <li class="twitch" id="twitch-{position}" class.chosen={is_chosen and count > 1}>
     <Icon name={icons.zap}/>
-    <strong>{remarks.complaint(twitch)}</strong>
+    <p>
+      <strong>{remarks.complaint(twitch)}</strong>
+      if count > 1 { " " <small>"{position + 1} of {count}"</small> }
+    </p>
     for index in twitch.culprits {
       cord = workshop.act.rig.cords.get(index) else continue
       <span

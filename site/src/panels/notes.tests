@@ -31,14 +31,16 @@ test "a twitch is traced along the string that caused it, and not along an innoc
   expect tab.texts(css(".twitch strong")) == ["Queen's hand twitches to 1, and should be still."]
   expect tab.texts(css(".trace"))
     == ["lift 1 ← eyelet 3 (×1) ← slack 0 ← right elbow ← small shrug"]
+  expect tab.texts(css(".tally")) == ["1 twitch"] and not tab.is_visible("Next twitch")
   expect tab.count(css(".blame")) == 1
   expect tab.attribute(css(".blame"), "d")
     == tab.attribute(css(".by-shrug[data-cord=queen_hand] .thread"), "d")
 
   tab.click("Slack 1 for string 3, Queen's hand")
-  expect tab.count(css(".trace")) == 0 and tab.count(css(".blame")) == 0
+  expect tab.count(css(".trace, .tally")) == 0 and tab.count(css(".blame")) == 0
 
   press_square(tab, "shrug-1", times: 2)
+  expect tab.texts(css(".tally")) == ["2 twitches"] and tab.is_visible("Next twitch")
   expect tab.texts(css(".twitch strong")) == [
     "Queen's head twitches to 3, and should stop at 1.",
     "Queen's hand twitches to 2, and should be still.",

@@ -8,7 +8,13 @@ pub fn headline(beat: Size, verdict: Verdict, script: [Pose]) -> Text {
   (name, line) = ("Beat {beat + 1}", verdict.awaited + 1)
   is_clean = verdict.twitches.is_empty()
   if verdict.is_credited {
-    return "{name} plays line {line}{if is_clean { " cleanly" } else { ", with a twitch" }}."
+    manner = match verdict.twitches.size {
+      0 => " cleanly"
+      1 => ", with a twitch"
+      else => ", with twitches"
+    }
+
+    return "{name} plays line {line}{manner}."
   }
 
   if verdict.played_on is some(later) {

@@ -1,0 +1,58 @@
+// What's in sight on a laptop and on a phone. These tests need a real browser's layout.
+import test_tabs { BoundingBox, BrowserTab, css, open_tab }
+
+import ./player { press_square, tie }
+
+with test_tabs
+
+data Screen { tab: BrowserTab, window: BoundingBox }
+
+// The finale, with four twitches on beat 1.
+fn open_a_tangle(size: (Int, Int)) -> Screen {
+  (width, height) = size
+  tab = open_tab("/?scene=stolen-moon")
+  tab.set_frame_rate(4)
+  tab.resize(width, height)
+  for limb in ["queen's head", "knight's sword", "knight's leg", "dragon's head"] {
+    tie(tab, "hat", limb)
+  }
+
+  press_square(tab, "tip-1")
+  Screen { tab, window: BoundingBox { x: 0.0, y: 0.0, width: F64(width), height: F64(height) } }
+}
+
+// A browser scrolls by whole pixels, and lays out in fractions of one.
+fn is_within(inner: BoundingBox, outer: BoundingBox) -> Bool {
+  inner.x > outer.x - 1.0
+    and inner.y > outer.y - 1.0
+    and inner.x + inner.width < outer.x + outer.width + 1.0
+    and inner.y + inner.height < outer.y + outer.height + 1.0
+}
+
+fn Screen.box(self, selector: Str) -> BoundingBox { @tab.bounding_box(css(selector)) }
+
+fn Screen.shows(self, selector: Str) -> Bool { is_within(@box(selector), @window) }
+
+test "the notes open with the count of twitches, and step to each trace with the stage in sight" {
+  set_time_limit(120s)
+  screen = open_a_tangle(each((1366, 700), (390, 800)))
+  tab = screen.tab
+  expect tab.texts(css(".notes"))[0].starts_with("4 twitches")
+  for position in [0, 1, 2, 3, 0] {
+    twitch = "#twitch-{position}"
+    expect tab.texts(css(".chosen small")) == ["{position + 1} of 4"]
+    expect screen.shows(twitch) and is_within(screen.box(twitch), screen.box(".remarks"))
+    expect screen.shows(".tally") and screen.shows(".next") and screen.shows("#theater")
+    tab.click("Next twitch")
+  }
+}
+
+test "the notes start from the top again on another beat" {
+  set_time_limit(120s)
+  screen = open_a_tangle((390, 800))
+  press_square(screen.tab, "tip-2")
+  for _ in 0..3 { screen.tab.click("Next twitch") }
+  screen.tab.click("Rehearse beat 1")
+  expect screen.tab.texts(css(".chosen small")) == ["1 of 4"]
+  expect is_within(screen.box("#twitch-0"), screen.box(".remarks"))
+}
