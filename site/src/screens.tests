@@ -56,3 +56,10 @@ test "the notes start from the top again on another beat" {
   expect screen.tab.texts(css(".chosen small")) == ["1 of 4"]
   expect is_within(screen.box("#twitch-0"), screen.box(".remarks"))
 }
+
+test "on a phone that's held sideways, the stage and the notes have room, and stay in sight" {
+  set_time_limit(120s)
+  screen = open_a_tangle((844, 390))
+  expect screen.box("#theater").width >= 320.0 and screen.box(".notes").width >= 320.0
+  expect screen.shows("#theater") and screen.shows(".notes")
+}
