@@ -50,7 +50,7 @@ test "the largest scene fits a phone, a tablet and a laptop" {
 test "in a narrow or zoomed window, the focus is never under the notes or the stage" {
   set_time_limit(120s)
   tab = open_tab("/?scene=sleeping-dragons")
-  (width, height) = each((700, 800), (390, 800), (640, 400))
+  (width, height) = each((700, 800), (390, 800), (640, 400), (844, 390))
   tab.resize(width, height)
   tab.set_frame_rate(4)
   tab.focus("Perform")

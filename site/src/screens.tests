@@ -1,5 +1,5 @@
 // What's in sight on a laptop and on a phone. These tests need a real browser's layout.
-import test_tabs { BoundingBox, BrowserTab, css, open_tab }
+import test_tabs { BoundingBox, BrowserTab, css, open_tab, wait }
 
 import ./player { press_square, tie }
 
@@ -35,7 +35,7 @@ fn Screen.shows(self, selector: Str) -> Bool { is_within(@box(selector), @window
 
 test "the notes open with the count of twitches, and step to each trace with the stage in sight" {
   set_time_limit(120s)
-  screen = open_a_tangle(each((1366, 700), (390, 800)))
+  screen = open_a_tangle(each((1366, 700), (390, 800), (844, 390)))
   tab = screen.tab
   expect tab.texts(css(".notes"))[0].starts_with("4 twitches")
   for position in [0, 1, 2, 3, 0] {
@@ -62,4 +62,24 @@ test "on a phone that's held sideways, the stage and the notes have room, and st
   screen = open_a_tangle((844, 390))
   expect screen.box("#theater").width >= 320.0 and screen.box(".notes").width >= 320.0
   expect screen.shows("#theater") and screen.shows(".notes")
+}
+
+test "wherever the squares are scrolled to, the whole stage is in sight and nothing covers it" {
+  set_time_limit(120s)
+  screen = open_a_tangle(
+    each((1366, 700), (1024, 600), (390, 800), (667, 375), (740, 360), (844, 390), (932, 430))
+  )
+  expect screen.box("#theater").width >= 320.0 and screen.box(".notes").width >= 320.0
+  expect not screen.tab.overflows_horizontally(css("html"))
+  for square in ["shrug-1", "tip-1", "kick-1", "stomp-1", "stomp-7", "shrug-7"] {
+    press_square(screen.tab, square)
+    expect screen.shows("#theater") and screen.shows(".notes h2")
+    for other in [".prompt-box", "[data-square={square}]"] {
+      expect not screen.box("#theater").overlaps(screen.box(other))
+    }
+  }
+
+  screen.tab.scroll_by(css("#theater"), 0.0, 2000.0)
+  wait(1s)
+  expect screen.shows("#theater")
 }
