@@ -60,6 +60,8 @@ The brief left these open:
 - If the page opens and can't read some or all of the saved progress, it says so until that's
   dismissed. A field that it doesn't know counts, and so does an act that no longer fits its scene.
   The next save clears the damage, except that such an act stays until its own scene is changed.
+- On a phone that's held sideways, the stage stays on the left, and the rest scrolls beside it. The
+  stage and the notes are each at least 320 pixels wide, in a window of at least 667 by 310.
 - An address that names no scene opens the first one that has no coins.
 
 ## What's proved

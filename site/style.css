@@ -53,6 +53,6 @@ dialog { border: 1px solid #ffffff24; background: #281f3c; }
 
 .coin.won { border-color: #ffe9a8; background: radial-gradient(circle at 35% 30%, #ffe9a8, #e0a030); }
 
-@media (max-width: 479px) {
+@media (max-width: 479px), (max-height: 519px) {
   .panel { padding: 12px 8px; }
 }

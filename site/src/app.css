@@ -46,7 +46,7 @@
 }
 
 /* On a phone, the notes are a bar of one height, so that nothing moves under a finger. */
-@media (max-width: 799px) {
+@media (max-width: 799px), (max-height: 519px) {
   .page { --notes-height: 8rem; padding: 0 8px calc(var(--notes-height) + 10px); }
   .masthead { gap: 4px 0; }
   .masthead h1 { font-size: 1.2rem; }
@@ -74,4 +74,16 @@
 @media (max-width: 799px) and (min-height: 760px) {
   .middle { position: sticky; top: 0; }
   .workbench { --stage-height: calc(min(100vw, 480px) * 880 / 960 + 8px); }
+}
+
+/* Held sideways, the stage has the left to itself, and the rest is laid out as on an upright phone. */
+@media (min-width: 640px) and (max-height: 519px) {
+  .page {
+    --stage-width: min(48vw, (100dvh - 16px) * 960 / 880);
+    --notes-height: 7rem;
+    padding-left: calc(var(--stage-width) + 16px);
+  }
+
+  .middle { position: fixed; inset: 0 auto 0 8px; align-content: center; width: var(--stage-width); }
+  .prompt-box { left: calc(var(--stage-width) + 8px); }
 }

@@ -18,7 +18,7 @@
 .purse { display: flex; gap: 2px; }
 .name { padding: 0 10px; }
 
-@media (max-width: 479px) {
+@media (max-width: 479px), (max-height: 519px) {
   .playbill { gap: 3px; padding: 3px 0; }
   .ticket { min-width: 31px; }
   .name { padding: 0 6px; font-size: 0.85rem; }

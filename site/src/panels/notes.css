@@ -33,7 +33,7 @@ li :global(svg) { margin-top: 2px; }
 .trace { grid-column: 2; color: var(--thread); }
 .shortfall :global(svg) { color: var(--brass); }
 
-@media (max-width: 799px) {
-  .notes h2 { font-size: 1rem; }
+@media (max-width: 799px), (max-height: 519px) {
+  .notes h2 { font-size: 0.92rem; }
   ul { margin-top: 3px; font-size: 0.78rem; line-height: 1.2; }
 }

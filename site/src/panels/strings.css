@@ -45,3 +45,8 @@ li.cord-row:hover { background: #ffffff12; }
 .response dt { color: var(--muted-foreground); font-size: 0.65rem; }
 .response dd { margin: 0; color: var(--thread); font-weight: 700; }
 .response .idle dd { color: var(--muted-foreground); font-weight: 400; }
+
+/* Beside the stage on a small phone, a limb's name needs two lines. */
+@media (max-width: 779px) and (max-height: 519px) {
+  .ends, .anchor { text-align: start; white-space: normal; }
+}
