@@ -83,3 +83,19 @@ test "wherever the squares are scrolled to, the whole stage is in sight and noth
   wait(1s)
   expect screen.shows("#theater")
 }
+
+test "each eyelet has its number above it, large enough to read and clear of the pegs" {
+  set_time_limit(120s)
+  tab = open_a_tangle(each((1366, 700), (390, 800), (844, 390))).tab
+  expect tab.texts(css(".eyelet-number")) == List.filled_by(10, eyelet => "{eyelet + 1}")
+  expect tab.texts(css("g.eyelet"))[..4] == ["×1", "×3", "×1", "×2"]
+  (eyelets, pegs) =
+    (tab.bounding_boxes(css("g.eyelet circle")), tab.bounding_boxes(css(".peg:not(.eyelet)")))
+  numbers = tab.bounding_boxes(css(".eyelet-number text"))
+  for position, number in numbers {
+    eyelet = eyelets[position]
+    expect (number.x + number.width / 2.0 - eyelet.x - eyelet.width / 2.0).abs() < 1.0
+    expect number.y < eyelet.y and number.height >= 13.0
+    expect not (pegs + numbers[..position].list()).any(other => other.overlaps(number))
+  }
+}

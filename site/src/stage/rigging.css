@@ -14,6 +14,9 @@ path { fill: none; stroke-linecap: round; stroke-linejoin: round; }
 .leverage-2 circle { fill: #7a3f16; }
 .leverage-3 circle { fill: #96202c; }
 
+.eyelet-number rect { fill: #f6ecd4; stroke: #3a2414; stroke-width: 2; }
+.eyelet-number text { fill: #33231c; font-size: 31px; font-weight: 700; text-anchor: middle; }
+
 /* The dashes run backward, from the limb that twitched to the movement that pulled it. */
 .blame { stroke: var(--alarm); stroke-width: 7; stroke-dasharray: 3 15; animation: trace-back 0.45s linear infinite; }
 .blame-shadow { stroke: #40060c; stroke-opacity: 0.55; stroke-width: 9; }

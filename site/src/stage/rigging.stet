@@ -37,6 +37,19 @@ pub view Rigging(now: Figure, twitches: List<Twitch>) {
   }
 }
 
+// The numbers that the traces give. Below the rail, one would hide the moon's ring.
+pub view EyeletNumbers() {
+  live count = workshop.act.rig.eyelets.size
+
+  for eyelet in 0..@count {
+    width = if eyelet < 9 { 28.0 } else { 44.0 }
+    <g class="eyelet-number" transform="translate({layout.eyelet_point(eyelet, @count).xy()})">
+      <rect x={-width / 2.0} y="-53" width={width} height="32" rx="4"/>
+      <text y="-26">"{eyelet + 1}"</text>
+    </g>
+  }
+}
+
 // This goes over all the strings, since innocent ones may share the culprit's lane.
 view Trace(twitch: Twitch, now: Figure) {
   live ring = layout.ring_point(twitch.limb, now.lift(twitch.limb))

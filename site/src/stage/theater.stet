@@ -6,7 +6,7 @@ import ./figure { Figure }
 import ./layout
 import ./performer { Body, Hat, Head }
 import ./puppets { Ghosts, Puppets }
-import ./rigging { Rigging }
+import ./rigging { EyeletNumbers, Rigging }
 import ./scenery { Backdrop, Proscenium, Street }
 import ./tying { LooseEnd, Pegs }
 
@@ -66,6 +66,7 @@ pub view Theater() {
       <Rigging now={@now} twitches={@twitches}/>
       <Head now={@now}/>
       <Hat now={@now}/>
+      <EyeletNumbers/>
       <Crowd mood={@mood}/>
       <LooseEnd now={@now}/>
     </svg>
