@@ -16,7 +16,8 @@ only been tried in Chromium.
 1. **Tie strings.** Drag from a glowing button on the performer, over an eyelet, to a ring on a
    puppet. Or press each in turn, with a mouse, a finger or the keyboard. An eyelet's number is on
    the card above it, and its leverage is inside it.
-2. **Write gestures.** On each beat, each movement is still, small, medium or large.
+2. **Write gestures.** On each beat, each movement is still, small, medium or large. On a phone,
+   a cue card above the squares has the heights that the beat wants.
 3. **Set slack and leverage** in the list of strings. The performer holds the beat that you're on,
    and each twitch is traced back along its string in red. The notes open with the beat's count of
    twitches, and "Next twitch" steps through them.

@@ -47,7 +47,7 @@
 
 /* On a phone, the notes are a bar of one height, so that nothing moves under a finger. */
 @media (max-width: 799px), (max-height: 519px) {
-  .page { --notes-height: 8rem; padding: 0 8px calc(var(--notes-height) + 10px); }
+  .page { --notes-height: 8rem; --cue-card-height: 4.2rem; padding: 0 8px calc(var(--notes-height) + 10px); }
   .masthead { gap: 4px 0; }
   .masthead h1 { font-size: 1.2rem; }
   .masthead > :global([role="tablist"]) { order: 1; width: 100%; }
@@ -67,13 +67,14 @@
 
   .prompt-box > button { min-width: 0; padding: 0 10px; font-size: 0.95rem; }
 
-  /* Tab has to scroll a control clear of the notes, and of the stage when that's stuck to the top. */
-  .reading :global(*), .making :global(*) { scroll-margin-block: var(--stage-height, 0) calc(var(--notes-height) + 10px); }
+  /* Tab has to scroll a control clear of the notes, and of the stage and the cue card when they're stuck to the top. */
+  .reading :global(*), .making :global(*) { scroll-margin-block: calc(var(--stage-height, 0px) + 8px) calc(var(--notes-height) + 10px); }
+  .making :global(.score *) { scroll-margin-top: calc(var(--stage-height, 0px) + var(--cue-card-height) + 8px); }
 }
 
 @media (max-width: 799px) and (min-height: 760px) {
   .middle { position: sticky; top: 0; }
-  .workbench { --stage-height: calc(min(100vw, 480px) * 880 / 960 + 8px); }
+  .workbench { --stage-height: calc(min(100vw - 16px, 480px) * 880 / 960); }
 }
 
 /* Held sideways, the stage has the left to itself, and the rest is laid out as on an upright phone. */

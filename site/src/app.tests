@@ -47,7 +47,7 @@ test "the largest scene fits a phone, a tablet and a laptop" {
   expect not tab.overflows_horizontally(css(".score"))
 }
 
-test "in a narrow or zoomed window, the focus is never under the notes or the stage" {
+test "in a narrow or zoomed window, the focus is never under the notes, the stage or the cue card" {
   set_time_limit(120s)
   tab = open_tab("/?scene=sleeping-dragons")
   (width, height) = each((700, 800), (390, 800), (640, 400), (844, 390))
@@ -63,6 +63,7 @@ test "in a narrow or zoomed window, the focus is never under the notes or the st
       focus = tab.bounding_box(css(":focus"))
       expect not focus.overlaps(tab.bounding_box(css(".prompt-box")))
       expect not focus.overlaps(tab.bounding_box(css("#theater")))
+      expect not focus.overlaps(tab.bounding_box(css(".cue-card")))
     }
   }
 

@@ -10,11 +10,7 @@ import ./rules/scene { Scene }
 // Someone who comes back starts at the first scene that they haven't played through.
 var opening: Scene = scenes.first_where(it => progress.coins_for(it.id) == 0) else scenes[0]
 
-live asked_for: Scene? = if router.query("scene") is some(id) {
-  find_scene(id)
-} else {
-  @opening
-}
+live asked_for: Scene? = if router.query("scene") is some(id) { find_scene(id) } else { @opening }
 
 pub live current: Scene = @asked_for else @opening
 

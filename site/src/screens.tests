@@ -99,3 +99,42 @@ test "each eyelet has its number above it, large enough to read and clear of the
     expect not (pegs + numbers[..position].list()).any(other => other.overlaps(number))
   }
 }
+
+test "on a phone, the heights that the beat wants are in sight whenever a square is" {
+  set_time_limit(120s)
+  screen = open_a_tangle(each((390, 800), (375, 667), (844, 390)))
+  tab = screen.tab
+  expect tab.texts(css(".cue-card strong")) == ["Beat 1 wants these heights"]
+  expect tab.texts(css(".cue-card .limbs span")) == [
+    "Queen head", "Queen hand", "Knight sword", "Knight leg", "Dragon head", "Dragon wing",
+    "Dragon tail", "Moon",
+  ]
+  expect tab.texts(css(".cue-card .wanted")) == ["0", "1", "0", "0", "0", "0", "0", "1"]
+
+  // This scrolls until the last row of squares has gone.
+  loop {
+    (card, last) = (screen.box(".cue-card"), screen.box("[data-square=stomp-1]"))
+    if last.y + last.height <= card.y + card.height { break }
+    expect is_within(card, screen.window)
+    expect not card.overlaps(screen.box("#theater"))
+      and not card.overlaps(screen.box(".prompt-box"))
+    tab.scroll_by(css(".prompt-box > button"), 0.0, 60.0)
+    wait(500ms)
+    if screen.box("[data-square=stomp-1]") == last { break }
+  }
+}
+
+test "the cue card follows the beat, and wants stillness on an extra one" {
+  set_time_limit(120s)
+  tab = open_tab("/")
+  tab.resize(390, 800)
+  tie(tab, "hat", "queen's hand")
+  press_square(tab, "tip-2")
+  expect tab.texts(css(".cue-card .wanted")) == ["0", "3"]
+  press_square(tab, "tip-3", times: 3)
+  expect tab.texts(css(".cue-card .met")) == ["3"]
+  tab.click("Rehearse beat 2")
+  expect tab.texts(css(".cue-card strong")) == ["Beat 2 wants every limb still"]
+  expect tab.texts(css(".cue-card .wanted")) == ["0", "0"]
+    and tab.texts(css(".cue-card .over")) == ["0"]
+}

@@ -6,6 +6,7 @@ import ../performance
 import ../rules/act { Beat, max_beats }
 import ../rules/body { Movement, Pull, full_pull, size_name }
 import ../workshop
+import ./script { CueCard }
 
 pub view Gestures() {
   live beats = workshop.act.beats
@@ -25,28 +26,31 @@ pub view Gestures() {
         <Icon name={icons.plus}/>"Add a beat"
       </button>
     </header>
-    <div class="score">
-      <div class="movements">
-        for movement in workshop.scene.movements {
-          <div class="by-{movement.name}">{movement.label}<small>{movement.part}</small></div>
-        }
-      </div>
-      <Sortable
-        class="beats"
-        items={@beats}
-        id={beat => beat.id}
-        name={beat => "beat {(workshop.act.position_of(beat.id) else 0) + 1}"}
-        label="Beats"
-        flow={:across}
-        by_handle_only
-        on.move={workshop.move_beat(value)}
-      >
-        view row(beat) {
-          if workshop.act.position_of(beat.id) is some(position) {
-            <Column beat={beat} position={position}/>
+    <div>
+      if not workshop.scene.is_free_play { <CueCard/> }
+      <div class="score">
+        <div class="movements">
+          for movement in workshop.scene.movements {
+            <div class="by-{movement.name}">{movement.label}<small>{movement.part}</small></div>
           }
-        }
-      </Sortable>
+        </div>
+        <Sortable
+          class="beats"
+          items={@beats}
+          id={beat => beat.id}
+          name={beat => "beat {(workshop.act.position_of(beat.id) else 0) + 1}"}
+          label="Beats"
+          flow={:across}
+          by_handle_only
+          on.move={workshop.move_beat(value)}
+        >
+          view row(beat) {
+            if workshop.act.position_of(beat.id) is some(position) {
+              <Column beat={beat} position={position}/>
+            }
+          }
+        </Sortable>
+      </div>
     </div>
     <p class="aside">
       "Press a square to make it small, medium or large: a pull of 1, 2 or 3 notches."

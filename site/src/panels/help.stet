@@ -16,7 +16,7 @@ pub view Help(on.close) {
       </li>
       <li>
         <strong>"Write gestures. "</strong>
-        "A small, medium or large movement pulls its strings 1, 2 or 3 notches. He can make several at once."
+        "A small, medium or large movement pulls its strings 1, 2 or 3 notches. He can make several at once. On a phone, a card above the squares has the heights that the beat wants."
       </li>
       <li>
         <strong>"Set slack and leverage. "</strong>

@@ -45,3 +45,24 @@ li p :global(svg) { flex: none; color: #1e7038; stroke-width: 3.5; }
 details { margin: 8px 8px 0; padding: 0; border: 0; font-size: 0.88rem; }
 summary { padding: 4px 0; color: #8c1f30; }
 details p { margin: 0; line-height: 1.35; }
+
+.cue-card { display: none; }
+
+/* It has one height whatever the beat wants, so that no square moves under a finger. */
+@media (max-width: 799px), (max-height: 519px) {
+  .cue-card {
+    position: sticky;
+    z-index: 1;
+    top: var(--stage-height, 0);
+    display: grid;
+    align-content: center;
+    height: var(--cue-card-height);
+    margin-bottom: 4px;
+    border-radius: 6px;
+    background: #f6ecd4;
+    color: #33231c;
+  }
+
+  .cue-card strong { margin: 0 8px; color: #8c1f30; font-size: 0.8rem; line-height: 1.2; }
+  .cue-card .lifts { margin: 0 3px; }
+}

@@ -2,7 +2,7 @@
 import icons { Icon }
 
 import ../performance
-import ../rules/cast { Limb }
+import ../rules/cast { Limb, Pose }
 import ../rules/scene { Line }
 import ../workshop
 
@@ -12,9 +12,7 @@ pub view Script() {
   <section class="script" aria-label="Script">
     <h2>{@scene.title}</h2>
     <p class="brief">{@scene.brief}</p>
-    <div class="lifts limbs" aria-hidden="true">
-      for limb in @scene.limbs() { <span>{limb.label.replace("'s", "")}</span> }
-    </div>
+    <LimbNames/>
     <ol>
       for number, line in @scene.lines key number {
         <ScriptLine number={number} line={line} is_credited={number < performance.credited}/>
@@ -24,6 +22,25 @@ pub view Script() {
       <details key={@scene.id}><summary>"Ask the prompter"</summary><p>{@scene.hint}</p></details>
     }
   </section>
+}
+
+// On a phone, the script is off the screen while the squares are pressed, so this goes with them.
+pub view CueCard() {
+  live wanted = workshop.verdict.wanted
+
+  <div class="cue-card">
+    <strong>
+      "Beat {workshop.beat + 1} wants {if @wanted == Pose {} { "every limb still" } else { "these heights" }}"
+    </strong>
+    <LimbNames/>
+    <Heights pose={@wanted} is_compared/>
+  </div>
+}
+
+view LimbNames() {
+  <div class="lifts limbs" aria-hidden="true">
+    for limb in workshop.scene.limbs() { <span>{limb.label.replace("'s", "")}</span> }
+  </div>
 }
 
 view ScriptLine(number: Size, line: Line, is_credited: Bool) {
@@ -38,21 +55,21 @@ view ScriptLine(number: Size, line: Line, is_credited: Bool) {
         <span class="sr-only">"Played."</span>
       }
     </p>
-    <div class="lifts">
-      for limb in workshop.scene.limbs() {
-        <Wanted
-          limb={limb}
-          line={line}
-          is_compared={@is_awaited and not workshop.verdict.is_extra()}
-        />
-      }
-    </div>
+    <Heights pose={line.pose} is_compared={@is_awaited and not workshop.verdict.is_extra()}/>
   </li>
 }
 
-// On the line that the beat is compared with, each height is colored by whether the limb is there.
-view Wanted(limb: Limb, line: Line, is_compared: Bool) {
-  live wanted = line.pose.lift(limb)
+view Heights(pose: Pose, is_compared: Bool) {
+  <div class="lifts">
+    for limb in workshop.scene.limbs() {
+      <Wanted limb={limb} pose={pose} is_compared={is_compared}/>
+    }
+  </div>
+}
+
+// In the pose that the beat is compared with, each height is colored by whether the limb is there.
+view Wanted(limb: Limb, pose: Pose, is_compared: Bool) {
+  live wanted = pose.lift(limb)
   live lift = workshop.verdict.pose.lift(limb)
 
   <span
