@@ -51,6 +51,9 @@ The brief left these open:
 - One coin is for playing every line, a second for no twitches as well, and a third for also using
   no more strings than the scene's par. A scene keeps its best result.
 - Only a show that's played to its end earns coins, and free play earns none.
+- When a show of scene 8 earns a coin, its review takes a curtain call in place of "Next scene". That
+  gives the coins that the eight scenes hold, out of 24, leaving out any challenge's. It offers free
+  play, and the first scene with fewer than three, which may be scene 8 itself.
 - A show stops if its act or its scene changes, or if you turn to another beat.
 - A scene's par is the fewest strings that play it cleanly. A challenge's is the number that its
   sender tied, even idle ones, so it may be more than it needs.
@@ -104,6 +107,8 @@ The brief left these open:
   act that the player gets back, and no other scene's is touched.
 - A show sets its scene's coins to the greater of what it had and what the act is worth. No other
   method of `Progress` changes any coins, and none lowers them.
+- The scene that's picked for a curtain call to offer is the first with fewer than three coins, and
+  there's none just when the total is full. Any lower total, and what the review shows, is only tested.
 - No handler, action or task earns coins in free play, or before the step that plays each of the
   act's beats has run to its end. Only earning, saving an act and the music switch can reach
   `Storage.set`. These claims rest on Stet's experimental model of a page.

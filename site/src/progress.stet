@@ -4,6 +4,7 @@ import widgets/toasts
 
 import ./rules/act { Act }
 import ./rules/career { Progress }
+import ./rules/repertoire { scenes }
 import ./rules/scene { Scene }
 import ./rules/show { Coins, Review }
 
@@ -30,6 +31,9 @@ pub fn save_act(staged: Scene, seen: Act, changed: Act) -> Bool {
 }
 
 pub fn coins_for(id: Str) -> Coins { @saved.value.coins_for(id) }
+
+pub live takings = @saved.value.takings(scenes)
+pub live first_unfinished = @saved.value.first_unfinished(scenes)
 
 pub fn earn(played: Scene, performed: Act) -> Review {
   // allow(slow-guard): An act has ten strings and eight beats at most.

@@ -32,7 +32,7 @@ pub view Help(on.close) {
       </li>
       <li>
         <strong>"Perform. "</strong>
-        "Lines count only in order, and once each. There's a coin for playing them all, another for no twitches, and a third for using no more strings than par."
+        "Lines count only in order, and once each. There's a coin for playing them all, another for no twitches, and a third for using no more strings than par. Earn a coin in scene 8, and the company takes a curtain call."
       </li>
     </ol>
     <shortcuts.Sheet commands={commands.all}/>

@@ -84,6 +84,22 @@ pub fn Progress.keep_act(edit self, staged: Scene, seen: Act, changed: Act) -> B
 
 pub fn Progress.coins_for(self, id: Str) -> Coins { @coins.get(id) else 0 }
 
+// The coins that have been won in these scenes, and in no others.
+pub fn Progress.takings(self, bill: [Scene]) -> Int {
+  claim 0 <= result <= 3 * bill.size
+  claim (result == 3 * bill.size) == (@first_unfinished(bill) is none)
+
+  bill.sum(listed => Int(@coins_for(listed.id)))
+}
+
+// The position of the first of these scenes that has a coin left to win.
+pub fn Progress.first_unfinished(self, bill: [Scene]) -> Size? {
+  claim if result is some(at) { at < bill.size and @coins_for(bill[at].id) < 3 }
+  claim every at in 0..(result else bill.size) { @coins_for(bill[at].id) == 3 }
+
+  bill.find_where(listed => @coins_for(listed.id) < 3)
+}
+
 // This takes the act and not a number of coins, so that no caller can pay more than the act is
 // worth.
 pub fn Progress.earn(edit self, played: Scene, performed: Act) -> Review {
