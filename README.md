@@ -21,7 +21,8 @@ only been tried in Chromium.
 3. **Set slack and leverage** in the list of strings. The performer holds the beat that you're on,
    and each twitch is traced back along its string in red. The notes open with the beat's count of
    twitches, and "Next twitch" steps through them.
-4. **Perform,** to earn up to three coins. Your acts and coins are kept in the browser.
+4. **Keep still between lines.** A limb that rises on an extra beat is a twitch too.
+5. **Perform,** to earn up to three coins. Your acts and coins are kept in the browser.
 
 ## The rules
 
@@ -51,9 +52,9 @@ The brief left these open:
 - One coin is for playing every line, a second for no twitches as well, and a third for also using
   no more strings than the scene's par. A scene keeps its best result.
 - Only a show that's played to its end earns coins, and free play earns none.
-- When a show of scene 8 earns a coin, its review takes a curtain call in place of "Next scene". That
-  gives the coins that the eight scenes hold, out of 24, leaving out any challenge's. It offers free
-  play, and the first scene with fewer than three, which may be scene 8 itself.
+- When a show of scene 8 earns a coin, its review takes a curtain call in place of "Next scene".
+  That gives the coins that the eight scenes hold, out of 24, leaving out any challenge's. It offers
+  free play, and the first scene with fewer than three, which may be scene 8 itself.
 - A show stops if its act or its scene changes, or if you turn to another beat.
 - A scene's par is the fewest strings that play it cleanly. A challenge's is the number that its
   sender tied, even idle ones, so it may be more than it needs.
@@ -92,8 +93,8 @@ The brief left these open:
 - A review's totals and coins follow from the rig, the gestures and the script, as described above.
 - There's a coin if, and only if, each line is played by a beat of its own, in order. There's a
   second if, and only if, the puppets strike exactly the script's poses, in order, and are still on
-  every other beat. Doing that within par earns all three. Those two are for scripts in which every
-  line moves a limb. That the scenes' scripts do, and that a challenge's must, is only tested.
+  every other beat. Doing that within par earns all three. The last two claims are for scripts in
+  which every line moves a limb. That the scenes' and the challenges' scripts do is only tested.
 
 **Finding fault** (`rules/remarks.stet`):
 
@@ -108,7 +109,8 @@ The brief left these open:
 - A show sets its scene's coins to the greater of what it had and what the act is worth. No other
   method of `Progress` changes any coins, and none lowers them.
 - The scene that's picked for a curtain call to offer is the first with fewer than three coins, and
-  there's none just when the total is full. Any lower total, and what the review shows, is only tested.
+  there's none just when the total is full. Any lower total, and what the review shows, is only
+  tested.
 - No handler, action or task earns coins in free play, or before the step that plays each of the
   act's beats has run to its end. Only earning, saving an act and the music switch can reach
   `Storage.set`. These claims rest on Stet's experimental model of a page.
@@ -139,7 +141,8 @@ The brief left these open:
   save in the same instant, or if the browser has no room, which the page says.
 - An act or a scene's coins that can't be read start afresh by themselves. If the saved text's outer
   shape is broken, the whole game goes back to what an earlier version saved, or else starts afresh.
-  Either way the next save keeps a copy of the damaged text.
+  Either way the next save keeps a copy of the damaged text. Damage that leaves a valid save, such
+  as a changed digit or a scene's id that's misspelled, isn't noticed.
 
 ## What's checked at run time
 
@@ -163,8 +166,12 @@ The brief left these open:
 - A damaged act, or a damaged count of coins, costs no other, and the player is told of the loss.
 - Progress is saved where Stet puts it back after a crash. No test kills a browser.
 - The eyelet that's chosen for you is the nearest of its kind.
-- The rest of what the page shows and does: the script, notes and review, tying by pointer and by
-  keys, saving, two tabs that perform at once, fitting a phone, and keeping the focus in sight.
+- The stage stays in sight while the squares are pressed, in seven sizes of window. The count of
+  twitches, each trace and the eyelets' numbers can be read at 1366×700, 390×800 and 844×390. On an
+  upright phone that's under 760 pixels high, the stage scrolls away, and only the cue card stays.
+- The rest of what the page shows and does: the script, notes, cue card, review and curtain call,
+  tying by pointer and by keys, double clicks, saving, two tabs that perform at once, fitting a
+  phone, and keeping the focus in sight.
 
 The music is played in a test, but nothing checks how it sounds.
 

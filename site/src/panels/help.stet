@@ -35,6 +35,9 @@ pub view Help(on.close) {
         "Lines count only in order, and once each. There's a coin for playing them all, another for no twitches, and a third for using no more strings than par. Earn a coin in scene 8, and the company takes a curtain call."
       </li>
     </ol>
+    <p>
+      "A challenge's par is the number of strings that its sender tied. The eraser doesn't ask first, but Undo brings your act back until you reload."
+    </p>
     <shortcuts.Sheet commands={commands.all}/>
     <footer><button class="primary" on.click={on.close()}>"On with the show"</button></footer>
   </dialog.Dialog>
