@@ -68,7 +68,34 @@ The brief left these open:
   The next save clears the damage, except that such an act stays until its own scene is changed.
 - On a phone that's held sideways, the stage stays on the left, and the rest scrolls beside it. The
   stage and the notes are each at least 320 pixels wide, in a window of at least 667 by 310.
+- At 1366×700, 390×800 and 844×390, a beat's first trace is whole without scrolling the notes.
 - An address that names no scene opens the first one that has no coins.
+
+**Practice,** in the scenes and in challenges, but not in free play:
+
+- Pressing a line practices it, and stops any show. That turns to the beat that has the line's
+  credit. If none has, it counts on from the last credit, or the start, one beat a line, as far as
+  the last beat.
+- The present beat is compared with that line alone, and is never extra or stuck. The notes, the
+  stage's traces and ghosts, the colored heights and the cue card all follow that line.
+- A beat *matches* the line if each limb that the line raises is at just that height, even if others
+  twitch. The notes say whether it does, and if it does but wouldn't get that line's credit.
+- Practice earns no credit or coin. The ticks, the beats' marks and the review are the real show's.
+- The line stays chosen through edits, the eraser, Undo and turning to another beat. Pressing it
+  again ends the practice, as do "End practice" in the notes, performing, leaving the scene and
+  reloading. "Next twitch" doesn't.
+
+**The prompter,** in the same places, costs no coins:
+
+- "Check my strings" is off whenever a scene opens. While it's on, a line is marked *clean* if some
+  gesture gives exactly its pose, *twitchy* if some gesture plays it but each of those twitches, and
+  *out of reach* if none plays it.
+- With the switch on, the practiced line has a reason, unless it's clean. That's the fewest limbs
+  that no gesture can put at their scripted heights together. Limbs at 0 count only for a twitchy
+  line. Of equally small sets, it's the one that has the leftmost column in which they differ.
+- It also has "Write the gesture", unless it's out of reach. That gives the present beat the gesture
+  that plays the line with the fewest twitches, then the fewest notches, then the smallest shrug,
+  tip and kick. It's one edit, with one Undo, or none if the beat has that gesture already.
 
 ## What's proved
 
