@@ -17,7 +17,7 @@
   /* The height that the page is fitted to. With less, the notes would be too narrow to read. */
   --room: max(100dvh, 630px);
   display: grid;
-  grid-template-columns: 344px minmax(0, calc((var(--room) - 205px) * 960 / 880)) 396px;
+  grid-template-columns: 344px minmax(0, calc((var(--room) - 224px) * 960 / 880)) 396px;
   justify-content: center;
   align-items: start;
   gap: 16px;
@@ -27,8 +27,8 @@
 
 .column { display: grid; grid-template-columns: minmax(0, 1fr); gap: 12px; }
 
-.prompt-box { grid-template: auto minmax(0, 1fr) / minmax(0, 1fr) auto; gap: 0 10px; padding-block: 10px; }
-.prompt-box > button { grid-area: 1 / 2; align-self: start; min-width: 7.6rem; min-height: 2.8rem; font-size: 1.05rem; }
+.prompt-box { grid-template: repeat(3, auto) minmax(0, 1fr) / minmax(0, 1fr) auto; gap: 0 10px; padding-block: 7px; }
+.prompt-box > button { grid-area: 1 / 2; align-self: start; min-width: 7.6rem; font-size: 1.05rem; }
 
 /* The stage stays in sight while a long list of strings is scrolled. Long notes scroll by themselves. */
 .middle { position: sticky; top: 8px; grid-template-rows: auto minmax(0, 1fr); max-height: calc(var(--room) - 68px); }
@@ -37,7 +37,7 @@
   .masthead { flex-wrap: wrap; padding: 8px 0; }
 
   .workbench {
-    grid-template-columns: minmax(0, calc((var(--room) - 205px) * 960 / 880)) 396px;
+    grid-template-columns: minmax(0, calc((var(--room) - 224px) * 960 / 880)) 396px;
     grid-template-rows: auto 1fr;
     gap: 12px;
   }
@@ -60,7 +60,7 @@
     z-index: 3;
     inset: auto 0 0;
     height: var(--notes-height);
-    padding: 6px 8px 4px;
+    padding: 4px 8px 0;
     border-radius: 0;
     box-shadow: 0 -4px 16px #0008;
   }
@@ -81,7 +81,7 @@
 @media (min-width: 640px) and (max-height: 519px) {
   .page {
     --stage-width: min(48vw, (100dvh - 16px) * 960 / 880);
-    --notes-height: 7rem;
+    --notes-height: clamp(7rem, 33dvh, 8rem);
     padding-left: calc(var(--stage-width) + 16px);
   }
 

@@ -1,24 +1,29 @@
 // What's in sight on a laptop and on a phone. These tests need a real browser's layout.
 import test_tabs { BoundingBox, BrowserTab, css, open_tab, wait }
 
-import ./player { press_square, tie }
+import ./player { press_square, tie, write_row }
 
 with test_tabs
 
 data Screen { tab: BrowserTab, window: BoundingBox }
 
-// The finale, with four twitches on beat 1.
-fn open_a_tangle(size: (Int, Int)) -> Screen {
+fn open_screen(scene: Str, size: (Int, Int)) -> Screen {
   (width, height) = size
-  tab = open_tab("/?scene=stolen-moon")
+  tab = open_tab("/?scene={scene}")
   tab.set_frame_rate(4)
   tab.resize(width, height)
+  Screen { tab, window: BoundingBox { x: 0.0, y: 0.0, width: F64(width), height: F64(height) } }
+}
+
+// The finale, with four twitches on beat 1.
+fn open_a_tangle(size: (Int, Int)) -> Screen {
+  screen = open_screen("stolen-moon", size)
   for limb in ["queen's head", "knight's sword", "knight's leg", "dragon's head"] {
-    tie(tab, "hat", limb)
+    tie(screen.tab, "hat", limb)
   }
 
-  press_square(tab, "tip-1")
-  Screen { tab, window: BoundingBox { x: 0.0, y: 0.0, width: F64(width), height: F64(height) } }
+  press_square(screen.tab, "tip-1")
+  screen
 }
 
 // A browser scrolls by whole pixels, and lays out in fractions of one.
@@ -33,6 +38,11 @@ fn Screen.box(self, selector: Str) -> BoundingBox { @tab.bounding_box(css(select
 
 fn Screen.shows(self, selector: Str) -> Bool { is_within(@box(selector), @window) }
 
+// Whether all of this is in the part of the notes that scrolls, as they stand.
+fn Screen.notes_show(self, selector: Str) -> Bool {
+  @shows(selector) and is_within(@box(selector), @box(".remarks"))
+}
+
 test "the notes open with the count of twitches, and step to each trace with the stage in sight" {
   set_time_limit(120s)
   screen = open_a_tangle(each((1366, 700), (390, 800), (844, 390)))
@@ -41,10 +51,36 @@ test "the notes open with the count of twitches, and step to each trace with the
   for position in [0, 1, 2, 3, 0] {
     twitch = "#twitch-{position}"
     expect tab.texts(css(".chosen small")) == ["{position + 1} of 4"]
-    expect screen.shows(twitch) and is_within(screen.box(twitch), screen.box(".remarks"))
+    expect screen.notes_show(twitch)
     expect screen.shows(".tally") and screen.shows(".next") and screen.shows("#theater")
     tab.click("Next twitch")
   }
+}
+
+test "a stuck script leaves room for the first trace" {
+  set_time_limit(120s)
+  screen = open_a_tangle(each((1366, 700), (390, 800), (844, 390)))
+  press_square(screen.tab, "tip-6")
+  expect screen.tab.texts(css(".tally, .stuck"))
+    == ["4 twitches", "The script has been stuck since beat 1"]
+  expect screen.shows(".stuck") and screen.notes_show("#twitch-0") and screen.shows("#theater")
+}
+
+test "the longest headline leaves room for a first twitch that has two long traces" {
+  set_time_limit(120s)
+  screen = open_screen("2-30000000-10000000", each((1366, 700), (390, 800), (844, 390)))
+  tab = screen.tab
+  for eyelet in ["4 (×3)", "9 (×2)"] {
+    tab.press_in("Thread eyelet {eyelet}", "enter")
+    tie(tab, "right elbow", "queen's head")
+  }
+
+  tab.click("Add a beat")
+  write_row(tab, "shrug", "M-M")
+  expect tab.texts(css(".notes h2"))
+    == ["Beat 3 repeats line 1, which only counts once. Line 2 is next."]
+  expect tab.count(css("#twitch-0 .trace")) == 2
+  expect screen.shows(".stuck") and screen.notes_show("#twitch-0") and screen.shows("#theater")
 }
 
 test "the notes start from the top again on another beat" {

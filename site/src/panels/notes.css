@@ -1,9 +1,12 @@
-/* The header shares its row with the Perform button, and the rest has the whole width. */
+/* The first row is shared with the Perform button, and the rest has the whole width. */
 .notes { display: grid; grid-area: 1 / 1 / -1 / -1; grid-template: subgrid / subgrid; }
 
-header { display: flex; flex-wrap: wrap; align-content: center; align-items: center; gap: 1px 10px; }
+header { display: grid; grid-area: 1 / 1 / 4 / -1; grid-template: subgrid / subgrid; align-items: center; }
 
-.notes h2 { width: 100%; margin: 0; font-size: 1.15rem; }
+.count { display: flex; align-items: center; gap: 10px; }
+
+.notes h2 { margin: 0; font-size: 1.1rem; line-height: 1.2; }
+.count + h2 { grid-column: 1 / -1; }
 .notes h2.clean { color: var(--applause); }
 
 .tally { color: #ff9a94; }
@@ -11,7 +14,7 @@ header { display: flex; flex-wrap: wrap; align-content: center; align-items: cen
 
 /* A glow along the bottom shows that there's more, until the cover scrolls over it at the end. */
 .remarks {
-  grid-area: 2 / 1 / 3 / -1;
+  grid-area: 4 / 1 / 5 / -1;
   overflow-y: auto;
   background:
     linear-gradient(#281f3c, #281f3c) bottom / 100% 12px no-repeat local,
@@ -19,13 +22,13 @@ header { display: flex; flex-wrap: wrap; align-content: center; align-items: cen
   scrollbar-width: thin;
 }
 
-.stuck { color: var(--brass); font-size: 0.85rem; text-decoration: underline; }
+.stuck { grid-column: 1 / -1; justify-self: start; color: var(--brass); font-size: 0.85rem; text-decoration: underline; }
 
-ul { display: grid; gap: 4px; margin: 4px 0 0; padding: 0; font-size: 0.9rem; line-height: 1.3; list-style: none; }
+ul { display: grid; gap: 4px; margin: 2px 0 0; padding: 0; font-size: 0.9rem; line-height: 1.25; list-style: none; }
 ul:empty { display: none; }
 
 li { display: grid; grid-template-columns: 16px minmax(0, 1fr); gap: 0 6px; }
-li :global(svg) { margin-top: 2px; }
+li :global(svg) { height: 1lh; }
 
 .twitch { border-radius: 6px; color: #ff9a94; }
 .twitch small { color: var(--muted-foreground); font-size: inherit; white-space: nowrap; }
@@ -35,5 +38,5 @@ li :global(svg) { margin-top: 2px; }
 
 @media (max-width: 799px), (max-height: 519px) {
   .notes h2 { font-size: 0.92rem; }
-  ul { margin-top: 3px; font-size: 0.78rem; line-height: 1.2; }
+  ul { font-size: 0.78rem; line-height: 1.2; }
 }

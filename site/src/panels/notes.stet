@@ -35,22 +35,24 @@ pub view Notes() {
   <div class="notes" role="status">
     <header>
       if @count > 0 {
-        <strong class="tally">{@count.with_noun("twitch", "twitches")}</strong>
-      }
-      if @count > 1 {
-        <button class="small next" on.click={step_to_next_twitch()}>
-          "Next twitch"<Icon name={icons.chevron_down}/>
-        </button>
+        <div class="count">
+          <strong class="tally">{@count.with_noun("twitch", "twitches")}</strong>
+          if @count > 1 {
+            <button class="small next" on.click={step_to_next_twitch()}>
+              "Next twitch"<Icon name={icons.chevron_down}/>
+            </button>
+          }
+        </div>
       }
       <h2 class.clean={@is_clean}>{@headline}</h2>
-    </header>
-    <div class="remarks" id="remarks">
       if remarks.stuck_since(workshop.beat, workshop.verdicts, workshop.scene.script())
           is some(beat) {
         <button class="link stuck" on.click={performance.stop_at(beat)}>
           "The script has been stuck since beat {beat + 1}"
         </button>
       }
+    </header>
+    <div class="remarks" id="remarks">
       <ul>
         for position, twitch in @verdict.twitches key twitch.limb {
           <TwitchNote
