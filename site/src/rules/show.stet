@@ -30,6 +30,9 @@ pub data Verdict {
 
 pub fn Verdict.is_extra(self) -> Bool { @played_on is not none }
 
+// Whether this beat gets the credit for that line of the script.
+pub fn Verdict.earns(self, line: Size) -> Bool { @is_credited and @awaited == line }
+
 // Whether each limb that `wanted` raises is at just that height. The others may twitch.
 pub fn strikes(pose: Pose, wanted: Pose) -> Bool {
   claim result == every limb: Limb {
@@ -70,7 +73,7 @@ fn find_culprits(rig: Rig, gesture: Gesture, limb: Limb, wanted: Lift) -> List<S
 
 // A twitch gives the true heights, and blames at least one string: just those that pulled too far,
 // and each of them once.
-spec fn is_traced(twitch: Twitch, rig: Rig, gesture: Gesture, wanted: Pose) -> Bool {
+pub spec fn is_traced(twitch: Twitch, rig: Rig, gesture: Gesture, wanted: Pose) -> Bool {
   twitch.lift == rig.lift(twitch.limb, gesture)
     and twitch.wanted == wanted.lift(twitch.limb)
     and twitch.lift > twitch.wanted
@@ -82,11 +85,11 @@ spec fn is_traced(twitch: Twitch, rig: Rig, gesture: Gesture, wanted: Pose) -> B
 }
 
 // The limbs that a gesture raises higher than they're wanted.
-spec fn too_high(rig: Rig, gesture: Gesture, wanted: Pose) -> [Limb] {
+pub spec fn too_high(rig: Rig, gesture: Gesture, wanted: Pose) -> [Limb] {
   Limb.all.filter(limb => rig.lift(limb, gesture) > wanted.lift(limb))
 }
 
-fn find_twitches(rig: Rig, gesture: Gesture, wanted: Pose) -> List<Twitch> {
+pub fn find_twitches(rig: Rig, gesture: Gesture, wanted: Pose) -> List<Twitch> {
   claim result.map(twitch => twitch.limb) == too_high(rig, gesture, wanted)
   claim every twitch in result { is_traced(twitch, rig, gesture, wanted) }
   claim every limb: Limb {
