@@ -9,6 +9,7 @@
   --night: #1a1329;
   --alarm: #ff5d5d;
   --applause: #7ddc8f;
+  --practice: #6a43b8;
 }
 
 body { background: var(--night); }

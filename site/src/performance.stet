@@ -35,6 +35,7 @@ action perform() {
 
   (scene, act) = (workshop.scene, workshop.act)
   (@phase, @beats_played, @review) = (:curtain_down, 0, none)
+  workshop.end_practice()
   workshop.rehearse(0)
   Window.scroll_into_view("theater")
   sound.overture()

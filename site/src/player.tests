@@ -55,6 +55,26 @@ pub fn solve_first_scene(tab: BrowserTab) {
   press_square(tab, "tip-3")
 }
 
+// This ties a string through an eyelet such as "2 (×2)".
+pub fn tie_through(tab: BrowserTab, anchor: Str, eyelet: Str, limb: Str) {
+  tab.press_in("Thread eyelet {eyelet}", "enter")
+  tie(tab, anchor, limb)
+}
+
+// Four strings that can play all of the fifth scene.
+pub fn tie_referees_rig(tab: BrowserTab) {
+  tie_through(tab, "left elbow", "1 (×1)", "queen's hand")
+  tie_through(tab, "right knee", "3 (×1)", "queen's hand")
+  tie_through(tab, "right knee", "4 (×1)", "knight's sword")
+  tie_through(tab, "left elbow", "2 (×2)", "dragon's head")
+  tab.click("Slack 1 for string 2, Queen's hand")
+  tab.click("Slack 1 for string 4, Dragon's head")
+}
+
+pub fn press_line(tab: BrowserTab, number: Int) { tab.click(css("#line-{number} .words")) }
+
+pub fn headline(tab: BrowserTab) -> Text { tab.texts(css(".notes h2")).join("") }
+
 // Music needs a real browser, and frames take time, so this show is cheap to watch.
 pub fn start_a_quiet_show(tab: BrowserTab) {
   if tab.attribute("Music", "aria-pressed") == "true" { tab.click("Music") }

@@ -1,7 +1,7 @@
 // What's in sight on a laptop and on a phone. These tests need a real browser's layout.
 import test_tabs { BoundingBox, BrowserTab, css, open_tab, wait }
 
-import ./player { press_square, tie, write_row }
+import ./player { press_line, press_square, tie, tie_through, write_row }
 
 with test_tabs
 
@@ -66,14 +66,37 @@ test "a stuck script leaves room for the first trace" {
   expect screen.shows(".stuck") and screen.notes_show("#twitch-0") and screen.shows("#theater")
 }
 
+test "practice leaves room for it too, and the cue card follows the line" {
+  set_time_limit(120s)
+  screen = open_a_tangle(each((1366, 700), (390, 800), (844, 390)))
+  tab = screen.tab
+  write_row(tab, "tip", "S----S-")
+  press_line(tab, 6)
+  expect tab.texts(css(".tally, .notes h2, .stuck"))
+    == ["2 twitches", "Practice: beat 6 doesn't match line 6."]
+  expect tab.texts(css(".twitch strong")) == [
+    "Knight's sword twitches to 1, and should be still.",
+    "Dragon's head twitches to 1, and should be still.",
+  ]
+  expect screen.notes_show("#twitch-0")
+  if screen.window.width < 1000.0 {
+    expect tab.texts(css(".cue-card strong")) == ["Practice: line 6 wants these heights"]
+    expect tab.texts(css(".cue-card .wanted")) == ["3", "0", "0", "3", "0", "0", "2", "0"]
+  }
+
+  for square in ["shrug-6", "stomp-6", "tip-7"] {
+    press_square(tab, square)
+    expect screen.notes_show("#twitch-0")
+      and screen.shows(".end-practice")
+      and screen.shows("#theater")
+  }
+}
+
 test "the longest headline leaves room for a first twitch that has two long traces" {
   set_time_limit(120s)
   screen = open_screen("2-30000000-10000000", each((1366, 700), (390, 800), (844, 390)))
   tab = screen.tab
-  for eyelet in ["4 (×3)", "9 (×2)"] {
-    tab.press_in("Thread eyelet {eyelet}", "enter")
-    tie(tab, "right elbow", "queen's head")
-  }
+  for eyelet in ["4 (×3)", "9 (×2)"] { tie_through(tab, "right elbow", eyelet, "queen's head") }
 
   tab.click("Add a beat")
   write_row(tab, "shrug", "M-M")

@@ -8,6 +8,7 @@ import ./progress
 import ./rules/act { Act }
 import ./rules/body { Anchor, Movement, Pull }
 import ./rules/free_play
+import ./rules/practice
 import ./rules/rig { Cord, Slack }
 import ./rules/show
 
@@ -33,6 +34,7 @@ live history = if @trails.get(@scene.id) is some(trail) and trail.end == @act {
 }
 
 var chosen_beat = 0
+var chosen_line: Size? = none
 
 // The position in the rig of the string whose row or trace has the pointer or the focus.
 pub var spotlit: Size? = none
@@ -40,8 +42,23 @@ pub var spotlit: Size? = none
 // The position of the beat that the performer holds while the player works.
 pub live beat: Size = min(@chosen_beat, @act.beats.size - 1)
 pub live gesture = @act.beats[@beat].gesture
+
+// The position of the line that's being practiced. A shorter scene may open before it's forgotten.
+pub live practiced: Size? = if @chosen_line is some(line) and line < @scene.lines.size {
+  line
+} else {
+  none
+}
+
+// These are always the real show's.
 pub live verdicts = show.run(@act.rig, @act.gestures(), @scene.script())
-pub live verdict = @verdicts[@beat]
+
+// What the notes, the stage and the colored heights make of the present beat.
+pub live verdict = if @practiced is some(line) {
+  practice.compare(@act.rig, @gesture, @scene.script(), line)
+} else {
+  @verdicts[@beat]
+}
 
 // Every change to the act comes through here.
 fn change(make_change: fn(edit Act)) {
@@ -79,6 +96,7 @@ task arrive_at_a_scene {
   restart on @scene.id
 
   rehearse(0)
+  end_practice()
 }
 
 // The spotlight goes by position, and a row that's removed isn't told that it has lost the focus.
@@ -89,6 +107,13 @@ task forget_the_spotlight {
 }
 
 pub fn rehearse(position: Size) { @chosen_beat = position }
+
+pub fn start_practice(line: Size) {
+  @chosen_line = line
+  rehearse(practice.beat_for(line, @verdicts))
+}
+
+pub fn end_practice() { @chosen_line = none }
 
 pub fn set_pull(position: Size, movement: Movement, pull: Pull) {
   change(it => it.beats[position].gesture.set(movement, pull))

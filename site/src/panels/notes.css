@@ -1,16 +1,19 @@
 /* The first row is shared with the Perform button, and the rest has the whole width. */
-.notes { display: grid; grid-area: 1 / 1 / -1 / -1; grid-template: subgrid / subgrid; }
+.notes { display: grid; grid-area: 1 / 1 / -1 / -1; grid-template: subgrid / subgrid; outline: none; }
 
 header { display: grid; grid-area: 1 / 1 / 4 / -1; grid-template: subgrid / subgrid; align-items: center; }
 
-.count { display: flex; align-items: center; gap: 10px; }
+.tools { display: flex; flex-wrap: wrap; align-items: center; gap: 1px 10px; }
+.tools button { height: 24px; min-height: 0; padding: 0 7px; font-size: 0.8rem; }
 
 .notes h2 { margin: 0; font-size: 1.1rem; line-height: 1.2; }
-.count + h2 { grid-column: 1 / -1; }
+.tools + h2 { grid-column: 1 / -1; }
 .notes h2.clean { color: var(--applause); }
 
 .tally { color: #ff9a94; }
-.next { height: 24px; min-height: 0; padding: 0 4px 0 8px; gap: 2px; font-size: 0.8rem; }
+.tools .next { padding-right: 4px; gap: 2px; }
+.end-practice { margin-left: auto; background: var(--practice); color: white; }
+.end-practice:hover { filter: brightness(1.15); }
 
 /* A glow along the bottom shows that there's more, until the cover scrolls over it at the end. */
 .remarks {
@@ -22,7 +25,8 @@ header { display: grid; grid-area: 1 / 1 / 4 / -1; grid-template: subgrid / subg
   scrollbar-width: thin;
 }
 
-.stuck { grid-column: 1 / -1; justify-self: start; color: var(--brass); font-size: 0.85rem; text-decoration: underline; }
+.stuck, .no-credit { grid-column: 1 / -1; justify-self: start; color: var(--brass); font-size: 0.85rem; }
+.stuck { text-decoration: underline; }
 
 ul { display: grid; gap: 4px; margin: 2px 0 0; padding: 0; font-size: 0.9rem; line-height: 1.25; list-style: none; }
 ul:empty { display: none; }
@@ -37,6 +41,7 @@ li :global(svg) { height: 1lh; }
 .shortfall :global(svg) { color: var(--brass); }
 
 @media (max-width: 799px), (max-height: 519px) {
-  .notes h2 { font-size: 0.92rem; }
+  .notes h2, .tools { font-size: 0.92rem; }
+  .tools { column-gap: 6px; }
   ul { font-size: 0.78rem; line-height: 1.2; }
 }

@@ -3,14 +3,18 @@ import icons { Icon }
 
 import ../performance
 import ../rules/remarks
-import ../rules/show { Twitch }
+import ../rules/show { Twitch, strikes }
 import ../workshop
 
 pub view Notes() {
   live verdict = workshop.verdict
-  live is_clean = @verdict.is_credited and @verdict.twitches.is_empty()
+  live is_practice = workshop.practiced is not none
+  live is_match = @is_practice and strikes(@verdict.pose, @verdict.wanted)
+  live is_clean = (@verdict.is_credited or @is_match) and @verdict.twitches.is_empty()
   live headline = if workshop.scene.is_free_play {
     workshop.scene.lines[workshop.beat].text
+  } else if @is_practice {
+    remarks.practice_headline(workshop.beat, @verdict)
   } else {
     remarks.headline(workshop.beat, @verdict, workshop.scene.script())
   }
@@ -21,7 +25,7 @@ pub view Notes() {
   var chosen = 0
 
   task start_from_the_top {
-    restart on workshop.scene.id, workshop.beat, @count
+    restart on workshop.scene.id, workshop.beat, workshop.practiced, @count
 
     @chosen = 0
     Window.scroll("remarks", 0, 0)
@@ -32,20 +36,33 @@ pub view Notes() {
     Window.scroll_into_view("twitch-{@chosen}")
   }
 
-  <div class="notes" role="status">
+  <div class="notes" role="status" tabindex="-1">
     <header>
-      if @count > 0 {
-        <div class="count">
-          <strong class="tally">{@count.with_noun("twitch", "twitches")}</strong>
+      if @count > 0 or @is_practice {
+        <div class="tools">
+          if @count > 0 {
+            <strong class="tally">{@count.with_noun("twitch", "twitches")}</strong>
+          } else {
+            <span class="muted">"No twitches"</span>
+          }
           if @count > 1 {
             <button class="small next" on.click={step_to_next_twitch()}>
               "Next twitch"<Icon name={icons.chevron_down}/>
             </button>
           }
+          if @is_practice {
+            <button class="small end-practice" on.click={workshop.end_practice()}>
+              "End practice"
+            </button>
+          }
         </div>
       }
       <h2 class.clean={@is_clean}>{@headline}</h2>
-      if remarks.stuck_since(workshop.beat, workshop.verdicts, workshop.scene.script())
+      if workshop.practiced is some(line) {
+        if @is_match and not workshop.verdicts[workshop.beat].earns(line) {
+          <p class="no-credit">"It wouldn't get that line's credit in the show."</p>
+        }
+      } else if remarks.stuck_since(workshop.beat, workshop.verdicts, workshop.scene.script())
           is some(beat) {
         <button class="link stuck" on.click={performance.stop_at(beat)}>
           "The script has been stuck since beat {beat + 1}"

@@ -1,10 +1,11 @@
 import test_tabs { BrowserTab, css, open_tab }
 
-import ../player { perform, press_square, solve_first_scene, tie, write_row }
+import ../player {
+  headline, perform, press_square, solve_first_scene, tie, tie_referees_rig, write_row,
+}
 
 with test_tabs
 
-fn headline(tab: BrowserTab) -> Text { tab.texts(css(".notes h2")).join("") }
 fn shortfalls(tab: BrowserTab) -> List<Text> { tab.texts(css(".shortfall")) }
 
 test "the notes say why a limb falls short, and a ghost shows where it should be" {
@@ -88,18 +89,7 @@ test "a beat that falls short only twitches once a later beat plays its line" {
 test "an extra beat is traced along every string that lifts a limb, and can be removed" {
   set_time_limit(120s)
   tab = open_tab("/?scene=royal-referee")
-  for (anchor, eyelet, limb) in [
-    ("left elbow", "1 (×1)", "queen's hand"),
-    ("right knee", "3 (×1)", "queen's hand"),
-    ("right knee", "4 (×1)", "knight's sword"),
-    ("left elbow", "2 (×2)", "dragon's head"),
-  ] {
-    tab.press_in("Thread eyelet {eyelet}", "enter")
-    tie(tab, anchor, limb)
-  }
-
-  tab.click("Slack 1 for string 2, Queen's hand")
-  tab.click("Slack 1 for string 4, Dragon's head")
+  tie_referees_rig(tab)
   tab.click("Add a beat")
   write_row(tab, "shrug", "-S-MLM")
   write_row(tab, "stomp", "SML-MM")

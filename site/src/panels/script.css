@@ -10,15 +10,26 @@
 h2 { margin: 0 8px; color: #8c1f30; font-size: 1.4rem; line-height: 1.15; }
 .brief { margin: 6px 8px 12px; font-size: 0.88rem; line-height: 1.35; }
 
+.aids { display: flex; flex-wrap: wrap; justify-content: space-between; align-items: center; gap: 2px 8px; margin: -8px 8px 8px; font-size: 0.85rem; }
+.aids p { margin: 0; color: #6b5a4a; }
+
 ol { display: grid; margin: 0; padding: 0; list-style: none; }
-li { padding: 5px 0 7px; border-top: 1px solid #33231c22; }
+li { position: relative; padding: 5px 0 7px; border-top: 1px solid #33231c22; }
 li.awaited { border-color: transparent; border-radius: 8px; background: #fffdf6; box-shadow: 0 0 0 2px #d9a441; }
+li.practiced { box-shadow: 0 0 0 3px var(--practice); }
 li.awaited + li { border-color: transparent; }
 
 li p { display: flex; gap: 7px; margin: 0 8px 4px; line-height: 1.2; }
 li p :global(svg) { flex: none; color: #1e7038; stroke-width: 3.5; }
 .mark { color: #8c1f30; font-weight: 700; }
 .words { flex: 1; font-family: var(--font-heading); font-size: 1.04rem; font-style: italic; }
+
+/* The button reaches over its whole line, heights and all. */
+button.words { position: static; min-height: 0; padding: 0; outline: none; background: none; color: inherit; line-height: inherit; text-align: start; white-space: normal; }
+button.words::after { content: ""; position: absolute; inset: 0; border-radius: 8px; }
+button.words:hover::after { box-shadow: inset 0 0 0 1px var(--practice); }
+button.words:focus-visible::after { outline: 2px dashed var(--ink); outline-offset: -3px; }
+.practiced .mark { align-self: start; margin-inline: -4px; padding-inline: 4px; border-radius: 5px; background: var(--practice); color: white; }
 
 .lifts { display: grid; grid-auto-columns: minmax(0, 64px); grid-auto-flow: column; gap: 3px; margin: 0 6px 0 8px; text-align: center; }
 

@@ -12,6 +12,9 @@ pub view Script() {
   <section class="script" aria-label="Script">
     <h2>{@scene.title}</h2>
     <p class="brief">{@scene.brief}</p>
+    if not @scene.is_free_play {
+      <div class="aids"><p>"Press a line to practice it."</p></div>
+    }
     <LimbNames/>
     <ol>
       for number, line in @scene.lines key number {
@@ -27,10 +30,15 @@ pub view Script() {
 // On a phone, the script is off the screen while the squares are pressed, so this goes with them.
 pub view CueCard() {
   live wanted = workshop.verdict.wanted
+  live subject = if workshop.practiced is some(line) {
+    "Practice: line {line + 1}"
+  } else {
+    "Beat {workshop.beat + 1}"
+  }
 
   <div class="cue-card">
     <strong>
-      "Beat {workshop.beat + 1} wants {if @wanted == Pose {} { "every limb still" } else { "these heights" }}"
+      "{@subject} wants {if @wanted == Pose {} { "every limb still" } else { "these heights" }}"
     </strong>
     <LimbNames/>
     <Heights pose={@wanted} is_compared/>
@@ -45,11 +53,33 @@ view LimbNames() {
 
 view ScriptLine(number: Size, line: Line, is_credited: Bool) {
   live is_awaited = workshop.verdict.awaited == number
+  live is_practiced = workshop.practiced == number
 
-  <li class.awaited={@is_awaited} class.credited={is_credited}>
+  fn toggle_practice() {
+    performance.stop()
+    if @is_practiced { workshop.end_practice() } else { workshop.start_practice(number) }
+  }
+
+  <li
+    id="line-{number + 1}"
+    class.awaited={@is_awaited}
+    class.practiced={@is_practiced}
+    class.credited={is_credited}
+  >
     <p>
       <span class="mark">"{number + 1}"</span>
-      <span class="words">{line.text}</span>
+      if workshop.scene.is_free_play {
+        <span class="words">{line.text}</span>
+      } else {
+        <button
+          class="plain words"
+          aria-label="Practice line {number + 1}: {line.text}"
+          aria-pressed={@is_practiced}
+          on.click={toggle_practice()}
+        >
+          {line.text}
+        </button>
+      }
       if is_credited {
         <Icon name={icons.check}/>
         <span class="sr-only">"Played."</span>

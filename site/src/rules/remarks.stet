@@ -2,19 +2,13 @@
 import ./body { Gesture, size_name }
 import ./cast { Limb, Pose }
 import ./rig { Cord, Rig }
-import ./show { Twitch, Verdict }
+import ./show { Twitch, Verdict, strikes }
 
 pub fn headline(beat: Size, verdict: Verdict, script: [Pose]) -> Text {
   (name, line) = ("Beat {beat + 1}", verdict.awaited + 1)
   is_clean = verdict.twitches.is_empty()
   if verdict.is_credited {
-    manner = match verdict.twitches.size {
-      0 => " cleanly"
-      1 => ", with a twitch"
-      else => ", with twitches"
-    }
-
-    return "{name} plays line {line}{manner}."
+    return "{name} plays line {line}{manner(verdict.twitches.size)}."
   }
 
   if verdict.played_on is some(later) {
@@ -34,6 +28,18 @@ pub fn headline(beat: Size, verdict: Verdict, script: [Pose]) -> Text {
   }
 
   "{name} doesn't play line {line} yet."
+}
+
+pub fn practice_headline(beat: Size, verdict: Verdict) -> Text {
+  (name, line) = ("Practice: beat {beat + 1}", verdict.awaited + 1)
+  if not strikes(verdict.pose, verdict.wanted) { return "{name} doesn't match line {line}." }
+  "{name} matches line {line}{manner(verdict.twitches.size)}."
+}
+
+table manner(twitches: Size) -> Str {
+  0    => " cleanly"
+  1    => ", with a twitch"
+  else => ", with twitches"
 }
 
 // Whether a beat did the show no harm: nothing twitched, and the script was over or still went on.
