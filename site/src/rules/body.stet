@@ -55,3 +55,17 @@ pub fn Gesture.set(edit self, movement: Movement, pull: Pull) {
     :stomp => @stomp = pull
   }
 }
+
+pub fn Gesture.notches(self) -> Int { @shrug + @tip + @kick + @stomp }
+
+pub fn all_gestures() -> List<Gesture> {
+  claim every gesture: Gesture { result.has(gesture) }
+
+  // A gesture's pulls are the digits of its position, in base 4.
+  List.filled_by(256, at => Gesture {
+    shrug: at / 64,
+    tip: at / 16 % 4,
+    kick: at / 4 % 4,
+    stomp: at % 4,
+  })
+}

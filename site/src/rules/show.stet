@@ -194,7 +194,7 @@ fn judge(rig: Rig, gestures: [Gesture], beat: Size, script: [Pose], awaited: Siz
 
 // These four give a show's totals from the limbs' heights alone. They're the measure of the code
 // here, so they mustn't call it.
-spec fn plays(rig: Rig, gesture: Gesture, line: Pose) -> Bool {
+pub spec fn plays(rig: Rig, gesture: Gesture, line: Pose) -> Bool {
   every limb: Limb {
     line.lift(limb) == 0 or rig.lift(limb, gesture) == line.lift(limb)
   }
