@@ -17,7 +17,7 @@
   /* The height that the page is fitted to. With less, the notes would be too narrow to read. */
   --room: max(100dvh, 630px);
   display: grid;
-  grid-template-columns: 344px minmax(0, calc((var(--room) - 224px) * 960 / 880)) 396px;
+  grid-template-columns: clamp(344px, 100vw - 996px, 374px) minmax(0, calc((var(--room) - 224px) * 960 / 880)) 396px;
   justify-content: center;
   align-items: start;
   gap: 16px;

@@ -40,7 +40,7 @@ view Page() {
     <main>
       <tabs.Panel id="scenes" class="workbench">
         <div class="column reading">
-          <Script/>
+          <Script key={workshop.scene.id}/>
           if workshop.scene.is_free_play { <Challenge/> }
         </div>
         <div class="column middle">

@@ -6,7 +6,7 @@ import widgets/toasts
 import ./playbill
 import ./progress
 import ./rules/act { Act }
-import ./rules/body { Anchor, Movement, Pull }
+import ./rules/body { Anchor, Gesture, Movement, Pull }
 import ./rules/free_play
 import ./rules/practice
 import ./rules/rig { Cord, Slack }
@@ -118,6 +118,11 @@ pub fn end_practice() { @chosen_line = none }
 pub fn set_pull(position: Size, movement: Movement, pull: Pull) {
   change(it => it.beats[position].gesture.set(movement, pull))
   rehearse(position)
+}
+
+pub fn set_gesture(written: Gesture) {
+  position = @beat
+  change(it => it.beats[position].gesture = written)
 }
 
 pub fn add_beat() {

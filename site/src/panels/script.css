@@ -10,8 +10,11 @@
 h2 { margin: 0 8px; color: #8c1f30; font-size: 1.4rem; line-height: 1.15; }
 .brief { margin: 6px 8px 12px; font-size: 0.88rem; line-height: 1.35; }
 
-.aids { display: flex; flex-wrap: wrap; justify-content: space-between; align-items: center; gap: 2px 8px; margin: -8px 8px 8px; font-size: 0.85rem; }
+.aids { display: flex; flex-wrap: wrap; justify-content: space-between; align-items: center; gap: 2px 8px; margin: -10px 8px 4px; font-size: 0.85rem; }
 .aids p { margin: 0; color: #6b5a4a; }
+.aids label { display: flex; gap: 6px; min-height: 28px; align-items: center; color: var(--ink); font-size: inherit; font-weight: 600; }
+.aids input { margin: 0; background-color: #8f7f6c; }
+.aids input:checked { background-color: var(--practice); }
 
 ol { display: grid; margin: 0; padding: 0; list-style: none; }
 li { position: relative; padding: 5px 0 7px; border-top: 1px solid #33231c22; }
@@ -20,7 +23,11 @@ li.practiced { box-shadow: 0 0 0 3px var(--practice); }
 li.awaited + li { border-color: transparent; }
 
 li p { display: flex; gap: 7px; margin: 0 8px 4px; line-height: 1.2; }
-li p :global(svg) { flex: none; color: #1e7038; stroke-width: 3.5; }
+
+/* A tick that comes or goes mustn't wrap the words anew, or the squares would move under a finger. */
+li p.checked { display: grid; grid-template-columns: auto minmax(0, 1fr) 1rem auto; align-items: start; }
+
+li p > :global(svg) { flex: none; color: #1e7038; stroke-width: 3.5; }
 .mark { color: #8c1f30; font-weight: 700; }
 .words { flex: 1; font-family: var(--font-heading); font-size: 1.04rem; font-style: italic; }
 

@@ -5,24 +5,36 @@ import ../performance
 import ../rules/cast { Limb, Pose }
 import ../rules/scene { Line }
 import ../workshop
+import ./prompting { Advice, ReachMark }
 
 pub view Script() {
   live scene = workshop.scene
+  var is_checking = false
 
   <section class="script" aria-label="Script">
     <h2>{@scene.title}</h2>
     <p class="brief">{@scene.brief}</p>
     if not @scene.is_free_play {
-      <div class="aids"><p>"Press a line to practice it."</p></div>
+      <div class="aids">
+        <p>"Press a line to practice."</p>
+        <label>
+          <input type="checkbox" role="switch" checked={edit @is_checking}/>"Check my strings"
+        </label>
+      </div>
     }
     <LimbNames/>
     <ol>
       for number, line in @scene.lines key number {
-        <ScriptLine number={number} line={line} is_credited={number < performance.credited}/>
+        <ScriptLine
+          number={number}
+          line={line}
+          is_credited={number < performance.credited}
+          is_checking={@is_checking}
+        />
       }
     </ol>
     if not @scene.hint.is_empty() {
-      <details key={@scene.id}><summary>"Ask the prompter"</summary><p>{@scene.hint}</p></details>
+      <details><summary>"Ask the prompter"</summary><p>{@scene.hint}</p></details>
     }
   </section>
 }
@@ -51,9 +63,16 @@ view LimbNames() {
   </div>
 }
 
-view ScriptLine(number: Size, line: Line, is_credited: Bool) {
+view ScriptLine(number: Size, line: Line, is_credited: Bool, is_checking: Bool) {
   live is_awaited = workshop.verdict.awaited == number
   live is_practiced = workshop.practiced == number
+
+  task keep_the_advice_in_sight {
+    run while @is_practiced
+
+    await next_draw()
+    Window.scroll_into_view("line-{number + 1}")
+  }
 
   fn toggle_practice() {
     performance.stop()
@@ -66,7 +85,7 @@ view ScriptLine(number: Size, line: Line, is_credited: Bool) {
     class.practiced={@is_practiced}
     class.credited={is_credited}
   >
-    <p>
+    <p class.checked={is_checking}>
       <span class="mark">"{number + 1}"</span>
       if workshop.scene.is_free_play {
         <span class="words">{line.text}</span>
@@ -84,8 +103,10 @@ view ScriptLine(number: Size, line: Line, is_credited: Bool) {
         <Icon name={icons.check}/>
         <span class="sr-only">"Played."</span>
       }
+      if is_checking { <ReachMark line={line.pose}/> }
     </p>
     <Heights pose={line.pose} is_compared={@is_awaited and not workshop.verdict.is_extra()}/>
+    if is_checking and @is_practiced { <Advice line={line.pose}/> }
   </li>
 }
 

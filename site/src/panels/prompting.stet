@@ -1,0 +1,35 @@
+// What the prompter pencils into the script, while he's checking the strings.
+import icons { Icon }
+
+import ../rules/cast { Pose }
+import ../rules/prompter { Reach }
+import ../workshop
+
+pub view ReachMark(line: Pose) {
+  live rig = workshop.act.rig
+  live reach = prompter.reach(@rig, line)
+
+  <span class="reach reach-{@reach.name}"><Icon name={icon_for(@reach)}/>{@reach.label}</span>
+}
+
+table icon_for(reach: Reach) -> icons.Drawing {
+  :clean        => icons.sparkles
+  :twitchy      => icons.zap
+  :out_of_reach => icons.ban
+}
+
+// This goes under the line that's being practiced.
+pub view Advice(line: Pose) {
+  live rig = workshop.act.rig
+  live best = prompter.best_gesture(@rig, line)
+
+  <div class="advice">
+    if @best is some(gesture) {
+      // A double click on a line can bring this under the pointer for its second half.
+      <button class="small" on.click={if event.click_count <= 1 { workshop.set_gesture(gesture) }}>
+        <Icon name={icons.pencil}/>"Write the gesture"
+      </button>
+      <span>"on beat {workshop.beat + 1}"</span>
+    }
+  </div>
+}
