@@ -92,6 +92,36 @@ test "practice leaves room for it too, and the cue card follows the line" {
   }
 }
 
+test "the prompter's advice comes into sight with its line, and takes no room from the notes" {
+  set_time_limit(120s)
+  screen = open_a_tangle(each((1366, 700), (390, 800), (844, 390)))
+  tab = screen.tab
+  press_square(tab, "tip-6")
+  tab.click("Check my strings")
+  press_line(tab, 6)
+  expect tab.texts(css(".reach")) == List<Text>.filled(7, "Out of reach")
+  expect tab.texts(css(".advice")) == ["No gesture puts the dragon's tail at 2."]
+  expect screen.shows("#line-6") and not tab.overflows_horizontally(css("html"))
+  for cover in ["#theater", ".prompt-box"] {
+    expect not screen.box(cover).overlaps(screen.box("#line-6"))
+  }
+
+  expect screen.notes_show("#twitch-0") and screen.shows("#theater")
+}
+
+test "a match that has no credit leaves room for two traces, and for all of the notes' buttons" {
+  set_time_limit(120s)
+  screen = open_screen("2-00001001-10000000", each((1366, 700), (390, 800), (844, 390)))
+  tab = screen.tab
+  for limb in ["queen's head", "dragon's head", "dragon's head"] { tie(tab, "right elbow", limb) }
+  tie_through(tab, "right elbow", "9 (×2)", "moon")
+  tab.click("Check my strings")
+  press_line(tab, 2)
+  tab.click("Write the gesture")
+  expect tab.count(css("#twitch-0 .trace")) == 2 and screen.notes_show("#twitch-0")
+  expect [".no-credit", ".next", ".end-practice", "#theater"].all(part => screen.shows(part))
+}
+
 test "the longest headline leaves room for a first twitch that has two long traces" {
   set_time_limit(120s)
   screen = open_screen("2-30000000-10000000", each((1366, 700), (390, 800), (844, 390)))

@@ -23,5 +23,6 @@
 
 /* It lies over the line's button, so that pressing it doesn't end the practice. */
 .advice { position: relative; display: flex; flex-wrap: wrap; align-items: center; gap: 5px 8px; padding: 7px 8px 0; font-size: 0.85rem; }
+.reason { width: 100%; margin: 0; line-height: 1.25; }
 .advice button { border-color: transparent; background: var(--practice); color: white; }
 .advice button:hover { filter: brightness(1.15); }

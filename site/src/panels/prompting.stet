@@ -3,6 +3,7 @@ import icons { Icon }
 
 import ../rules/cast { Pose }
 import ../rules/prompter { Reach }
+import ../rules/remarks
 import ../workshop
 
 pub view ReachMark(line: Pose) {
@@ -22,8 +23,12 @@ table icon_for(reach: Reach) -> icons.Drawing {
 pub view Advice(line: Pose) {
   live rig = workshop.act.rig
   live best = prompter.best_gesture(@rig, line)
+  live reason = prompter.reason(@rig, line)
 
   <div class="advice">
+    if @reason is some(reason) {
+      <p class="reason" role="status">{remarks.objection(reason.limbs(), line)}</p>
+    }
     if @best is some(gesture) {
       // A double click on a line can bring this under the pointer for its second half.
       <button class="small" on.click={if event.click_count <= 1 { workshop.set_gesture(gesture) }}>

@@ -15,6 +15,8 @@ fn open_checked(scene: Str) -> BrowserTab {
 
 fn marks(tab: BrowserTab) -> List<Text> { tab.texts(css(".reach")) }
 
+fn reason(tab: BrowserTab) -> Text { tab.texts(css(".reason")).join("") }
+
 test "the marks follow the strings, and the switch is off when a scene opens" {
   tab = open_tab("/?scene=sleeping-dragons")
   press_line(tab, 1)
@@ -22,13 +24,16 @@ test "the marks follow the strings, and the switch is off when a scene opens" {
   tab.click("Check my strings")
   expect marks(tab) == ["Twitchy", "Twitchy", "Out of reach"]
   expect tab.is_visible("Write the gesture") and tab.is_visible("Ask the prompter")
+  expect reason(tab) == "No gesture puts the queen's head at 1 and the dragon's head at 0 together."
   press_line(tab, 3)
+  expect reason(tab) == "No gesture puts the queen's head at 3 and the dragon's head at 1 together."
   expect not tab.is_visible("Write the gesture")
 
   tab.click("Slack 1 for string 2, Dragon's head")
   expect marks(tab) == ["Clean", "Twitchy", "Out of reach"]
   tab.click("Slack 2 for string 2, Dragon's head")
   expect marks(tab) == ["Clean", "Clean", "Clean"] and tab.is_visible("Write the gesture")
+  expect reason(tab) == ""
   tab.click("Undo")
   expect marks(tab) == ["Clean", "Twitchy", "Out of reach"]
 
@@ -85,7 +90,7 @@ test "it's written on the present beat, and writing it again leaves nothing more
   expect row_of(tab, "shrug") == "S--" and tab.is_disabled("Undo")
 }
 
-test "a twitchy line's gesture plays it, with a twitch" {
+test "a twitchy line's gesture plays it with a twitch, and its reason may take three limbs" {
   tab = open_checked("royal-referee")
   tie_through(tab, "left elbow", "1 (×1)", "knight's sword")
   tie_through(tab, "right knee", "3 (×1)", "knight's sword")
@@ -96,12 +101,21 @@ test "a twitchy line's gesture plays it, with a twitch" {
   tab.click("Write the gesture")
   expect row_of(tab, "shrug") == "-----" and row_of(tab, "stomp") == "S----"
   expect tab.texts(css(".twitch strong")) == ["Dragon's head twitches to 2, and should be still."]
+  expect reason(tab)
+    == "No gesture puts the queen's hand at 0, the knight's sword at 1 and the dragon's head at 0 together."
+  press_line(tab, 4)
+  expect reason(tab)
+    == "No gesture puts the queen's hand at 3 and the knight's sword at 2 together."
 }
 
 test "a challenge has the switch, and free play doesn't" {
   tab = open_checked("2-10000000-21000000")
   tie_through(tab, "left knee", "2 (×2)", "queen's head")
   expect marks(tab) == ["Out of reach", "Out of reach"]
+  press_line(tab, 1)
+  expect reason(tab) == "No gesture puts the queen's head at 1."
+  press_line(tab, 2)
+  expect reason(tab) == "No gesture puts the queen's hand at 1."
   open_scene(tab, "free-play")
   expect not tab.is_visible("Check my strings") and marks(tab) == []
 }

@@ -56,3 +56,68 @@ pub proof fn never_writes_a_movement_that_has_no_string(rig: Rig, line: Pose, mo
   require every cord in rig.cords { cord.anchor.movement != movement }
   claim if best_gesture(rig, line) is some(best) { best.pull(movement) == 0 }
 }
+
+// Some limbs, with a bit for each. The script's leftmost column has the highest.
+pub data LimbSet { bits: u8 }
+
+fn LimbSet.has(self, limb: Limb) -> Bool { (@bits & (u8(128) >> Int(limb))) != 0 }
+fn LimbSet.count(self) -> Size { Limb.all.count(limb => @has(limb)) }
+
+pub fn LimbSet.limbs(self) -> List<Limb> {
+  claim result.size == @count() and every limb: Limb { result.has(limb) == @has(limb) }
+
+  Limb.all.filter(limb => @has(limb))
+}
+
+// Whether no gesture puts these limbs at their scripted heights together. Limbs at 0 only count if
+// the line can be played.
+spec fn is_a_reason(rig: Rig, line: Pose, limbs: LimbSet) -> Bool {
+  (reach(rig, line) != :out_of_reach
+      or every limb: Limb { not limbs.has(limb) or line.lift(limb) > 0 })
+    and every gesture: Gesture {
+      any limb: Limb {
+        limbs.has(limb) and rig.lift(limb, gesture) != line.lift(limb)
+      }
+    }
+}
+
+// Whether `first` is the smaller set, or is as small and has the leftmost limb that they don't
+// share.
+spec fn comes_before(first: LimbSet, second: LimbSet) -> Bool {
+  if first.count() != second.count() { return first.count() < second.count() }
+  any limb: Limb {
+    first.has(limb) and not second.has(limb) and every left: Limb {
+      Int(left) >= Int(limb) or first.has(left) == second.has(left)
+    }
+  }
+}
+
+// The fewest limbs that keep a line from being clean.
+pub fn reason(rig: Rig, line: Pose) -> LimbSet? {
+  claim (result is none) == (reach(rig, line) == :clean)
+  claim if result is some(limbs) { is_a_reason(rig, line, limbs) }
+  claim if result is some(limbs) {
+    every other: LimbSet {
+      other == limbs or not is_a_reason(rig, line, other) or comes_before(limbs, other)
+    }
+  }
+
+  is_playable = reach(rig, line) != :out_of_reach
+  poses = all_gestures().map(gesture => rig.pose(gesture))
+  var fewest: LimbSet? = none
+  for bits in 0..256 {
+    limbs = LimbSet { bits: u8(bits) }
+    if fewest is some(found) and found.count() < limbs.count() { continue }
+    if not is_playable and Limb.all.any(limb => limbs.has(limb) and line.lift(limb) == 0) {
+      continue
+    }
+
+    if not poses.any(pose => limbs.agree(pose, line)) { fewest = limbs }
+  }
+
+  fewest
+}
+
+fn LimbSet.agree(self, pose: Pose, line: Pose) -> Bool {
+  Limb.all.all(limb => not @has(limb) or pose.lift(limb) == line.lift(limb))
+}

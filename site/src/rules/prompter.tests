@@ -55,6 +55,29 @@ fn keep_least(edit tried: List<Attempt>, measure: fn(Attempt) -> Int) {
   tried.retain(it => measure(it) == least)
 }
 
+// Every choice of so many of these columns, in a dictionary's order.
+fn choices(columns: [Int], count: Int) -> List<List<Int>> {
+  if count == 0 { return [[]] }
+  var all = List<List<Int>>()
+  for at, first in columns {
+    for rest in choices(columns[at + 1..], count - 1) { all.push([first].list() + rest) }
+  }
+
+  all
+}
+
+fn first_clash(tried: [Attempt], wanted: [Int], columns: [Int]) -> List<Int>? {
+  for count in 1..=columns.size {
+    for chosen in choices(columns, count) {
+      if not tried.any(it => chosen.all(column => it.heights[column] == wanted[column])) {
+        return chosen
+      }
+    }
+  }
+
+  none
+}
+
 fn check_line(scene: Scene, rig: Rig, tried: [Attempt], line: Pose) {
   wanted = scene.limbs().map(limb => Int(line.lift(limb)))
   var playing = tried.filter(it => it.twitches(wanted) is not none)
@@ -67,6 +90,11 @@ fn check_line(scene: Scene, rig: Rig, tried: [Attempt], line: Pose) {
   }
 
   expect reach(rig, line) == mark
+
+  columns =
+    List.filled_by(wanted.size, at => Int(at)).filter(at => mark != :out_of_reach or wanted[at] > 0)
+  expect reason(rig, line).map(it => it.limbs())
+    == first_clash(tried, wanted, columns).map(clash => clash.map(column => scene.limbs()[column]))
 
   keep_least(edit playing, it => it.twitches(wanted) else panic("it plays the line"))
   keep_least(edit playing, it => Movement.all.sum(movement => it.gesture.pull(movement)))
@@ -111,4 +139,18 @@ test "a tie goes to the smallest shrug, then tip, then kick" {
     best = best_gesture(rig, Pose { moon: 2 }) else panic("it's in reach")
     expect best.pull(anchor.movement) == 2 and best.notches() == 2
   }
+}
+
+test "of two pairs that clash, the reason is the one that starts further left, though it ends later" {
+  rig = rig_of(
+    [1, 1, 1, 1],
+    [
+      Cord { anchor: :hat, eyelet: 0, limb: :queen_hand },
+      Cord { anchor: :hat, eyelet: 1, limb: :knight_sword },
+      Cord { anchor: :left_knee, eyelet: 2, limb: :moon },
+      Cord { anchor: :left_knee, eyelet: 3, limb: :queen_head },
+    ],
+  )
+  line = Pose { queen_head: 1, queen_hand: 1, knight_sword: 2, moon: 2 }
+  expect reason(rig, line).map(it => it.limbs()) == some([:queen_head, :moon])
 }

@@ -121,3 +121,11 @@ fn excuse(rigged: Rig, gesture: Gesture, limb: Limb) -> Text {
     "nothing pulls it on this beat"
   }
 }
+
+// The prompter's reason why a line isn't clean.
+pub fn objection(limbs: [Limb], line: Pose) -> Text {
+  var heights = limbs.map(limb => "the {limb.label.lower_ascii()} at {line.lift(limb)}")
+  last = heights.pop() else panic("a reason names at least one limb")
+  if heights.is_empty() { return "No gesture puts {last}." }
+  "No gesture puts {heights.join(", ")} and {last} together."
+}
