@@ -4,7 +4,7 @@ import json
 import random
 import test_tabs { BrowserTab, css, open_tab }
 
-import ./player { perform, purse }
+import ./player { headline, perform, press_line, purse }
 import ./rules/act { Act, Beat }
 import ./rules/body { Anchor, Gesture, Pull }
 import ./rules/career { Progress }
@@ -96,16 +96,17 @@ fn tell(cords: [Cord], gesture: Gesture, line: Pose) -> Told {
   told
 }
 
+fn is_match(cords: [Cord], gesture: Gesture, line: Pose) -> Bool {
+  Limb.all.all(limb => line.lift(limb) == 0 or line.lift(limb) == height(cords, limb, gesture))
+}
+
 // Whether each beat earns a credit.
 fn find_credits(played: Act) -> List<Bool> {
   var earns = List<Bool>()
   for beat in played.beats {
     earns.push(
       referee.lines.get(earns.count(it => it)) is some(line)
-        and Limb.all.all(
-          limb => line.pose.lift(limb) == 0
-            or line.pose.lift(limb) == height(played.rig.cords, limb, beat.gesture)
-        )
+        and is_match(played.rig.cords, beat.gesture, line.pose)
     )
   }
 
@@ -117,14 +118,25 @@ fn is_traced_in_red(tab: BrowserTab, index: Size) -> Bool {
   tab.count(css(".blame[d=\"{line}\"]")) == 1
 }
 
-// Rehearses each beat and then performs, and returns the coins.
-fn read_back(played: Act) -> Int {
+fn expect_told(tab: BrowserTab, told: Told) {
+  expect tab.texts(css(".twitch strong")) == told.complaints
+  expect tab.texts(css(".trace")) == told.traces
+  expect tab.count(css(".blame")) == told.blamed.size
+  expect told.blamed.all(index => is_traced_in_red(tab, index))
+}
+
+fn open_with(played: Act) -> BrowserTab {
   var kept = Progress()
   expect kept.keep_act(referee, referee.first_act(), played)
   tab = open_tab("/?scene={referee.id}")
   tab.store(:unsent, "theater-in-a-coat", json.encode(kept))
   tab.reload()
+  tab
+}
 
+// Rehearses each beat and then performs, and returns the coins.
+fn read_back(played: Act) -> Int {
+  tab = open_with(played)
   cords = played.rig.cords
   earns = find_credits(played)
   var credited = 0, twitches = 0
@@ -133,10 +145,7 @@ fn read_back(played: Act) -> Int {
     line = referee.lines.get(credited)?.pose else Pose {}
     told = tell(cords, beat.gesture, if is_extra { Pose {} } else { line })
     tab.click("Rehearse beat {at + 1}")
-    expect tab.texts(css(".twitch strong")) == told.complaints
-    expect tab.texts(css(".trace")) == told.traces
-    expect tab.count(css(".blame")) == told.blamed.size
-    expect told.blamed.all(index => is_traced_in_red(tab, index))
+    expect_told(tab, told)
     if is_extra {
       cue = (at + 1 + (earns[at + 1..].find(true) else panic("it's extra"))) + 1
       expect tab.texts(css(".notes h2"))[0].ends_with("Beat {cue} plays line {credited + 1}.")
@@ -172,4 +181,36 @@ test "they agree for each number of coins, and when two strings share the blame"
     ([:extra_beat(1, 0, 0), :extra_beat(2, 2, 0)], 1),
   )
   expect read_back(spoiled_by(slips)) == coins
+}
+
+test "practice agrees with the model for each line on each beat, and leaves the show alone" {
+  set_time_limit(120s)
+  var dice = random.new(u64(each(0..6)))
+  played = spoiled_by(List.filled_by(3, _ => draw_slip(edit dice)))
+  (tab, earns) = (open_with(played), find_credits(played))
+  tab.set_frame_rate(4)
+  cues = List.filled_by(earns.size, at => Int(at)).filter(at => earns[at])
+  before = signs_of_the_show(tab)
+  for number, line in referee.lines {
+    press_line(tab, number + 1)
+    counted_on = (cues.last() else -1) + 1 + number - cues.size
+    turned_to = cues.get(number) else min(counted_on, earns.size - 1)
+    expect headline(tab).starts_with("Practice: beat {turned_to + 1} ")
+    for at, beat in played.beats {
+      tab.click("Rehearse beat {at + 1}")
+      expect_told(tab, tell(played.rig.cords, beat.gesture, line.pose))
+      matches = is_match(played.rig.cords, beat.gesture, line.pose)
+      expect headline(tab)
+        .contains("{if matches { "matches" } else { "doesn't match" }} line {number + 1}")
+      expect tab.count(css(".no-credit")) == Int(matches and cues.get(number) != at)
+      expect tab.count(css(".stuck")) == 0 and signs_of_the_show(tab) == before
+    }
+  }
+}
+
+fn signs_of_the_show(tab: BrowserTab) -> (List<List<Text>>, Text?) {
+  (
+    [".credited .mark", ".beat-number.clean", ".beat-number.twitchy"].map(it => tab.texts(css(it))),
+    tab.stored(:unsent, "theater-in-a-coat"),
+  )
 }
