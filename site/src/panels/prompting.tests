@@ -134,3 +134,24 @@ test "the keys still work while the switch has the focus" {
   tab.press(".")
   expect marks(tab)[0] == "Clean" and tab.is_visible("Remove beat 2")
 }
+
+test "the largest challenge is checked, with every eyelet taken and a reason of five limbs" {
+  set_time_limit(120s)
+  tab = open_checked("10-10000000-20000000-30000000-11000000-33333000-00000110-00000001-33333333")
+  for (anchor, limb) in [
+    ("left elbow", "queen's hand"),
+    ("hat", "knight's sword"),
+    ("left knee", "knight's leg"),
+    ("right knee", "dragon's head"),
+  ] {
+    tie(tab, anchor, "queen's head")
+    tie(tab, anchor, limb)
+  }
+
+  for limb in ["dragon's wing", "dragon's tail"] { tie(tab, "hat", limb) }
+  press_line(tab, 3)
+  expect marks(tab)[2] == "Twitchy" and marks(tab)[5..].all(mark => mark == "Out of reach")
+  tab.click("Slack 1 for string 10, Dragon's tail")
+  expect reason(tab)
+    == "No gesture puts the queen's head at 3, the queen's hand at 0, the knight's sword at 0, the knight's leg at 0 and the dragon's head at 0 together."
+}
