@@ -62,10 +62,16 @@ pub fn all_gestures() -> List<Gesture> {
   claim every gesture: Gesture { result.has(gesture) }
 
   // A gesture's pulls are the digits of its position, in base 4.
-  List.filled_by(256, at => Gesture {
+  gestures = List.filled_by(256, at => Gesture {
     shrug: at / 64,
     tip: at / 16 % 4,
     kick: at / 4 % 4,
     stomp: at % 4,
   })
+
+  prove every it: Gesture {
+    gestures[it.shrug * 64 + it.tip * 16 + it.kick * 4 + it.stomp] == it
+  }
+
+  gestures
 }

@@ -55,6 +55,22 @@ pub fn best_gesture(rig: Rig, line: Pose) -> Gesture? {
 pub proof fn never_writes_a_movement_that_has_no_string(rig: Rig, line: Pose, movement: Movement) {
   require every cord in rig.cords { cord.anchor.movement != movement }
   claim if best_gesture(rig, line) is some(best) { best.pull(movement) == 0 }
+
+  // Leaving that movement out gives the same pose for fewer notches.
+  if best_gesture(rig, line) is some(best) {
+    spec without = match movement {
+      :shrug => Gesture { ..best, shrug: 0 }
+      :tip => Gesture { ..best, tip: 0 }
+      :kick => Gesture { ..best, kick: 0 }
+      :stomp => Gesture { ..best, stomp: 0 }
+    }
+
+    prove every cord in rig.cords { rig.demand(cord, without) == rig.demand(cord, best) }
+    prove every limb: Limb { rig.lift(limb, without) == rig.lift(limb, best) }
+    prove too_high(rig, without, line) == too_high(rig, best, line)
+    prove plays(rig, without, line)
+    prove cost(rig, best, line) <= cost(rig, without, line)
+  }
 }
 
 // Some limbs, with a bit for each. The script's leftmost column has the highest.
@@ -106,6 +122,15 @@ pub fn reason(rig: Rig, line: Pose) -> LimbSet? {
   poses = all_gestures().map(gesture => rig.pose(gesture))
   var fewest: LimbSet? = none
   for bits in 0..256 {
+    invariant if fewest is some(found) { Int(found.bits) < bits and is_a_reason(rig, line, found) }
+    invariant every other: LimbSet {
+      if Int(other.bits) < bits and is_a_reason(rig, line, other) {
+        fewest is some(found)
+          and (found.count() < other.count()
+            or (found.count() == other.count() and found.bits >= other.bits))
+      }
+    }
+
     limbs = LimbSet { bits: u8(bits) }
     if fewest is some(found) and found.count() < limbs.count() { continue }
     if not is_playable and Limb.all.any(limb => limbs.has(limb) and line.lift(limb) == 0) {
@@ -115,9 +140,56 @@ pub fn reason(rig: Rig, line: Pose) -> LimbSet? {
     if not poses.any(pose => limbs.agree(pose, line)) { fewest = limbs }
   }
 
+  // A line that isn't clean has a reason, if only the set of all the limbs that count.
+  proof limbs_that_count_are_a_reason(rig, line)
   fewest
+}
+
+proof fn limbs_that_count_are_a_reason(rig: Rig, line: Pose) {
+  claim reach(rig, line) == :clean or any limbs: LimbSet { is_a_reason(rig, line, limbs) }
+
+  spec raised = LimbSet {
+    bits: u8(Limb.all.sum(limb => if line.lift(limb) > 0 { 128 >> Int(limb) } else { 0 })),
+  }
+
+  prove every limb: Limb { raised.has(limb) == (line.lift(limb) > 0) }
+  prove if reach(rig, line) == :out_of_reach { is_a_reason(rig, line, raised) }
+  prove if reach(rig, line) == :twitchy { is_a_reason(rig, line, LimbSet { bits: 255 }) }
 }
 
 fn LimbSet.agree(self, pose: Pose, line: Pose) -> Bool {
   Limb.all.all(limb => not @has(limb) or pose.lift(limb) == line.lift(limb))
+}
+
+// The last two are worded from what a show pays. A player who believes the marks never cuts strings
+// that could have earned the coin.
+pub proof fn no_mark_is_a_false_alarm(
+  rig: Rig,
+  gestures: [Gesture],
+  script: [Pose],
+  par: Size,
+  line: Size,
+) {
+  require line < script.size
+
+  spec coins = show.review(rig, gestures, script, par).coins()
+  claim if reach(rig, script[line]) == :out_of_reach { coins == 0 }
+  claim if reach(rig, script[line]) == :twitchy { coins <= 1 }
+
+  show.no_coin_is_unearned(rig, gestures, script, par)
+}
+
+// Nor does he promise too much. If each line is clean, his gestures earn all three coins within
+// par.
+pub proof fn no_mark_is_a_false_promise(rig: Rig, gestures: [Gesture], script: [Pose], par: Size) {
+  require gestures.size == script.size and rig.cords.size <= par
+  require every at, line in script {
+    line != Pose {} and reach(rig, line) == :clean and best_gesture(rig, line) == gestures[at]
+  }
+
+  claim show.review(rig, gestures, script, par).coins() == 3
+
+  prove gestures.map(gesture => rig.pose(gesture)) == script
+
+  show.a_faultless_show_is_paid_in_full(rig, gestures, script, par)
 }
