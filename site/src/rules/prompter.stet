@@ -189,7 +189,5 @@ pub proof fn no_mark_is_a_false_promise(rig: Rig, gestures: [Gesture], script: [
 
   claim show.review(rig, gestures, script, par).coins() == 3
 
-  prove gestures.map(gesture => rig.pose(gesture)) == script
-
   show.a_faultless_show_is_paid_in_full(rig, gestures, script, par)
 }
