@@ -30,8 +30,7 @@ pub view Advice(line: Pose) {
       <p class="reason" role="status">{remarks.objection(reason.limbs(), line)}</p>
     }
     if @best is some(gesture) {
-      // A double click on a line can bring this under the pointer for its second half.
-      <button class="small" on.click={if event.click_count <= 1 { workshop.set_gesture(gesture) }}>
+      <button class="small" on.click={workshop.set_gesture(gesture)}>
         <Icon name={icons.pencil}/>"Write the gesture"
       </button>
       <span>"on beat {workshop.beat + 1}"</span>

@@ -155,3 +155,13 @@ test "the largest challenge is checked, with every eyelet taken and a reason of 
   expect reason(tab)
     == "No gesture puts the queen's head at 3, the queen's hand at 0, the knight's sword at 0, the knight's leg at 0 and the dragon's head at 0 together."
 }
+
+test "a double click on a line doesn't write a gesture, though the button slides under the pointer" {
+  set_time_limit(120s)
+  tab = open_checked("good-morning")
+  tie(tab, "hat", "queen's hand")
+  press_line(tab, 1)
+  tab.point_at(css("#line-2"), 60.0, tab.bounding_box(css("#line-2")).height - 18.0)
+  tab.double_click(css("#line-2"))
+  expect tab.count(css("#line-2 .advice button:hover")) == 1 and row_of(tab, "tip") == "---"
+}
