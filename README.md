@@ -22,7 +22,10 @@ only been tried in Chromium.
    and each twitch is traced back along its string in red. The notes open with the beat's count of
    twitches, and "Next twitch" steps through them.
 4. **Keep still between lines.** A limb that rises on an extra beat is a twitch too.
-5. **Perform,** to earn up to three coins. Your acts and coins are kept in the browser.
+5. **Practice a line** by pressing it. The beat is then compared with that line alone.
+6. **Check your strings** with the switch above the lines. The prompter marks each as clean, twitchy
+   or out of reach. Under the line that you're practicing, he says why, and can write its gesture.
+7. **Perform,** to earn up to three coins. Your acts and coins are kept in the browser.
 
 ## The rules
 
@@ -129,6 +132,26 @@ The brief left these open:
   no later beat plays. So a pause before a line that's played is never blamed.
 - The script is never called stuck at a line that it gets past.
 
+**Practice** (`rules/practice.stet`), for every rig, gesture and line:
+
+- The beat that's picked for a line is the one that the rule above gives.
+- A practiced beat is never credited or extra. Each limb that's too high for the line is one twitch,
+  which names just the strings that lifted it too high. That the page keeps practice out of the
+  show, and what the notes say of a match and its credit, is only tested.
+
+**The prompter** (`rules/prompter.stet`), for every rig and line, over all 256 gestures:
+
+- A line is clean just when some gesture gives exactly its pose, and out of reach just when none
+  plays it. Every gesture that plays a twitchy line twitches.
+- There's a gesture to write unless the line is out of reach. It plays the line, gives exactly its
+  pose if it's clean, and is the best by the order above. It makes no movement that has no string,
+  and so none that its scene lacks.
+- There's a reason unless the line is clean. No gesture puts its limbs at their heights together,
+  and it has no limb at 0 if the line is out of reach. Every other such set is larger, or comes
+  later. Putting it into words, and that the script's columns are in that order, is only tested.
+- No show earns a coin while a line is out of reach, or a second while one is twitchy. If every line
+  is clean and moves a limb, a show of just his gestures earns all three, within par.
+
 **Keeping acts and coins** (`rules/career.stet` and `app.stet`):
 
 - A change is saved just when the scene's act is still the one that it was made to. It's then the
@@ -162,7 +185,8 @@ The brief left these open:
 - No claim says what's drawn, that a control makes the right edit, or that the act which earns the
   coins is the one on the stage.
 - The claims and the code share the tables that say which movement pulls each anchor, and which
-  field holds each pull and lift. Those are only tested.
+  field holds each pull and lift, and the bit that stands for each limb in a reason. Those are only
+  tested.
 - The proofs about acts and coins end at the `Progress` value. Handing it to the browser, in
   `progress.stet`, and reading it back are only tested. A change can still be lost there if two tabs
   save in the same instant, or if the browser has no room, which the page says.
@@ -187,6 +211,10 @@ The brief left these open:
 - On generated rigs, with leverage and several strings to a limb, the animation has each limb just
   where the formula puts it on every frame, and comes to rest in the pose that's judged.
 - The page's traces, credits and coins agree with a plain model, for seventeen acts of one scene.
+- So does practice, for each line on each beat of six acts, and it changes no tick, mark or save.
+  It starts, stays and ends as the rules say.
+- The prompter agrees with a plain model that tries only the scene's movements, on generated rigs.
+  On the page, his marks follow the strings, and his gesture is one edit to the present beat.
 - A show that's finished does get its coins. One is stopped, and earns nothing, if its act or its
   scene changes, even from another tab. It never plays a beat out of turn.
 - Undo and Redo agree with a plain model, for six runs of steps in two scenes and two tabs.
@@ -196,6 +224,8 @@ The brief left these open:
 - The stage stays in sight while the squares are pressed, in seven sizes of window. The count of
   twitches, each trace and the eyelets' numbers can be read at 1366×700, 390×800 and 844×390. On an
   upright phone that's under 760 pixels high, the stage scrolls away, and only the cue card stays.
+- At those three sizes, the first twitch is whole without scrolling, with up to two strings to
+  blame, under the longest headline, a stuck script or practice. A third string may need a scroll.
 - The rest of what the page shows and does: the script, notes, cue card, review and curtain call,
   tying by pointer and by keys, double clicks, saving, two tabs that perform at once, fitting a
   phone, and keeping the focus in sight.

@@ -31,6 +31,14 @@ pub view Help(on.close) {
         "A beat is extra if it plays no line and a later beat does. Every limb that it raises is a twitch. If none rises, it's a harmless pause."
       </li>
       <li>
+        <strong>"Practice a line. "</strong>
+        "Press any line of the script, and the beat that you're on is compared with that line alone. The ticks stay those of the real show, and practice earns nothing. To leave, press the line again, or “End practice”."
+      </li>
+      <li>
+        <strong>"Check your strings. "</strong>
+        "Switch on “Check my strings”, and the prompter marks each line. It's clean if some gesture gives just its pose, twitchy if it can only be played with a twitch, and out of reach if no gesture plays it. For the line that you're practicing, he names any limbs that are in the way, and offers “Write the gesture” if there is one. Help costs no coins."
+      </li>
+      <li>
         <strong>"Perform. "</strong>
         "Lines count only in order, and once each. There's a coin for playing them all, another for no twitches, and a third for using no more strings than par. Earn a coin in scene 8, and the company takes a curtain call."
       </li>
