@@ -11,6 +11,13 @@ only been tried in Chromium.
     stet prove --thorough && stet test --thorough --scripts
     stet release        # writes the site to site/dist
 
+## An open question
+
+Should free play and the challenges have a longer rail? Theirs has two ×3 eyelets and three ×2, but
+scene 7 has three ×3, and scene 8 has four ×2. An eyelet takes one string, so an act that uses all
+of those can't be remixed with its leverages, and is refused. Some three-coin acts for both scenes
+are like that. Two more eyelets would make room for every act, but would change every challenge.
+
 ## How to play
 
 1. **Tie strings.** Drag from a glowing button on the performer, over an eyelet, to a ring on a
@@ -81,6 +88,7 @@ The brief left these open:
   the last beat.
 - The present beat is compared with that line alone, and is never extra or stuck. The notes, the
   stage's traces and ghosts, the colored heights and the cue card all follow that line.
+- The practiced line has the limbs' names above its heights.
 - A beat *matches* the line if each limb that the line raises is at just that height, even if others
   twitch. The notes say whether it does, and if it does but wouldn't get that line's credit.
 - Practice earns no credit or coin. The ticks, the beats' marks and the review are the real show's.
@@ -99,6 +107,22 @@ The brief left these open:
 - It also has "Write the gesture", unless it's out of reach. That gives the present beat the gesture
   that plays the line with the fewest twitches, then the fewest notches, then the smallest shrug,
   tip and kick. It's one edit, with one Undo, or none if the beat has that gesture already.
+
+**Remixing,** from any scene or challenge:
+
+- "Remix in free play" copies the act as it stands, and opens free play at beat 1. Like any other
+  way of leaving the scene, that stops a show and ends practice.
+- The copy replaces free play's strings and beats. It has the same beats in the same order, even
+  still ones. Each string keeps its place in the list, its anchor, limb, slack and leverage.
+- A string keeps its eyelet's number if that has the same leverage in free play. The others then
+  choose in the order of the list. Each takes the free eyelet of its leverage whose number is
+  nearest, and the lower on a tie.
+- If the act has more strings of one leverage than free play has eyelets, a message says so, and
+  nothing else happens.
+- It doesn't ask first. It's one edit of free play, which one Undo there takes back, and a message
+  says so. If free play has just those strings and gestures already, there's no step or message.
+- A remix strikes the same pose on every beat as the act that it came from.
+- Remixing changes no act but free play's, and nobody's coins.
 
 ## What's proved
 
