@@ -41,7 +41,7 @@ view Page() {
       <tabs.Panel id="scenes" class="workbench">
         <div class="column reading">
           <Script key={workshop.scene.id}/>
-          if workshop.scene.is_free_play { <Challenge/> }
+          if workshop.scene.is_free_play { <Challenge/> } else { <RemixButton/> }
         </div>
         <div class="column middle">
           <Theater/>
@@ -54,6 +54,12 @@ view Page() {
     <toasts.ToastList/>
     <tooltips.Tooltips/>
   </div>
+}
+
+view RemixButton() {
+  <button on.click={workshop.remix_in_free_play()}>
+    <Icon name={icons.shuffle}/>"Remix in free play"
+  </button>
 }
 
 view PerformButton() {

@@ -9,7 +9,9 @@ import ./rules/act { Act }
 import ./rules/body { Anchor, Gesture, Movement, Pull }
 import ./rules/free_play
 import ./rules/practice
+import ./rules/remix
 import ./rules/rig { Cord, Slack }
+import ./rules/scene { Scene }
 import ./rules/show
 
 pub live act = progress.act_for(playbill.current)
@@ -27,11 +29,12 @@ data Trail { steps: History<Act>, end: Act }
 var trails = Map<Text, Trail>()
 
 // If the act isn't as this tab left it, Undo would erase what was done in another.
-live history = if @trails.get(@scene.id) is some(trail) and trail.end == @act {
-  trail.steps
-} else {
+fn history_of(id: Str, seen: Act) -> History<Act> {
+  if @trails.get(id) is some(trail) and trail.end == seen { return trail.steps }
   History<Act>.new()
 }
+
+live history = history_of(@scene.id, @act)
 
 var chosen_beat = 0
 var chosen_line: Size? = none
@@ -60,7 +63,7 @@ pub live verdict = if @practiced is some(line) {
   @verdicts[@beat]
 }
 
-// Every change to the act comes through here.
+// Every change to the open scene's act comes through here.
 fn change(make_change: fn(edit Act)) {
   revise((edit steps, edit changed) => steps.change(edit changed, make_change))
 }
@@ -76,15 +79,35 @@ pub fn step_forward() {
   revise((edit steps, edit changed) => steps.redo(edit changed))
 }
 
-fn revise(take_step: fn(edit History<Act>, edit Act)) {
-  var steps = copy @history, changed = copy @act
+fn revise(take_step: fn(edit History<Act>, edit Act)) { _ = revise_in(@scene, take_step) }
+
+// Returns whether the scene's act was changed.
+fn revise_in(staged: Scene, take_step: fn(edit History<Act>, edit Act)) -> Bool {
+  seen = progress.act_for(staged)
+  var steps = history_of(staged.id, seen), changed = copy seen
   take_step(edit steps, edit changed)
-  if changed == @act { return }
-  if progress.save_act(@scene, @act, changed) {
-    @trails[@scene.id] = Trail { steps, end: changed }
-  } else {
+  if changed == seen { return false }
+  if not progress.save_act(staged, seen, changed) {
     toasts.show("This scene had been changed in another tab. Here it is as it stands.")
+    return false
   }
+
+  @trails[staged.id] = Trail { steps, end: changed }
+  true
+}
+
+pub fn remix_in_free_play() {
+  remixed = remix.onto(free_play.blank.eyelets, @act) catch shortage {
+    toasts.show(shortage.explanation(), kind: :warning, duration: 10s)
+    return
+  }
+
+  is_changed = revise_in(free_play.blank, (edit steps, edit changed) => {
+    if not changed.looks_like(remixed) { steps.change(edit changed, it => it = remixed) }
+  })
+
+  if is_changed { toasts.show("Remixed. Undo brings back what free play had.", kind: :success) }
+  playbill.open(free_play.blank)
 }
 
 pub fn start_over() {

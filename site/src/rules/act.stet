@@ -20,6 +20,11 @@ pub fn Act.gestures(self) -> List<Gesture> {
   @beats.map(beat => beat.gesture)
 }
 
+// Two acts that differ only in their beats' ids are one act to a player.
+pub fn Act.looks_like(self, other: Act) -> Bool {
+  @rig == other.rig and @gestures() == other.gestures()
+}
+
 pub fn Act.position_of(self, id: Int) -> Size? { @beats.find_where(beat => beat.id == id) }
 
 // Adds a still beat at the end, if there's room.

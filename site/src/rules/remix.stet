@@ -5,6 +5,10 @@ import ./rig { Cord, Leverage, Rig }
 // The rail has too few eyelets of this leverage for each string to have its own.
 pub data Shortage { leverage: Leverage, strings: Size, eyelets: Size }
 
+pub fn Shortage.explanation(self) -> Text {
+  "Can't remix this act: it has {@strings} strings at ×{@leverage}, and free play has only {@eyelets} such eyelets. Cut one, or change its leverage."
+}
+
 pub fn onto(rail: [Leverage], source: Act) -> Act {
   Act { rig: restrung(rail, source.rig), beats: source.beats }
 }
