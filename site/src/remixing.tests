@@ -1,13 +1,19 @@
 // Remixing an act in free play, with the page's own controls.
+import json
 import test_tabs { BrowserTab, css, open_tab, wait }
 
 import ./player {
   open_scene, perform, press_line, purse, row_of, solve, start_a_quiet_show, strings, tie_through,
   write_row,
 }
+import ./rules/career { Progress }
+import ./rules/free_play { blank, written_by }
+import ./rules/helpers { solution_to }
+import ./rules/repertoire { scenes }
 
 with test_tabs
 
+const slot = "theater-in-a-coat"
 const button = "Remix in free play"
 const message = "Remixed. Undo brings back what free play had."
 
@@ -141,12 +147,12 @@ test "an act that free play has too few eyelets for is refused, and nothing chan
   tie_through(tab, "hat", "1 (×1)", "moon")
   solve(tab, position)
   press_line(tab, 2)
-  (saved, address) = (tab.stored(:unsent, "theater-in-a-coat"), tab.address())
+  (saved, address) = (tab.stored(:unsent, slot), tab.address())
   tab.click(button)
   expect tab.is_visible(
     "Can't remix this act: it has {count} strings at ×{leverage}, and free play has only {count - 1} such eyelets. Cut one, or change its leverage."
   )
-  expect tab.stored(:unsent, "theater-in-a-coat") == saved and tab.address() == address
+  expect tab.stored(:unsent, slot) == saved and tab.address() == address
   expect tab.is_visible("End practice") and not tab.is_visible(message)
 
   tab.click(cut)
@@ -155,4 +161,88 @@ test "an act that free play has too few eyelets for is refused, and nothing chan
   expect is_at_the_start_of_free_play(tab) and strings(tab) == tied
   tab.click("Undo")
   expect strings(tab) == ["Moon from the hat"]
+}
+
+test "beats are copied in their order, and moving them about doesn't make the same act a new one" {
+  set_time_limit(120s)
+  tab = open_tab("/?scene=sleeping-dragons")
+  tab.click(button)
+  tab.click("Add a beat")
+  tab.click("Undo")
+  wait(6s)
+  tab.back()
+  tab.focus(css(".beats > li:first-child > button"))
+  for key in ["space", "right", "space"] { tab.press(key) }
+  is_put_back = each(true, false)
+  if is_put_back { write_row(tab, "shrug", "SM") }
+  tab.click(button)
+  expect row_of(tab, "shrug") == if is_put_back { "SML" } else { "MSL" }
+  expect tab.is_visible(message) != is_put_back and tab.is_enabled("Redo") == is_put_back
+}
+
+test "Undo goes back through a remix to free play's earlier edits" {
+  tab = open_tab("/?scene=free-play")
+  write_row(tab, "tip", "SM")
+  open_scene(tab, "good-morning")
+  tab.click(button)
+  for row in ["---", "SM--", "S---"] {
+    expect row_of(tab, "tip") == row
+    tab.click("Undo")
+  }
+
+  expect row_of(tab, "tip") == "----" and tab.is_disabled("Undo")
+}
+
+test "Undo brings back what another tab had made in free play, and goes no further" {
+  (tab, other) = (open_tab("/?scene=free-play"), open_tab("/?scene=free-play"))
+  write_row(tab, "tip", "S")
+  open_scene(tab, "sleeping-dragons")
+  write_row(other, "kick", "L")
+  tab.click(button)
+  expect row_of(other, "shrug") == "SML" and other.is_disabled("Undo")
+  tab.click("Undo")
+  expect row_of(other, "tip") == "S---" and row_of(other, "kick") == "L---"
+  expect tab.is_disabled("Undo")
+}
+
+test "a tab that missed another's save doesn't remix over it" {
+  tab = open_tab("/?scene=sleeping-dragons")
+  other = open_tab("/?scene=free-play", browser: "other")
+  write_row(other, "kick", "L")
+  tab.store(:unsent, slot, other.stored(:unsent, slot), is_heard: false)
+  tab.click(button)
+  expect is_at_the_start_of_free_play(tab) and row_of(tab, "kick") == "L---"
+  expect tab.is_visible("This scene had been changed in another tab. Here it is as it stands.")
+  expect not tab.is_visible(message) and tab.is_disabled("Undo")
+}
+
+test "a remix of any scene saves free play's act, and nothing else" {
+  set_time_limit(120s)
+  var before = Progress()
+  for position, scene in scenes {
+    var kept = solution_to(position)
+    _ = before.earn(scene, kept)
+
+    // Without its last string, each of these acts fits free play's rail.
+    kept.rig.cut(kept.rig.cords.size - 1)
+    expect before.keep_act(scene, scene.first_act(), kept)
+  }
+
+  scene = scenes[each(0..scenes.size)]
+  tab = open_tab("/?scene={scene.id}")
+  tab.store(:unsent, slot, json.encode(before))
+  tab.click(button)
+  after = json.decode<Progress>(tab.stored(:unsent, slot) else "")
+  (source, remixed) = (before.act_for(scene), after.act_for(blank))
+  expect written_by(remixed).script() == source.gestures().map(it => source.rig.pose(it))
+  expect before.keep_act(blank, blank.first_act(), remixed) and after == before
+}
+
+test "a remix can be made, and undone, when there's no room to save" {
+  tab = open_tab("/?scene=sleeping-dragons")
+  tab.set_storage_full(true)
+  tab.click(button)
+  expect link(tab) == "2-10001000-20002000-30003000"
+  tab.click("Undo")
+  expect strings(tab).is_empty()
 }
