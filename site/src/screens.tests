@@ -5,6 +5,11 @@ import ./player { press_line, press_square, tie, tie_through, write_row }
 
 with test_tabs
 
+const limb_names: List<Text> = [
+  "Queen head", "Queen hand", "Knight sword", "Knight leg", "Dragon head", "Dragon wing",
+  "Dragon tail", "Moon",
+]
+
 data Screen { tab: BrowserTab, window: BoundingBox }
 
 fn open_screen(scene: Str, size: (Int, Int)) -> Screen {
@@ -41,6 +46,12 @@ fn Screen.shows(self, selector: Str) -> Bool { is_within(@box(selector), @window
 // Whether all of this is in the part of the notes that scrolls, as they stand.
 fn Screen.notes_show(self, selector: Str) -> Bool {
   @shows(selector) and is_within(@box(selector), @box(".remarks"))
+}
+
+// Whether all of this is in the window, and clear of whatever stays there while the page scrolls.
+fn Screen.shows_uncovered(self, selector: Str) -> Bool {
+  @shows(selector)
+    and not ["#theater", ".prompt-box"].any(cover => @box(cover).overlaps(@box(selector)))
 }
 
 test "the notes open with the count of twitches, and step to each trace with the stage in sight" {
@@ -107,6 +118,32 @@ test "the prompter's advice comes into sight with its line, and takes no room fr
   }
 
   expect screen.notes_show("#twitch-0") and screen.shows("#theater")
+}
+
+test "a practiced line has each limb's name over its height, in sight with its reason and the stage" {
+  set_time_limit(120s)
+  screen = open_screen("stolen-moon", each((1366, 700), (390, 800), (844, 390)))
+  tab = screen.tab
+
+  // These strings leave line 5 twitchy, which has the tallest advice, and line 7 out of reach.
+  tie_through(tab, "hat", "4 (×2)", "knight's sword")
+  tie_through(tab, "hat", "6 (×2)", "dragon's head")
+  for limb in ["queen's hand", "knight's leg", "moon"] { tie(tab, "left elbow", limb) }
+  tab.click("Check my strings")
+  for (number, mark) in [(5, "Twitchy"), (7, "Out of reach"), (1, "Twitchy"), (5, "Twitchy")] {
+    press_line(tab, number)
+    line = "#line-{number}"
+    expect tab.texts(css("{line} .reach")) == [mark] and tab.is_visible(css("{line} .reason"))
+    expect screen.shows_uncovered(line) and screen.shows("#theater")
+    expect not tab.overflows_horizontally(css("html"))
+    expect tab.texts(css(".script li .limbs span")) == limb_names
+    heights = tab.bounding_boxes(css("{line} .wanted"))
+    for column, name in tab.bounding_boxes(css("{line} .limbs span")) {
+      height = heights[column]
+      expect (name.x + name.width / 2.0 - height.x - height.width / 2.0).abs() < 1.0
+      expect is_within(name, screen.box(line)) and name.y < height.y
+    }
+  }
 }
 
 test "a match that has no credit leaves room for two traces, and for all of the notes' buttons" {
@@ -194,10 +231,7 @@ test "on a phone, the heights that the beat wants are in sight whenever a square
   screen = open_a_tangle(each((390, 800), (375, 667), (844, 390)))
   tab = screen.tab
   expect tab.texts(css(".cue-card strong")) == ["Beat 1 wants these heights"]
-  expect tab.texts(css(".cue-card .limbs span")) == [
-    "Queen head", "Queen hand", "Knight sword", "Knight leg", "Dragon head", "Dragon wing",
-    "Dragon tail", "Moon",
-  ]
+  expect tab.texts(css(".cue-card .limbs span")) == limb_names
   expect tab.texts(css(".cue-card .wanted")) == ["0", "1", "0", "0", "0", "0", "0", "1"]
 
   // This scrolls until the last row of squares has gone.

@@ -105,6 +105,8 @@ view ScriptLine(number: Size, line: Line, is_credited: Bool, is_checking: Bool) 
       }
       if is_checking { <ReachMark line={line.pose}/> }
     </p>
+    // The names at the top of the script may have scrolled away.
+    if @is_practiced { <LimbNames/> }
     <Heights pose={line.pose} is_compared={@is_awaited and not workshop.verdict.is_extra()}/>
     if is_checking and @is_practiced { <Advice line={line.pose}/> }
   </li>

@@ -1,6 +1,6 @@
 import test_tabs { css, open_tab }
 
-import ../player { press_square, solve_first_scene }
+import ../player { press_line, press_square, solve_first_scene }
 
 with test_tabs
 
@@ -22,4 +22,16 @@ test "spoiling the first line takes the credit from those after it" {
   expect tab.count(css(".credited")) == 0 and tab.count(css(".beat-number.clean")) == 0
   expect tab.texts(css(".wanted.over")) == ["1"]
   expect tab.texts(css(".beat-number.twitchy")) == ["1", "2", "3"]
+}
+
+test "the limbs' names go with the line that's practiced, for as long as it is" {
+  tab = open_tab("/")
+  for number in [3, 2] {
+    press_line(tab, number)
+    expect tab.texts(css("#line-{number} .limbs span")) == ["Queen head", "Queen hand"]
+    expect tab.count(css("li .limbs")) == 1
+  }
+
+  tab.click("End practice")
+  expect tab.count(css("li .limbs")) == 0
 }
