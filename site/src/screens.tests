@@ -261,3 +261,26 @@ test "the cue card follows the beat, and wants stillness on an extra one" {
   expect tab.texts(css(".cue-card .wanted")) == ["0", "0"]
     and tab.texts(css(".cue-card .over")) == ["0"]
 }
+
+test "the remix button can be reached by keys and by pointer, and a double click is one press" {
+  set_time_limit(120s)
+  screen = open_a_tangle(each((1366, 700), (390, 800), (844, 390)))
+  tab = screen.tab
+  tab.click("Check my strings")
+  press_line(tab, 7)
+  if each(true, false) {
+    for _ in 0..2 { tab.press("tab") }
+    expect tab.is_focused("Remix in free play") and screen.shows_uncovered(":focus")
+    expect screen.shows("#theater") and not tab.overflows_horizontally(css("html"))
+    tab.press("enter")
+  } else {
+    tab.double_click("Remix in free play")
+  }
+
+  expect tab.texts(css(".script h2, .notes h2"))
+    == ["Free Play", "The queen nods. Sir Pip draws and tiptoes. The dragon wakes."]
+  expect screen.shows("#theater") and not tab.overflows_horizontally(css("html"))
+  expect tab.count(css("main :focus, main:focus")) == 1
+  tab.press("ctrl+z")
+  expect tab.texts(css(".notes h2")) == ["Nobody moves."] and tab.is_disabled("Undo")
+}
