@@ -106,7 +106,10 @@ pub fn remix_in_free_play() {
     if not changed.looks_like(remixed) { steps.change(edit changed, it => it = remixed) }
   })
 
-  if is_changed { toasts.show("Remixed. Undo brings back what free play had.", kind: :success) }
+  if is_changed {
+    toasts.show("Remixed. Undo brings back what free play had.", kind: :success)
+  }
+
   playbill.open(free_play.blank)
 }
 

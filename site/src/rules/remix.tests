@@ -1,8 +1,7 @@
 import random
 
 import ./act { Beat }
-import ./body { Anchor, Gesture }
-import ./cast { Limb }
+import ./body { Anchor }
 import ./free_play { blank }
 import ./helpers { rig_of, solution_to }
 import ./repertoire { regulars, scenes }
