@@ -39,10 +39,6 @@ fn restrung(rail: [Leverage], source: Rig) -> Rig {
   var rigged = Rig(rail)
   for index, cord in source.cords {
     invariant rigged.cords.size == index and begins_copy(rigged, rail, source)
-    invariant every each_leverage: Leverage {
-      rigged.cords.count(tied => rail[tied.eyelet] == each_leverage)
-        == source.cords[..index].count(tied => source.eyelets[tied.eyelet] == each_leverage)
-    }
 
     leverage = source.eyelets[cord.eyelet]
     eyelet = eyelet_for(cord, source, rigged) else {
@@ -142,11 +138,6 @@ proof fn moves_alike(rigged: Rig, source: Rig, gesture: Gesture) {
   require is_copy(rigged, rigged.eyelets, source)
   claim rigged.pose(gesture) == source.pose(gesture)
 
-  prove every index, cord in rigged.cords {
-    cord.limb == source.cords[index].limb
-      and rigged.demand(cord, gesture) == source.demand(source.cords[index], gesture)
-  }
-
   prove every limb: Limb { rigged.lift(limb, gesture) == source.lift(limb, gesture) }
 }
 
@@ -168,14 +159,8 @@ proof fn runs_short(rigged: Rig, source: Rig, leverage: Leverage) {
 
   earlier = rigged.cords.filter(cord => rail[cord.eyelet] == leverage)
   later = source.cords[next + 1..].filter(cord => source.eyelets[cord.eyelet] == leverage)
-  prove every eyelet, offered in rail {
-    offered != leverage
-      or (any cord in earlier { cord.eyelet == eyelet })
-      or (any cord in later { cord.eyelet == eyelet })
-  }
 
   filling_takes_a_string_each(rail, leverage, earlier + later)
-  prove source.cords == source.cords[..next] + [source.cords[next]] + source.cords[next + 1..]
 }
 
 proof fn filling_takes_a_string_each(rail: [Leverage], leverage: Leverage, cords: [Cord]) {
