@@ -6,10 +6,14 @@ import ./player {
   open_scene, perform, press_line, purse, row_of, solve, start_a_quiet_show, strings, tie_through,
   write_row,
 }
+import ./rules/act { Act, Beat }
+import ./rules/body { Anchor, all_gestures }
 import ./rules/career { Progress }
+import ./rules/cast { Limb }
 import ./rules/free_play { blank, written_by }
-import ./rules/helpers { solution_to }
+import ./rules/helpers { rig_of, solution_to }
 import ./rules/repertoire { scenes }
+import ./rules/rig { Cord }
 
 with test_tabs
 
@@ -245,4 +249,22 @@ test "a remix can be made, and undone, when there's no room to save" {
   expect link(tab) == "2-10001000-20002000-30003000"
   tab.click("Undo")
   expect strings(tab).is_empty()
+}
+
+test "the largest challenge's act is copied just as it is" {
+  cords = List.filled_by(10, at => Cord {
+    anchor: Anchor.all[at % 5],
+    eyelet: 9 - at,
+    limb: Limb.all[at % 8],
+    slack: at % 3,
+  })
+
+  beats = List.filled_by(8, at => Beat { id: 7 - at, gesture: all_gestures()[255 - 9 * at] })
+  largest = Act { rig: rig_of(blank.eyelets, cords), beats }
+  id = "10" + "-11111111".repeat(8)
+  tab = open_tab("/?scene={id}")
+  tab.store(:unsent, slot, "\{\"acts\":\{\"{id}\":{json.encode(largest)}}}")
+  tab.click(button)
+  expect is_at_the_start_of_free_play(tab) and strings(tab).size == 10
+  expect json.decode<Progress>(tab.stored(:unsent, slot) else "").act_for(blank) == largest
 }
