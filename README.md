@@ -29,10 +29,13 @@ are like that. Two more eyelets would make room for every act, but would change 
    and each twitch is traced back along its string in red. The notes open with the beat's count of
    twitches, and "Next twitch" steps through them.
 4. **Keep still between lines.** A limb that rises on an extra beat is a twitch too.
-5. **Practice a line** by pressing it. The beat is then compared with that line alone.
+5. **Practice a line** by pressing it. The beat is then compared with that line alone, and the
+   limbs' names appear over its heights.
 6. **Check your strings** with the switch above the lines. The prompter marks each as clean, twitchy
    or out of reach. Under the line that you're practicing, he says why, and can write its gesture.
 7. **Perform,** to earn up to three coins. Your acts and coins are kept in the browser.
+8. **Remix an act** with "Remix in free play", under the script. That copies its strings and beats
+   to free play, where you can write new gestures and dare a friend. One Undo there takes it back.
 
 ## The rules
 
@@ -121,6 +124,8 @@ The brief left these open:
   nothing else happens.
 - It doesn't ask first. It's one edit of free play, which one Undo there takes back, and a message
   says so. If free play has just those strings and gestures already, there's no step or message.
+- If another tab has changed free play and this one hadn't heard, free play opens as it stands, and
+  says so.
 - A remix strikes the same pose on every beat as the act that it came from.
 - Remixing changes no act but free play's, and nobody's coins.
 
@@ -175,6 +180,15 @@ The brief left these open:
   later. Putting it into words, and that the script's columns are in that order, is only tested.
 - No show earns a coin while a line is out of reach, or a second while one is twitchy. If every line
   is clean and moves a limb, a show of just his gestures earns all three, within par.
+
+**Remixing** (`rules/remix.stet`), for every act and rail:
+
+- The copy has the same beats, and the same strings in the same order, each with its leverage and
+  through the eyelet that the rules above give it.
+- The copy strikes the same pose as its source for every gesture, and so on every beat.
+- Copying never panics, and is only refused if the rail has fewer eyelets of some leverage than the
+  act has strings. That the button saves the copy in free play, and changes no other act and no
+  coins, is only tested.
 
 **Keeping acts and coins** (`rules/career.stet` and `app.stet`):
 
@@ -239,6 +253,8 @@ The brief left these open:
   It starts, stays and ends as the rules say.
 - The prompter agrees with a plain model that tries only the scene's movements, on generated rigs.
   On the page, his marks follow the strings, and his gesture is one edit to the present beat.
+- A remix is one edit of free play, or none if that has the act already, even with other tabs open.
+  It stops a show and ends practice. One that's refused changes nothing.
 - A show that's finished does get its coins. One is stopped, and earns nothing, if its act or its
   scene changes, even from another tab. It never plays a beat out of turn.
 - Undo and Redo agree with a plain model, for six runs of steps in two scenes and two tabs.
@@ -250,6 +266,8 @@ The brief left these open:
   upright phone that's under 760 pixels high, the stage scrolls away, and only the cue card stays.
 - At those three sizes, the first twitch is whole without scrolling, with up to two strings to
   blame, under the longest headline, a stuck script or practice. A third string may need a scroll.
+- At those sizes, a practiced line's heights, their limbs' names and its reason are in sight with
+  the whole stage, and "Remix in free play" can be reached by pointer and by keys.
 - The rest of what the page shows and does: the script, notes, cue card, review and curtain call,
   tying by pointer and by keys, double clicks, saving, two tabs that perform at once, fitting a
   phone, and keeping the focus in sight.

@@ -32,7 +32,7 @@ pub view Help(on.close) {
       </li>
       <li>
         <strong>"Practice a line. "</strong>
-        "Press any line of the script, and the beat that you're on is compared with that line alone. The ticks stay those of the real show, and practice earns nothing. To leave, press the line again, or “End practice”."
+        "Press any line of the script, and the beat that you're on is compared with that line alone. The limbs' names appear over its heights. The ticks stay those of the real show, and practice earns nothing. To leave, press the line again, or “End practice”."
       </li>
       <li>
         <strong>"Check your strings. "</strong>
@@ -41,6 +41,10 @@ pub view Help(on.close) {
       <li>
         <strong>"Perform. "</strong>
         "Lines count only in order, and once each. There's a coin for playing them all, another for no twitches, and a third for using no more strings than par. Earn a coin in scene 8, and the company takes a curtain call."
+      </li>
+      <li>
+        <strong>"Remix an act. "</strong>
+        "“Remix in free play”, under the script, copies your strings and beats there, so that you can write new gestures and dare a friend. It replaces what free play had, and one Undo there brings that back. A string may move to another eyelet of the same leverage. Free play has two ×3 eyelets and three ×2, so an act that uses more can't be remixed."
       </li>
     </ol>
     <p>
