@@ -15,8 +15,9 @@ only been tried in Chromium.
 
 Should free play and the challenges have a longer rail? Theirs has two ×3 eyelets and three ×2, but
 scene 7 has three ×3, and scene 8 has four ×2. An eyelet takes one string, so an act that uses all
-of those can't be remixed with its leverages, and is refused. Some three-coin acts for both scenes
-are like that. Two more eyelets would make room for every act, but would change every challenge.
+of those can't be remixed with its leverages, and is refused. Every act that plays either scene
+without a twitch is like that. Two more eyelets would make room for every act, but would change
+every challenge.
 
 ## How to play
 
@@ -131,103 +132,108 @@ The brief left these open:
 
 ## What's proved
 
-**Strings** (`rules/rig.stet`), for every rig and gesture:
+These proofs are about what the rules work out. That the page asks them the right question, and
+shows and saves their answer, is only tested. "Where the proofs stop" has more on that.
+
+**Strings** (`rules/rig.stet`), for any strings and gesture:
 
 - A limb rises if, and only if, one of its own strings is pulled past its slack.
-- Each string demands what the formula above says, and a limb's lift is the greatest of its strings'
-  demands. Strings on other limbs don't affect it.
+- A string demands (pull − slack) × leverage, from 0 up to 3, and a limb's lift is the greatest of
+  its strings' demands. Strings on other limbs don't affect it.
 - Each string runs through an eyelet that exists, and no two share one.
 - Tying, cutting, or setting a slack or an anchor changes just that. Moving a string to a taken
-  eyelet also moves the string that was there, and no other. No edit changes the rail's leverages.
+  eyelet swaps it with the string that was there. No edit changes an eyelet's leverage.
 
-**Judging** (`rules/show.stet` and `fair_pay.stet`), for every rig, sequence and script:
+**Judging** (`rules/show.stet` and `fair_pay.stet`), for any act and script:
 
-- A beat is credited just when it strikes the first pose that has no credit. No pose is credited
+- A beat is credited just when it plays the first line that has no credit. No line is credited
   twice or out of order.
-- A beat is extra just when it earns no credit and a later beat does. The beat that it names is the
-  one that gets the credit for its line.
-- Every limb that goes higher than its beat allows is reported as one twitch, and no other is. A
-  twitch names at least one string, and names just those that pulled too far, once each.
+- A beat is extra just when it earns no credit and a later beat does. It points to the beat that
+  does play the line that's waiting.
+- Every limb that goes higher than its beat allows is one twitch, and no other is. A twitch blames
+  just the strings that pulled too far, once each, and there's always at least one.
 - A credited beat with no twitches shows exactly the scripted pose.
-- A review's totals and coins follow from the rig, the gestures and the script, as described above.
-- There's a coin if, and only if, each line is played by a beat of its own, in order. There's a
-  second if, and only if, the puppets strike exactly the script's poses, in order, and are still on
-  every other beat. Doing that within par earns all three. The last two claims are for scripts in
-  which every line moves a limb. That the scenes' and the challenges' scripts do is only tested.
+- A review counts the lines played, the twitches and the strings correctly.
+- The first coin is earned just when each line is played by a beat of its own, in order.
+- The second is earned just when the puppets strike exactly the script's poses, in order, and are
+  still on every other beat. This takes it that every line moves a limb, which is only tested.
+- The third is earned just when the second is, with no more strings than par.
 
 **Finding fault** (`rules/remarks.stet`):
 
-- The beat that a review leads to is the first that twitches, or that leaves a line waiting which
-  no later beat plays. So a pause before a line that's played is never blamed.
+- A review leads to the first beat that has a twitch, or at which the script gets stuck for good. So
+  a pause before a line that's played is never blamed.
 - The script is never called stuck at a line that it gets past.
 
-**Practice** (`rules/practice.stet`), for every rig, gesture and line:
+**Practice** (`rules/practice.stet`), for any act and line:
 
-- The beat that's picked for a line is the one that the rule above gives.
+- Pressing a line picks the beat that has its credit, or else counts on as the rules above say.
 - A practiced beat is never credited or extra. Each limb that's too high for the line is one twitch,
-  which names just the strings that lifted it too high. That the page keeps practice out of the
+  which blames just the strings that lifted it too high. That the page keeps practice out of the
   show, and what the notes say of a match and its credit, is only tested.
 
-**The prompter** (`rules/prompter.stet`), for every rig and line, over all 256 gestures:
+**The prompter** (`rules/prompter.stet`), for any strings and line:
 
 - A line is clean just when some gesture gives exactly its pose, and out of reach just when none
   plays it. Every gesture that plays a twitchy line twitches.
-- There's a gesture to write unless the line is out of reach. It plays the line, gives exactly its
-  pose if it's clean, and is the best by the order above. It makes no movement that has no string,
+- He has a gesture to write unless the line is out of reach. It plays the line with the fewest
+  twitches, and ties are settled as the rules above say. It makes no movement that has no string,
   and so none that its scene lacks.
-- There's a reason unless the line is clean. No gesture puts its limbs at their heights together,
-  and it has no limb at 0 if the line is out of reach. Every other such set is larger, or comes
-  later. Putting it into words, and that the script's columns are in that order, is only tested.
-- No show earns a coin while a line is out of reach, or a second while one is twitchy. If every line
-  is clean and moves a limb, a show of just his gestures earns all three, within par.
+- He has a reason unless the line is clean. It's the fewest limbs that no gesture puts at their
+  heights together, chosen as the rules above say. Putting it into words, and that his order of
+  limbs is that of the script's columns, is only tested.
+- No show earns a coin while a line is out of reach, or a second while one is twitchy.
+- If every line is clean and moves a limb, and there are no more strings than par, a show of just
+  his gestures earns all three coins.
 
-**Remixing** (`rules/remix.stet`), for every act and rail:
+**Remixing** (`rules/remix.stet`), for any act:
 
-- The copy has the same beats, and the same strings in the same order, each with its leverage and
-  through the eyelet that the rules above give it.
-- The copy strikes the same pose as its source for every gesture, and so on every beat.
-- Copying never panics, and is only refused if the rail has fewer eyelets of some leverage than the
-  act has strings. That the button saves the copy in free play, and changes no other act and no
-  coins, is only tested.
+- The copy has the same beats, and the same strings in the same order. Each string keeps its
+  leverage, and goes through the eyelet that the rules above give it.
+- The copy strikes the same pose as the original for every gesture, and so on every beat.
+- Copying only fails if the act has more strings of one leverage than free play has such eyelets.
+  That rules out the best acts for scenes 7 and 8, as the open question says.
+- That the button saves the copy in free play, and changes no other act and no coins, is only
+  tested.
 
 **Keeping acts and coins** (`rules/career.stet` and `app.stet`):
 
-- A change is saved just when the scene's act is still the one that it was made to. It's then the
-  act that the player gets back, and no other scene's is touched.
-- A show sets its scene's coins to the greater of what it had and what the act is worth. No other
-  method of `Progress` changes any coins, and none lowers them.
-- The scene that's picked for a curtain call to offer is the first with fewer than three coins, and
-  there's none just when the total is full. Any lower total, and what the review shows, is only
-  tested.
-- No handler, action or task earns coins in free play, or before the step that plays each of the
-  act's beats has run to its end. Only earning, saving an act and the music switch can reach
-  `Storage.set`. These claims rest on Stet's experimental model of a page.
+- An edited act is accepted just when the act that it was made from is still the scene's. It then
+  becomes that scene's act, and no other scene's is touched.
+- Paying for a show gives its scene the greater of the coins that it had and what the act is worth.
+  No other rule changes any coins, and none lowers them.
+- A curtain call offers the first scene with fewer than three coins, and offers none just when the
+  total is 24. That a lower total is right is only tested.
+- No coins are paid for free play, or until the show has been through all of the act's beats. That
+  each beat is really acted out on the way is only tested.
+- The page only saves when it pays for a show, keeps an act or switches the music. This and the last
+  rule rest on Stet's experimental model of a page.
 
-**The animation** (`stage/figure.stet`), which has its own copy of the rule, in fractions of a notch:
+**The animation** (`stage/figure.stet`), which moves the limbs by fractions of a notch:
 
 - On any frame, a limb only moves toward the greatest of its strings' demands, and never past it. It
   doesn't rise unless one of those strings is past its slack. That it gets there is only tested.
-- At each whole notch of pull, a string demands just what the rig says. The figure that the
-  animation aims for is the pose that's judged.
+- At each whole notch of pull, a string demands the same as it does in judging. So the pose that the
+  animation aims for is the one that's judged.
 
 **Making an act** (`rules/act.stet`, `scene.stet`, `career.stet` and `stage/draft.stet`):
 
-- Adding or removing a beat leaves the rig and the other beats alone.
-- A saved act is only used if it has its scene's rail, and no string on a movement that the scene
-  lacks. One that can be read is only refused for those reasons, for a string on a limb that the
-  script never raises, or for two beats with one id.
+- Adding or removing a beat leaves the strings and the other beats alone.
+- A saved act is never used if its eyelets aren't its scene's, or if it has a string on a movement
+  that the scene lacks.
+- A saved act that can be read is only refused for those reasons, for a string on a limb that the
+  script never raises, or by the check for two beats with one id. That check is only tested.
 - If you choose no eyelet, you get a free one of the least leverage.
 
 ## Where the proofs stop
 
-- No claim says what's drawn, that a control makes the right edit, or that the act which earns the
-  coins is the one on the stage.
-- The claims and the code share the tables that say which movement pulls each anchor, and which
-  field holds each pull and lift, and the bit that stands for each limb in a reason. Those are only
-  tested.
-- The proofs about acts and coins end at the `Progress` value. Handing it to the browser, in
-  `progress.stet`, and reading it back are only tested. A change can still be lost there if two tabs
-  save in the same instant, or if the browser has no room, which the page says.
+- No claim says what's drawn, or that a control makes the right edit in the right scene. Nor does
+  one say that the act and the scene that are paid for are those on the stage.
+- The claims and the code share the tables that say which movement pulls each anchor, and where
+  each movement's pull and each limb's lift or place in a reason is kept. Those are only tested.
+- The proofs about acts and coins cover the progress that the page holds in memory. Saving it in the
+  browser and reading it back are only tested. A change can still be lost there if two tabs save in
+  the same instant, which nothing reports, or if the browser has no room, which the page says.
 - An act or a scene's coins that can't be read start afresh by themselves. If the saved text's outer
   shape is broken, the whole game goes back to what an earlier version saved, or else starts afresh.
   Either way the next save keeps a copy of the damaged text. Damage that leaves a valid save, such
@@ -266,6 +272,7 @@ The brief left these open:
   upright phone that's under 760 pixels high, the stage scrolls away, and only the cue card stays.
 - At those three sizes, the first twitch is whole without scrolling, with up to two strings to
   blame, under the longest headline, a stuck script or practice. A third string may need a scroll.
+  That's tested without a touch screen. With one, a second string is cut off (see REVIEWS.md).
 - At those sizes, a practiced line's heights, their limbs' names and its reason are in sight with
   the whole stage, and "Remix in free play" can be reached by pointer and by keys.
 - The rest of what the page shows and does: the script, notes, cue card, review and curtain call,
