@@ -1,0 +1,65 @@
+// A mouse or a finger that goes to a spot in the window, whatever is there, as a player's does.
+import json
+import test_tabs { BoundingBox, BrowserTab, css, open_blank_tab, wait }
+
+import ./rules/act { Act }
+import ./rules/career { Progress }
+import ./rules/repertoire { find_scene }
+import ./stage/point { Point, at }
+
+pub type Device = mouse | finger
+
+pub data Hand { tab: BrowserTab, device: Device, window: BoundingBox }
+
+pub fn open_with(scene: Str, setup: (Device, Int, Int)) -> Hand {
+  (device, width, height) = setup
+  tab = open_blank_tab()
+  if device == :finger { tab.add_touch_screen() }
+  tab.resize(width, height)
+  tab.visit("/?scene={scene}")
+  tab.set_frame_rate(4)
+  Hand { tab, device, window: BoundingBox { x: 0.0, y: 0.0, width: F64(width), height: F64(height) } }
+}
+
+// Opens a scene with this act. Making it with the controls would be slow in a real browser.
+pub fn Hand.load(self, id: Str, act: Act) {
+  scene = find_scene(id) else panic("there's no such scene")
+  var saved = Progress()
+  _ = saved.keep_act(scene, scene.first_act(), act)
+  @tab.store(:unsent, "theater-in-a-coat", json.encode(saved))
+  @tab.visit("/?scene={id}")
+}
+
+pub fn middle_of(box: BoundingBox) -> Point { at(box.x + box.width / 2.0, box.y + box.height / 2.0) }
+
+pub fn Hand.middle(self, target: Str) -> Point { middle_of(@tab.bounding_box(target)) }
+
+fn Hand.in_page(self, spot: Point) -> Point {
+  page = @tab.bounding_box(css("body"))
+  spot - at(page.x, page.y)
+}
+
+pub fn Hand.down(self, spot: Point) {
+  place = @in_page(spot)
+  if @device == :finger {
+    @tab.finger_down(css("body"), place.x, place.y)
+  } else {
+    @tab.point_at(css("body"), place.x, place.y)
+    @tab.pointer_down()
+  }
+}
+
+pub fn Hand.up(self) {
+  if @device == :finger { @tab.finger_up() } else { @tab.pointer_up() }
+}
+
+pub fn Hand.press(self, spot: Point) {
+  @down(spot)
+  @up()
+}
+
+// Scrolls the page down by this many pixels, or as far as it goes.
+pub fn Hand.scroll(self, pixels: F64) {
+  @tab.scroll_by(css(".prompt-box > button"), 0.0, pixels.ceil())
+  wait(500ms)
+}
