@@ -4,8 +4,11 @@ import test_tabs { css }
 import ./hand { Device, Hand, open_with }
 import ./player { row_of, tie }
 import ./rules/act { Act, Beat }
-import ./rules/body { Movement }
-import ./rules/helpers { solution_to }
+import ./rules/body { Gesture, Movement }
+import ./rules/cast { Limb }
+import ./rules/free_play
+import ./rules/helpers { rig_of, solution_to }
+import ./rules/rig { Cord }
 
 with test_tabs
 
@@ -62,4 +65,68 @@ test "no tap moves its square while the finale is written on a phone, even the l
   }
 
   expect tab.count(css(".script .credited")) == 7
+}
+
+// Scrolls as far as the page goes, or until this button is about to leave the window or be covered.
+fn scroll_almost_past(hand: Hand, button: Str) {
+  box = hand.tab.bounding_box(button)
+  var top = 0.0
+  if hand.tab.is_visible(css(".cue-card")) { top += hand.tab.bounding_box(css(".cue-card")).height }
+  if hand.window.width < 800.0 and hand.window.height >= 760.0 {
+    top += hand.tab.bounding_box(css("#theater")).height
+  }
+
+  hand.scroll(box.y - top - 2.0)
+}
+
+// Each puppet rises with the hat, so a tip writes a long line, and the script outgrows the window.
+fn all_on_the_hat() -> Act {
+  limbs: List<Limb> = [:queen_head, :knight_sword, :dragon_head, :moon]
+  cords = limbs.map(limb => Cord { anchor: :hat, eyelet: Int(limb), limb })
+  Act {
+    rig: rig_of(free_play.blank.eyelets, cords),
+    beats: List.filled_by(7, id => Beat { id, gesture: Gesture { tip: 3 } }),
+  }
+}
+
+// Each of these presses rewrites a line, gives or takes all the ticks, or fills or empties the
+// notes.
+test "no press moves the squares, in any kind of scene or window, however far it's scrolled" {
+  set_time_limit(120s)
+  hand = open_with(
+    "free-play",
+    each(
+      (Device.mouse, 1440, 900),
+      (Device.mouse, 1280, 540),
+      (Device.finger, 1024, 768),
+      (Device.finger, 820, 1180),
+      (Device.finger, 390, 800),
+      (Device.finger, 375, 667),
+      (Device.finger, 844, 390),
+    ),
+  )
+  tab = hand.tab
+  stages: List<(Text, Act, Text)> = [
+    ("free-play", all_on_the_hat(), "tip-1"),
+    ("4-30303003-30303003-30303003", all_on_the_hat(), "tip-1"),
+    ("stolen-moon", solution_to(7), "tip-3"),
+    ("sleeping-dragons", solution_to(1), "shrug-3"),
+  ]
+  for (scene, act, name) in stages {
+    hand.load(scene, act)
+    square = css("[data-square={name}]")
+    for sizes in [["", "S"], ["M", "L"]] {
+      if sizes[0] == "" { scroll_almost_past(hand, square) } else { scroll_to_the_squares(hand) }
+      (spot, squares) = (hand.middle(square), tab.bounding_boxes(css(".square")))
+      for size in sizes {
+        hand.press(spot)
+        expect tab.bounding_boxes(css(".square")) == squares and tab.texts(square) == [size]
+      }
+    }
+
+    scroll_almost_past(hand, "Add a beat")
+    spot = hand.middle("Add a beat")
+    hand.press(spot)
+    expect hand.middle("Add a beat") == spot and tab.count(css(".beat")) == act.beats.size + 1
+  }
 }
