@@ -83,6 +83,9 @@ The brief left these open:
 - On a phone that's held sideways, the stage stays on the left, and the rest scrolls beside it. The
   stage and the notes are each at least 320 pixels wide, in a window of at least 667 by 310.
 - At 1366×700, 390×800 and 844×390, a beat's first trace is whole without scrolling the notes.
+- A square or "Add a beat" stays under the finger that pressed it, so pressing one spot again and
+  again changes that square alone. For that, free play's script goes under the gestures and the
+  strings when it can't go beside them, and a page that gets shorter keeps its place.
 - An address that names no scene opens the first one that has no coins.
 
 **Practice,** in the scenes and in challenges, but not in free play:
@@ -267,6 +270,8 @@ shows and saves their answer, is only tested. "Where the proofs stop" has more o
 - A damaged act, or a damaged count of coins, costs no other, and the player is told of the loss.
 - Progress is saved where Stet puts it back after a crash. No test kills a browser.
 - The eyelet that's chosen for you is the nearest of its kind.
+- No press moves the squares, in free play, a challenge and two scenes, in seven sizes of window,
+  however far the page is scrolled. That a scroll bar doesn't move them was only tried by hand.
 - The stage stays in sight while the squares are pressed, in seven sizes of window. The count of
   twitches, each trace and the eyelets' numbers can be read at 1366×700, 390×800 and 844×390. On an
   upright phone that's under 760 pixels high, the stage scrolls away, and only the cue card stays.

@@ -5,8 +5,8 @@
   --muted: #33284c;
   --accent: #473a66;
   --border: #ffffff24;
-  min-height: 100dvh;
-  padding: 0 16px 16px;
+  /* A scroll bar comes out of the margin, so that nothing moves when the page outgrows the window. */
+  padding: 0 calc(16px - (100vw - 100%)) 16px 16px;
   background: none;
 }
 
@@ -27,6 +27,9 @@
 
 .column { display: grid; grid-template-columns: minmax(0, 1fr); gap: 12px; }
 
+/* Free play's script changes as squares are pressed. So it's never above them, and the scroll doesn't follow it. */
+.writes-itself { overflow-anchor: none; }
+
 .prompt-box { grid-template: repeat(3, auto) minmax(0, 1fr) / minmax(0, 1fr) auto; gap: 0 10px; padding-block: 7px; }
 .prompt-box > button { grid-area: 1 / 2; align-self: start; min-width: 7.6rem; font-size: 1.05rem; }
 
@@ -43,6 +46,7 @@
   }
 
   .middle { grid-area: 1 / 1 / span 2; }
+  .writes-itself { order: 1; }
 }
 
 /* On a phone, the notes are a bar of one height, so that nothing moves under a finger. */
@@ -75,6 +79,9 @@
 @media (max-width: 799px) and (min-height: 760px) {
   .middle { position: sticky; top: 0; }
   .workbench { --stage-height: calc(min(100vw - 16px, 480px) * 880 / 960); }
+
+  /* It's centered in the window, so that a scroll bar that appears doesn't move it. */
+  .workbench { margin-left: clamp(0px, 50vw - 248px, 100% - 480px); }
 }
 
 /* Held sideways, the stage has the left to itself, and the rest is laid out as on an upright phone. */

@@ -1,3 +1,4 @@
+import browser
 import icons { Icon }
 import widgets/tabs
 import widgets/toasts
@@ -30,8 +31,25 @@ claim before progress.earn(scene, act) {
 claim never uses Progress.earn except [progress.earn]
 claim never uses Storage.set except [progress.earn, progress.save_act, sound.toggle]
 
+// The page keeps enough length to stay scrolled as it was at the last press. The browser would
+// scroll a shorter one back, and move the squares under the finger.
+var held_scroll = 0.0
+
+task release_the_scroll {
+  restart on workshop.scene.id
+
+  loop {
+    @held_scroll = 0.0
+    await Window.wait_for(["resize"])
+  }
+}
+
 view Page() {
-  <div class="page dark" on.keydown={commands.hear(event)}>
+  <div
+    class="page dark"
+    style.min-height="calc(100dvh + {@held_scroll}px)"
+    on.keydown={commands.hear(event)}
+  >
     <header class="masthead">
       <h1>"The Theater in a Coat"</h1>
       <Playbill/>
@@ -39,7 +57,7 @@ view Page() {
     </header>
     <main>
       <tabs.Panel id="scenes" class="workbench">
-        <div class="column reading">
+        <div class="column reading" class.writes-itself={workshop.scene.is_free_play}>
           <Script key={workshop.scene.id}/>
           if workshop.scene.is_free_play { <Challenge/> } else { <RemixButton/> }
         </div>
@@ -47,7 +65,9 @@ view Page() {
           <Theater/>
           <section class="panel prompt-box" aria-label="Notes"><Notes/><PerformButton/></section>
         </div>
-        <div class="column making"><Gestures/><Strings/></div>
+        <div class="column making" on.pointerdown={@held_scroll = max(window.scroll_y, 0.0)}>
+          <Gestures/><Strings/>
+        </div>
       </tabs.Panel>
     </main>
     if performance.review is some(review) { <ReviewDialog review={review}/> }

@@ -18,7 +18,11 @@ pub fn open_with(scene: Str, setup: (Device, Int, Int)) -> Hand {
   tab.resize(width, height)
   tab.visit("/?scene={scene}")
   tab.set_frame_rate(4)
-  Hand { tab, device, window: BoundingBox { x: 0.0, y: 0.0, width: F64(width), height: F64(height) } }
+  Hand {
+    tab,
+    device,
+    window: BoundingBox { x: 0.0, y: 0.0, width: F64(width), height: F64(height) },
+  }
 }
 
 // Opens a scene with this act. Making it with the controls would be slow in a real browser.
@@ -30,7 +34,9 @@ pub fn Hand.load(self, id: Str, act: Act) {
   @tab.visit("/?scene={id}")
 }
 
-pub fn middle_of(box: BoundingBox) -> Point { at(box.x + box.width / 2.0, box.y + box.height / 2.0) }
+pub fn middle_of(box: BoundingBox) -> Point {
+  at(box.x + box.width / 2.0, box.y + box.height / 2.0)
+}
 
 pub fn Hand.middle(self, target: Str) -> Point { middle_of(@tab.bounding_box(target)) }
 

@@ -22,14 +22,13 @@ li.awaited { border-color: transparent; border-radius: 8px; background: #fffdf6;
 li.practiced { box-shadow: 0 0 0 3px var(--practice); }
 li.awaited + li { border-color: transparent; }
 
-li p { display: flex; gap: 7px; margin: 0 8px 4px; line-height: 1.2; }
-
 /* A tick that comes or goes mustn't wrap the words anew, or the squares would move under a finger. */
-li p.checked { display: grid; grid-template-columns: auto minmax(0, 1fr) 1rem auto; align-items: start; }
+li p { display: grid; grid-template-columns: auto minmax(0, 1fr) 0.7rem; align-items: start; gap: 7px; margin: 0 8px 4px; line-height: 1.2; }
+li p.checked { grid-template-columns: auto minmax(0, 1fr) 1rem auto; }
 
-li p > :global(svg) { flex: none; color: #1e7038; stroke-width: 3.5; }
+li p > :global(svg) { justify-self: end; color: #1e7038; stroke-width: 3.5; }
 .mark { color: #8c1f30; font-weight: 700; }
-.words { flex: 1; font-family: var(--font-heading); font-size: 1.04rem; font-style: italic; }
+.words { font-family: var(--font-heading); font-size: 1.04rem; font-style: italic; }
 
 /* The button reaches over its whole line, heights and all. */
 button.words { position: static; min-height: 0; padding: 0; outline: none; background: none; color: inherit; line-height: inherit; text-align: start; white-space: normal; }
