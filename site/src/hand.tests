@@ -55,12 +55,33 @@ pub fn Hand.down(self, spot: Point) {
   }
 }
 
+// Goes there in a straight line. A finger's step is eight moves, so the mouse makes as many.
+pub fn Hand.slide(self, from: Point, to: Point) {
+  (start, end) = (@in_page(from), @in_page(to))
+  if @device == :finger {
+    @tab.finger_move(css("body"), end.x, end.y)
+    return
+  }
+
+  for step in 1..=8 {
+    place = start + (end - start) * (F64(step) / 8.0)
+    @tab.point_at(css("body"), place.x, place.y)
+  }
+}
+
 pub fn Hand.up(self) {
   if @device == :finger { @tab.finger_up() } else { @tab.pointer_up() }
 }
 
 pub fn Hand.press(self, spot: Point) {
   @down(spot)
+  @up()
+}
+
+// Goes down at the first spot, straight to each of the others, and up at the last.
+pub fn Hand.drag(self, spots: [Point]) {
+  @down(spots[0])
+  for leg in 1..spots.size { @slide(spots[leg - 1], spots[leg]) }
   @up()
 }
 

@@ -1,0 +1,62 @@
+// A mouse or a finger ties just the string that it chose.
+import test_tabs { css }
+
+import ../hand { Device, Hand, middle_of, open_with }
+import ../player { strings }
+import ../rules/body { Anchor }
+import ../rules/career
+import ../rules/cast { Limb }
+import ../rules/repertoire { find_scene }
+import ./point { Point, at }
+
+with test_tabs
+
+const setups: List<(Device, Int, Int)> = [(:mouse, 1366, 700), (:finger, 390, 800)]
+
+fn open_stage(scene: Str) -> Hand { open_with(scene, setups[each(0..setups.size)]) }
+
+// The middle of a button or a ring, such as "hat" or "queen's hand".
+fn end(hand: Hand, name: Str) -> Point { hand.middle("Tie to the {name}") }
+
+// The middle of an eyelet, by the number on its card, even if it's taken.
+fn eyelet(hand: Hand, number: Int) -> Point {
+  middle_of(hand.tab.bounding_boxes(css("g.eyelet circle"))[number - 1])
+}
+
+// Each string that's saved, as its anchor, its eyelet's number and its limb.
+fn tied(hand: Hand) -> List<(Anchor, Int, Limb)> {
+  (_, some(id)) = hand.tab.address().cut('=') else panic("the address names no scene")
+  scene = find_scene(id) else panic("there's no such scene")
+  saved = career.read_progress(hand.tab.stored(:unsent, "theater-in-a-coat") else return [])
+    else panic("the save can't be read")
+  saved.act_for(scene).rig.cords.map(cord => (cord.anchor, cord.eyelet + 1, cord.limb))
+}
+
+// The prompt, which is empty if no string is in hand.
+fn prompt(hand: Hand) -> Text { hand.tab.texts(css("#theater [role=status]")).join("") }
+
+fn slip(hand: Hand, spot: Point, by: Point = at(6.0, 0.0)) { hand.drag([spot, spot + by]) }
+
+test "a press that slips on a ring ties one string, and begins no other" {
+  set_time_limit(120s)
+  hand = open_stage("good-morning")
+  hand.press(end(hand, "hat"))
+  slip(hand, end(hand, "queen's hand"))
+  hand.press(end(hand, "right elbow"))
+  expect strings(hand.tab) == ["Queen's head from the left elbow", "Queen's hand from the hat"]
+  expect prompt(hand) == "From the right elbow, through an eyelet if you like, to a puppet's ring."
+  hand.tab.click("Undo")
+  expect strings(hand.tab) == ["Queen's head from the left elbow"] and hand.tab.is_disabled("Undo")
+}
+
+test "a press that slips on an eyelet keeps its leverage" {
+  set_time_limit(120s)
+  hand = open_stage("reluctant-knight")
+  do_the_ends_slip = each(true, false)
+  for step, spot in [end(hand, "left knee"), eyelet(hand, 4), end(hand, "dragon's tail")] {
+    if step == 1 or do_the_ends_slip { slip(hand, spot) } else { hand.press(spot) }
+  }
+
+  expect tied(hand) == [(:left_knee, 4, :dragon_tail)] and prompt(hand) == ""
+  expect hand.tab.texts(css("button.leverage")) == ["×3"]
+}
