@@ -1,5 +1,6 @@
 // A mouse or a finger ties just the string that it chose.
-import test_tabs { css }
+import random
+import test_tabs { css, role }
 
 import ../hand { Device, Hand, middle_of, open_with }
 import ../player { strings }
@@ -16,7 +17,7 @@ const setups: List<(Device, Int, Int)> = [(:mouse, 1366, 700), (:finger, 390, 80
 fn open_stage(scene: Str) -> Hand { open_with(scene, setups[each(0..setups.size)]) }
 
 // The middle of a button or a ring, such as "hat" or "queen's hand".
-fn end(hand: Hand, name: Str) -> Point { hand.middle("Tie to the {name}") }
+fn end(hand: Hand, name: Str) -> Point { hand.middle(role(:button, "Tie to the {name}")) }
 
 // The middle of an eyelet, by the number on its card, even if it's taken.
 fn eyelet(hand: Hand, number: Int) -> Point {
@@ -59,4 +60,37 @@ test "a press that slips on an eyelet keeps its leverage" {
 
   expect tied(hand) == [(:left_knee, 4, :dragon_tail)] and prompt(hand) == ""
   expect hand.tab.texts(css("button.leverage")) == ["×3"]
+}
+
+test "any press that stays on its peg does just what Enter does there, however it slips" {
+  set_time_limit(120s)
+  hand = open_stage("stolen-moon")
+  tab = hand.tab
+  var dice = random.new(each(1, 2))
+  var steps = List<(Text, List<(Anchor, Int, Limb)>, Text)>()
+  for number in ["2 (×3)", "5 (×1)", "9 (×2)"] {
+    var pegs: List<Text> = [
+      "Tie to the {Anchor.all[dice.below(Anchor.all.size)].label}",
+      "Thread eyelet {number}",
+      "Tie to the {Limb.all[dice.below(Limb.all.size)].label.lower_ascii()}",
+    ]
+    dice.shuffle(edit pegs)
+
+    // The first is taken, let go and taken again.
+    for peg in [pegs[0], pegs[0]].list() + pegs {
+      tab.press_in(role(:button, peg), "enter")
+      steps.push((peg, tied(hand), prompt(hand)))
+    }
+  }
+
+  expect tied(hand).size == 3
+  tab.click("Start this scene over")
+  for (peg, cords, words) in steps {
+    box = tab.bounding_box(role(:button, peg))
+    hand.drag([0.4, 0.9].map(share => {
+      middle_of(box) + at(share * box.width / 2.0, 0.0).turned(dice.float() * 360.0)
+    }))
+
+    expect tied(hand) == cords and prompt(hand) == words
+  }
 }
