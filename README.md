@@ -73,6 +73,8 @@ The brief left these open:
 - A scene's par is the fewest strings that play it cleanly. A challenge's is the number that its
   sender tied, even idle ones, so it may be more than it needs.
 - Each scene has its own Undo, until the page is reloaded or another tab changes that scene's act.
+- A press that never leaves its button, ring or eyelet is one press, however it slips. Once it has
+  left, it's a drag.
 - A double click cuts one string, or removes one beat. A separate click or key press takes the next.
 - The eraser doesn't ask first. Undo brings the act back, but not after a reload.
 - All progress is saved as one value. If two tabs save within about 3 ms, one change may be lost,
@@ -293,6 +295,7 @@ theater and ties strings, and `panels/` has what's around it. `workshop.stet` ho
 being made, `performance.stet` plays it, and `progress.stet` saves it.
 
 It uses Stet's look, icons, tabs, dialogs, menus, toasts, tooltips and shortcuts, with extra/undo,
-and extra/sortable for moving beats and dragging strings. It leaves out extra/data_table: the script
-and the strings look like tables, but they're short lists whose order is fixed, with a sentence or
-controls across each row and nothing to sort, filter or select.
+and extra/sortable for moving beats. It leaves out extra/data_table: the script and the strings look
+like tables, but they're short lists whose order is fixed, with a sentence or controls across each
+row and nothing to sort, filter or select. Strings aren't dragged by extra/sortable/dragging, which
+calls a slip of a few pixels a drag, and doesn't report a press.

@@ -66,9 +66,9 @@ test "any press that stays on its peg does just what Enter does there, however i
   set_time_limit(120s)
   hand = open_stage("stolen-moon")
   tab = hand.tab
-  var dice = random.new(each(1, 2))
+  var dice = random.new(u64(Int(hand.device)))
   var steps = List<(Text, List<(Anchor, Int, Limb)>, Text)>()
-  for number in ["2 (×3)", "5 (×1)", "9 (×2)"] {
+  for number in ["2 (×3)", "6 (×2)", "9 (×2)"] {
     var pegs: List<Text> = [
       "Tie to the {Anchor.all[dice.below(Anchor.all.size)].label}",
       "Thread eyelet {number}",

@@ -1,6 +1,5 @@
 // Tying a string, by a drag or by pressing each peg in turn. The pegs are buttons over the drawing.
 import page
-import extra/sortable/dragging
 import widgets/toasts
 
 import ../performance
@@ -10,6 +9,7 @@ import ./figure { Figure }
 import ./layout
 import ./point { Point, at }
 import ./route
+import ./stroke { Stroke }
 
 // How near a dragged string has to come, in the drawing's units. Eyelets are closer together.
 const end_reach = 52.0
@@ -20,6 +20,10 @@ pub var draft = Draft {}
 // Where the loose end is, while there's a pointer to follow.
 var pointer: Point? = none
 
+// The stroke that's being made, and the id of its pointer. Other fingers are ignored meanwhile.
+var stroke: Stroke? = none
+var stroke_id = 0
+
 pub live is_tying = @draft != Draft {}
 
 live pegs: List<Peg> = workshop.scene.anchors().map(anchor => Peg.anchor(anchor))
@@ -29,6 +33,7 @@ live pegs: List<Peg> = workshop.scene.anchors().map(anchor => Peg.anchor(anchor)
 pub fn let_go() {
   @draft = Draft {}
   @pointer = none
+  @stroke = none
 }
 
 // A draft could otherwise outlive its scene, hang about in a show, or keep a taken eyelet.
@@ -38,10 +43,14 @@ task let_go_when_interrupted {
   let_go()
 }
 
+// A point of the window, in the drawing's units.
+fn on_stage(client_x: F64, client_y: F64) -> Point {
+  box = page.rect("#theater") else panic("the pegs are drawn in the theater")
+  at(client_x - box.x, client_y - box.y) * (layout.width / max(box.width, 1.0))
+}
+
 pub fn follow(client_x: F64, client_y: F64) {
-  if not @is_tying { return }
-  box = page.rect("#theater") else return
-  @pointer = at(client_x - box.x, client_y - box.y) * (layout.width / max(box.width, 1.0))
+  if @is_tying { @pointer = on_stage(client_x, client_y) }
 }
 
 fn take_to(peg: Peg) {
@@ -50,8 +59,6 @@ fn take_to(peg: Peg) {
     return
   }
 
-  // A drag begins a moment after its press, and the scene or the rig may have changed in between.
-  if not @pegs.has(peg) { return }
   @draft.add(peg)
   workshop.tie(@draft.finished(workshop.act.rig) else return)
   let_go()
@@ -69,9 +76,29 @@ fn peg_at_pointer(now: Figure, reach: F64, is_wanted: fn(Peg) -> Bool) -> Peg? {
   if distance <= reach { peg } else { none }
 }
 
-fn drag_to(place: dragging.Point, now: Figure) {
-  follow(place.x, place.y)
+fn begin_stroke(peg: Peg, event: PointerEvent, now: Figure) {
+  if event.button != 0 or (@stroke is not none and event.id != @stroke_id) { return }
+  start = on_stage(event.client_x, event.client_y)
+  radius = start.distance_to(on_stage(event.client_x + event.width / 2.0, event.client_y))
+  (@stroke, @stroke_id) = (Stroke(peg, peg.place(workshop.act.rig, now), radius, start), event.id)
+}
+
+fn move_stroke(event: PointerEvent, now: Figure) {
+  if event.id != @stroke_id { return }
+  var moved = @stroke else return
+  was_press = not moved.is_drag
+  moved.move_to(on_stage(event.client_x, event.client_y))
+  @stroke = moved
+  if not moved.is_drag { return }
+  if was_press { take_to(moved.peg) }
+  follow(event.client_x, event.client_y)
   @draft.add(peg_at_pointer(now, eyelet_reach, peg => peg is :eyelet(_)) else return)
+}
+
+fn end_stroke(event: PointerEvent, now: Figure) {
+  if event.id != @stroke_id { return }
+  ended = @stroke.take() else return
+  if ended.is_drag { drop(now) } else { press(ended.peg) }
 }
 
 // A string that's dropped at its eyelet stays there, to be finished with a press or another drag.
@@ -92,12 +119,8 @@ fn label(peg: Peg) -> Text {
 }
 
 pub view Pegs(now: Figure) {
-  live drag = dragging.drag<Peg>(
-    on.lift: take_to(value),
-    on.follow: drag_to(@drag.pointer, now),
-    on.drop: drop(now),
-    on.cancel: let_go(),
-  )
+  // A stroke is followed by a click, unless it went far or lasted long. That isn't another press.
+  var expects_click = false
 
   for peg in @pegs key label(peg) {
     place = peg.place(workshop.act.rig, now)
@@ -112,8 +135,17 @@ pub view Pegs(now: Figure) {
       aria-label={label(peg)}
       aria-pressed={@draft.has(peg)}
       data-tip={if @is_tying { none } else { some(label(peg)) }}
-      on.pointerdown={@drag.begin(peg, event.handle, on_handle: true)}
-      on.click={press(peg)}
+      on.pointerdown={
+        @expects_click = true
+        begin_stroke(peg, event, now)
+      }
+      on.pointermove={move_stroke(event, now)}
+      on.pointerup={end_stroke(event, now)}
+      on.lostpointercapture={if @stroke is not none and event.id == @stroke_id { let_go() }}
+      on.click={
+        if event.click_count == 0 or not @expects_click { press(peg) }
+        @expects_click = false
+      }
     ></button>
   }
 }

@@ -1,4 +1,4 @@
-import test_tabs { BrowserTab, css, open_tab, wait }
+import test_tabs { BrowserTab, css, open_tab, role, wait }
 
 import ../player { open_scene, row_of, solve_first_scene, strings, tie }
 
@@ -125,4 +125,31 @@ test "with every eyelet taken, the player is told to cut a string" {
   tab.click("Tie to the hat")
   expect tab.is_visible("Every eyelet is taken. Cut a string to free one.")
   expect strings(tab).size == 3 and tab.count(css(".loose-end")) == 0
+}
+
+test "a finger's press counts once, however long it's held, and a second finger's doesn't" {
+  set_time_limit(120s)
+  tab = open_tab("/")
+  tab.finger_down("Tie to the hat", 16.0, 16.0)
+  wait(2s)
+  tab.finger_down(role(:button, "Tie to the queen's hand"), 16.0, 16.0, finger: 2)
+  tab.finger_up(finger: 2)
+  tab.finger_up()
+  expect tab.is_visible("From the hat, through an eyelet if you like, to a puppet's ring.")
+  expect strings(tab) == [first_string]
+}
+
+test "a right click and an interrupted touch aren't presses" {
+  set_time_limit(120s)
+  tab = open_tab("/")
+  tab.click("Tie to the hat")
+  if each(true, false) {
+    tab.right_click("Tie to the queen's hand")
+  } else {
+    tab.finger_down("Tie to the queen's hand", 16.0, 16.0)
+    tab.cancel_touch()
+    expect tab.count(css(".loose-end")) == 0
+  }
+
+  expect strings(tab) == [first_string]
 }
