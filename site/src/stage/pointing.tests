@@ -94,3 +94,30 @@ test "any press that stays on its peg does just what Enter does there, however i
     expect tied(hand) == cords and prompt(hand) == words
   }
 }
+
+test "a drag keeps an eyelet that was pressed, or that the string was put down at" {
+  set_time_limit(120s)
+  hand = open_stage("stolen-moon")
+  hand.press(eyelet(hand, 2))
+  hand.drag([end(hand, "hat"), end(hand, "knight's sword")])
+  expect tied(hand) == [(:hat, 2, :knight_sword)]
+  hand.drag([end(hand, "left elbow"), eyelet(hand, 10)])
+  hand.drag([eyelet(hand, 10), end(hand, "queen's head")])
+  expect tied(hand) == [(:hat, 2, :knight_sword), (:left_elbow, 10, :queen_head)]
+  expect hand.tab.texts(css("button.leverage")) == ["×3", "×1"] and prompt(hand) == ""
+}
+
+// This takes short steps on each side of its corner, so that it skips none of the eyelets there.
+fn drag_slowly(hand: Hand, from: Point, corner: Point, to: Point) {
+  hand.drag([from, corner + (from - corner) / 5.0, corner, corner + (to - corner) / 5.0, to])
+}
+
+test "a drag of two straight legs takes the eyelet at its corner" {
+  set_time_limit(120s)
+  hand = open_stage("stolen-moon")
+  drag_slowly(hand, end(hand, "dragon's tail"), eyelet(hand, 9), end(hand, "left elbow"))
+  expect tied(hand) == [(:left_elbow, 9, :dragon_tail)]
+  hand.tab.click("Undo")
+  drag_slowly(hand, end(hand, "left elbow"), eyelet(hand, 10), end(hand, "queen's head"))
+  expect tied(hand) == [(:left_elbow, 10, :queen_head)]
+}
