@@ -121,3 +121,42 @@ test "a drag of two straight legs takes the eyelet at its corner" {
   drag_slowly(hand, end(hand, "left elbow"), eyelet(hand, 10), end(hand, "queen's head"))
   expect tied(hand) == [(:left_elbow, 10, :queen_head)]
 }
+
+// The ways to tie a string with a drag, from one end to the other and through an eyelet.
+type Way =
+  | turn_at_it
+  | put_down_at_it
+  | press_it_and_go_straight
+  | press_it_and_turn_elsewhere
+  | drag_from_it
+  | meet_at_it
+
+fn tie_by(hand: Hand, way: Way, from: Point, through: Point, to: Point, elsewhere: Point) {
+  strokes: List<List<Point>> = match way {
+    :turn_at_it => [[from, through, through + (to - through) / 5.0, to]]
+    :put_down_at_it => [[from, elsewhere, through], [through, elsewhere, to]]
+    :press_it_and_go_straight => [[through], [from, to]]
+    :press_it_and_turn_elsewhere => [[through], [from, elsewhere, to]]
+    :drag_from_it => [[through, elsewhere, from], [from, to]]
+    :meet_at_it => [[from, elsewhere], [to, through]]
+  }
+
+  for spots in strokes { hand.drag(spots) }
+}
+
+test "however a string is dragged, it has the ends and the eyelet that were chosen" {
+  set_time_limit(120s)
+  hand = open_stage("stolen-moon")
+  way = Way.all[each(0..Way.all.size)]
+  var dice = random.new(u64(Int(way) * 2 + Int(hand.device)))
+  for round in 0..2 {
+    (anchor, limb) = (Anchor.all[dice.below(Anchor.all.size)], Limb.all[dice.below(Limb.all.size)])
+    (number, step) = (1 + dice.below(10), 1 + dice.below(9))
+    var ends = [end(hand, anchor.label), end(hand, limb.label.lower_ascii())]
+    if round == 1 { ends.reverse() }
+    elsewhere = eyelet(hand, (number - 1 + step) % 10 + 1)
+    tie_by(hand, way, ends[0], eyelet(hand, number), ends[1], elsewhere)
+    expect tied(hand) == [(anchor, number, limb)] and prompt(hand) == ""
+    hand.tab.click("Undo")
+  }
+}
