@@ -75,6 +75,12 @@ The brief left these open:
 - Each scene has its own Undo, until the page is reloaded or another tab changes that scene's act.
 - A press that never leaves its button, ring or eyelet is one press, however it slips. Once it has
   left, it's a drag.
+- An eyelet that you pressed, or put the string down at, stays whatever a drag then crosses, until
+  you press or put it down at another. Pressing it again, or letting go of the string, forgets it.
+- If you chose none, a drag takes the free eyelet at its corner, which is the point that's farthest
+  out of its way. Any other drag takes the last free eyelet that it crosses.
+- A drag ties nothing until it's dropped. Dropping it on nothing lets go of the string, as Escape
+  does, and so does a drag from one ring to another, or between two of the performer's buttons.
 - A double click cuts one string, or removes one beat. A separate click or key press takes the next.
 - The eraser doesn't ask first. Undo brings the act back, but not after a reload.
 - All progress is saved as one value. If two tabs save within about 3 ms, one change may be lost,

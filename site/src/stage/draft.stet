@@ -17,6 +17,12 @@ pub fn Peg.place(self, rigged: Rig, now: Figure) -> Point {
   }
 }
 
+// The peg whose middle is nearest to a place, if that's within reach.
+pub fn nearest_peg(pegs: [Peg], place: Point, reach: F64, rigged: Rig, now: Figure) -> Peg? {
+  nearest = try pegs.min_by(peg => peg.place(rigged, now).distance_to(place))
+  if nearest.place(rigged, now).distance_to(place) <= reach { nearest } else { none }
+}
+
 pub data Draft { anchor: Anchor? = none, eyelet: Size? = none, limb: Limb? = none }
 
 pub fn Draft.has(self, peg: Peg) -> Bool {
@@ -50,6 +56,15 @@ pub fn Draft.ends_at(self, peg: Peg) -> Bool {
     :anchor(_) => @limb is not none
     :eyelet(_) => false
     :limb(_) => @anchor is not none
+  }
+}
+
+// Whether this peg is an end of a kind that the string has already, and not that end itself.
+pub fn Draft.doubles(self, peg: Peg) -> Bool {
+  match peg {
+    :anchor(anchor) => @anchor is some(other) and other != anchor
+    :eyelet(_) => false
+    :limb(limb) => @limb is some(other) and other != limb
   }
 }
 

@@ -1,21 +1,89 @@
 // What a mouse or a finger does between going down on a peg and coming up. It's a press for as long
 // as it stays on that peg's button, and a drag once it has left.
-import ./draft { Peg }
+import ../rules/rig { Rig }
+import ./draft { Draft, Peg, nearest_peg }
+import ./figure { Figure }
 import ./point { Point }
+
+// How near a drag has to come to an eyelet's middle to cross it, in the drawing's units.
+const crossing_reach = 22.0
 
 pub type Stroke {
   pub readonly peg: Peg,
   pub readonly is_drag: Bool = false,
   middle: Point,
-  leeway: F64,
+  radius: F64,
+  path: List<Point>,
+
+  // The free eyelet that it crossed last, and the one that's at its corner.
+  crossed: Size? = none,
+  turned_at: Size? = none,
 }
 
-// `middle` and `radius` are those of the peg's button. A finger may land at its edge or just
-// outside, and has room to slip there too.
+// `middle` and `radius` are those of the peg's button.
 pub fn Stroke.new(peg: Peg, middle: Point, radius: F64, start: Point) -> Stroke {
-  Stroke { peg, middle, leeway: max(radius, start.distance_to(middle) + radius / 2.0) }
+  Stroke { peg, middle, radius, path: [start] }
 }
 
-pub fn Stroke.move_to(edit self, place: Point) {
-  if place.distance_to(@middle) > @leeway { @is_drag = true }
+pub fn Stroke.move_to(edit self, place: Point, rigged: Rig, now: Figure) {
+  (start, last) = (@path[0], @path[@path.size - 1])
+  @path.push(place)
+
+  // A finger may land at the button's edge or just outside, and has room to slip there too.
+  leeway = max(@radius, start.distance_to(@middle) + @radius / 2.0)
+  if place.distance_to(@middle) > leeway { @is_drag = true }
+
+  eyelets = rigged.free_eyelets().map(eyelet => Peg.eyelet(eyelet))
+  passed =
+    eyelets.filter(peg => peg.place(rigged, now).distance_to_line(last, place) <= crossing_reach)
+  if passed.min_by(peg => peg.place(rigged, now).distance_to(place)) is some(:eyelet(eyelet)) {
+    @crossed = eyelet
+  }
+
+  // The corner is the point that's farthest out of its way.
+  corner = @path.max_by(point => start.distance_to(point) + point.distance_to(place)) else place
+  @turned_at = match nearest_peg(eyelets, corner, @radius, rigged, now) {
+    some(:eyelet(eyelet)) => eyelet
+    else => none
+  }
+}
+
+// The string that's in hand during a drag, given what had been chosen before it.
+pub fn Stroke.holding(self, chosen: Draft) -> Draft {
+  var held = copy chosen
+  held.add(@peg)
+  Draft { ..held, eyelet: held.eyelet else @turned_at else @crossed }
+}
+
+// What a drag leaves when it's dropped at `target`. That's nothing if it missed, or if it only
+// joined two rings or two of the performer's buttons.
+pub fn Stroke.dropped(self, chosen: Draft, target: Peg?) -> Draft {
+  // It has no end but those that the player had chosen, began at or dropped it at.
+  claim every end: Peg {
+    if result.has(end) and end is not :eyelet(_) { chosen.has(end) or end == @peg or target == end }
+  }
+
+  // It goes where it's dropped. Its eyelet is the last one that was chosen, whatever it crossed.
+  claim if result != Draft {} {
+    target is some(last) and result.has(last) and match (last, @peg) {
+      (:eyelet(_), _) => true
+      (_, :eyelet(pressed)) => result.eyelet == pressed
+      else => chosen.eyelet is none or result.eyelet == chosen.eyelet
+    }
+  }
+
+  // A drag from one end to the other has both, and one that's put down at an eyelet isn't lost.
+  claim match (@peg, target) {
+    (:anchor(anchor), some(:limb(limb))) | (:limb(limb), some(:anchor(anchor))) =>
+      result.anchor == anchor and result.limb == limb
+    (:anchor(_) | :limb(_), some(:eyelet(eyelet))) => result.has(@peg) and result.eyelet == eyelet
+    else => true
+  }
+
+  var held = copy chosen
+  held.add(@peg)
+  peg = target else return Draft {}
+  if held.ends_at(peg) { held = @holding(chosen) } else if held.doubles(peg) { return Draft {} }
+  held.add(peg)
+  held
 }

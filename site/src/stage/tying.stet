@@ -4,7 +4,7 @@ import widgets/toasts
 
 import ../performance
 import ../workshop
-import ./draft { Draft, Peg }
+import ./draft { Draft, Peg, nearest_peg }
 import ./figure { Figure }
 import ./layout
 import ./point { Point, at }
@@ -15,7 +15,8 @@ import ./stroke { Stroke }
 const end_reach = 52.0
 const eyelet_reach = 22.0
 
-pub var draft = Draft {}
+// What has been pressed, or had the string put down at it. A drag changes none of it until it ends.
+var chosen = Draft {}
 
 // Where the loose end is, while there's a pointer to follow.
 var pointer: Point? = none
@@ -24,6 +25,8 @@ var pointer: Point? = none
 var stroke: Stroke? = none
 var stroke_id = 0
 
+live draft = if @stroke is some(made) and made.is_drag { made.holding(@chosen) } else { @chosen }
+
 pub live is_tying = @draft != Draft {}
 
 live pegs: List<Peg> = workshop.scene.anchors().map(anchor => Peg.anchor(anchor))
@@ -31,7 +34,7 @@ live pegs: List<Peg> = workshop.scene.anchors().map(anchor => Peg.anchor(anchor)
   + workshop.scene.limbs().map(limb => Peg.limb(limb))
 
 pub fn let_go() {
-  @draft = Draft {}
+  @chosen = Draft {}
   @pointer = none
   @stroke = none
 }
@@ -53,61 +56,57 @@ pub fn follow(client_x: F64, client_y: F64) {
   if @is_tying { @pointer = on_stage(client_x, client_y) }
 }
 
-fn take_to(peg: Peg) {
-  if workshop.act.rig.free_eyelets().is_empty() {
+// Tells the player if there's no eyelet for another string.
+fn check_for_room() -> Bool {
+  is_full = workshop.act.rig.free_eyelets().is_empty()
+  if is_full {
     toasts.show("Every eyelet is taken. Cut a string to free one.", kind: :warning)
-    return
   }
 
-  @draft.add(peg)
-  workshop.tie(@draft.finished(workshop.act.rig) else return)
-  let_go()
+  not is_full
+}
+
+// Ties the string if it has both its ends, and otherwise keeps it in hand.
+fn choose(next: Draft) {
+  if next.finished(workshop.act.rig) is some(cord) {
+    workshop.tie(cord)
+    let_go()
+  } else if next == Draft {} {
+    let_go()
+  } else {
+    @chosen = next
+  }
 }
 
 fn press(peg: Peg) {
-  if @draft.has(peg) { @draft.remove(peg) } else { take_to(peg) }
-}
-
-fn peg_at_pointer(now: Figure, reach: F64, is_wanted: fn(Peg) -> Bool) -> Peg? {
-  place = try @pointer
-  distances =
-    @pegs.filter(is_wanted).map(peg => (peg, peg.place(workshop.act.rig, now).distance_to(place)))
-  (peg, distance) = try distances.min_by(pair => pair.1.to_int_clamped())
-  if distance <= reach { peg } else { none }
+  if not check_for_room() { return }
+  var next = copy @chosen
+  if next.has(peg) { next.remove(peg) } else { next.add(peg) }
+  choose(next)
 }
 
 fn begin_stroke(peg: Peg, event: PointerEvent, now: Figure) {
   if event.button != 0 or (@stroke is not none and event.id != @stroke_id) { return }
+  if not check_for_room() { return }
   start = on_stage(event.client_x, event.client_y)
   radius = start.distance_to(on_stage(event.client_x + event.width / 2.0, event.client_y))
   (@stroke, @stroke_id) = (Stroke(peg, peg.place(workshop.act.rig, now), radius, start), event.id)
 }
 
 fn move_stroke(event: PointerEvent, now: Figure) {
-  if event.id != @stroke_id { return }
-  var moved = @stroke else return
-  was_press = not moved.is_drag
-  moved.move_to(on_stage(event.client_x, event.client_y))
-  @stroke = moved
-  if not moved.is_drag { return }
-  if was_press { take_to(moved.peg) }
-  follow(event.client_x, event.client_y)
-  @draft.add(peg_at_pointer(now, eyelet_reach, peg => peg is :eyelet(_)) else return)
+  if event.id == @stroke_id and edit @stroke is some(made) {
+    made.move_to(on_stage(event.client_x, event.client_y), workshop.act.rig, now)
+  }
 }
 
 fn end_stroke(event: PointerEvent, now: Figure) {
   if event.id != @stroke_id { return }
+  (held, place, rig) = (@draft, on_stage(event.client_x, event.client_y), workshop.act.rig)
   ended = @stroke.take() else return
-  if ended.is_drag { drop(now) } else { press(ended.peg) }
-}
-
-// A string that's dropped at its eyelet stays there, to be finished with a press or another drag.
-fn drop(now: Figure) {
-  if peg_at_pointer(now, end_reach, peg => @draft.ends_at(peg)) is some(peg) {
-    take_to(peg)
-  } else if peg_at_pointer(now, eyelet_reach, peg => @draft.has(peg)) is none {
-    let_go()
-  }
+  if not ended.is_drag { return press(ended.peg) }
+  target = nearest_peg(@pegs.filter(peg => held.ends_at(peg)), place, end_reach, rig, now)
+    else nearest_peg(@pegs, place, eyelet_reach, rig, now)
+  choose(ended.dropped(@chosen, target))
 }
 
 fn label(peg: Peg) -> Text {
