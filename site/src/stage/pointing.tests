@@ -1,9 +1,9 @@
 // A mouse or a finger ties just the string that it chose.
 import random
-import test_tabs { css, role }
+import test_tabs { css, role, wait }
 
 import ../hand { Device, Hand, middle_of, open_with }
-import ../player { strings }
+import ../player { strings, tie_through, write_row }
 import ../rules/body { Anchor }
 import ../rules/career
 import ../rules/cast { Limb }
@@ -159,4 +159,55 @@ test "however a string is dragged, it has the ends and the eyelet that were chos
     expect tied(hand) == [(anchor, number, limb)] and prompt(hand) == ""
     hand.tab.click("Undo")
   }
+}
+
+// The moon is at 3, just under eyelet 5.
+fn open_under_a_high_moon(eyelet: Str) -> Hand {
+  hand = open_stage("midnight-biscuit")
+  tie_through(hand.tab, "hat", eyelet, "moon")
+  write_row(hand.tab, "tip", "S")
+  wait(2s)
+  hand
+}
+
+test "a string that's put down at an eyelet waits there, even with the moon just below" {
+  set_time_limit(120s)
+  hand = open_under_a_high_moon("2 (×3)")
+  hand.drag([end(hand, "left elbow"), eyelet(hand, 5)])
+  expect tied(hand) == [(:hat, 2, :moon)]
+  expect prompt(hand) == "From the left elbow, through eyelet 5, to a puppet's ring."
+  hand.press(end(hand, "queen's head"))
+  hand.drag([end(hand, "right knee"), end(hand, "moon")])
+  expect tied(hand) == [(:hat, 2, :moon), (:left_elbow, 5, :queen_head), (:right_knee, 4, :moon)]
+}
+
+test "a string that's put down at a taken eyelet isn't tied to the moon either" {
+  set_time_limit(120s)
+  hand = open_under_a_high_moon("5 (×3)")
+  hand.drag([end(hand, "left elbow"), eyelet(hand, 5)])
+  expect tied(hand) == [(:hat, 5, :moon)] and prompt(hand) == ""
+}
+
+test "a press on the sword's ring isn't taken by the leg's, when that's kicked up beside it" {
+  set_time_limit(120s)
+  hand = open_stage("reluctant-knight")
+  tie_through(hand.tab, "left knee", "1 (×1)", "knight's sword")
+  tie_through(hand.tab, "left knee", "4 (×3)", "knight's leg")
+  write_row(hand.tab, "kick", "S")
+  wait(2s)
+  hand.press(end(hand, "left knee"))
+  hand.press(end(hand, "knight's sword") + at(2.0, 2.0))
+  expect strings(hand.tab)[2] == "Knight's sword from the left knee"
+}
+
+test "a ring can be pressed through its neighbor's tooltip" {
+  set_time_limit(120s)
+  hand = open_with("stolen-moon", setups[0])
+  leg = end(hand, "knight's leg")
+  hand.tab.hover("Tie to the knight's sword")
+  wait(1s)
+  expect hand.tab.bounding_box(role(:tooltip))
+    .overlaps(hand.tab.bounding_box("Tie to the knight's leg"))
+  hand.press(leg)
+  expect prompt(hand).starts_with("From the knight's leg")
 }
