@@ -211,3 +211,42 @@ test "a ring can be pressed through its neighbor's tooltip" {
   hand.press(leg)
   expect prompt(hand).starts_with("From the knight's leg")
 }
+
+test "wherever two pegs crowd together, a press or a drop goes to the nearer" {
+  set_time_limit(120s)
+  hand = open_stage("stolen-moon")
+  tab = hand.tab
+  tie_through(tab, "hat", "1 (×1)", "moon")
+  tie_through(tab, "left knee", "2 (×3)", "knight's leg")
+  tie_through(tab, "left knee", "3 (×1)", "knight's sword")
+  write_row(tab, "tip", "L")
+  write_row(tab, "kick", "S")
+  wait(2s)
+
+  (middles, knee) = (tab.bounding_boxes(css(".peg")).map(middle_of), end(hand, "right knee"))
+  closeness = tab.bounding_box(css("#theater")).width / 17.5
+  names = List.filled_by(middles.size, index => tab.name_of(css(".peg:nth-of-type({index + 1})")))
+  var crowded = 0
+  for index, middle in middles {
+    for other in middles {
+      if other == middle or middle.distance_to(other) > closeness { continue }
+      crowded += 1
+      spot = middle + (other - middle) * 0.42
+      hand.press(spot)
+      expect tab.name_of(css(".peg[aria-pressed=true]")) == names[index]
+      tab.press("escape")
+
+      hand.drag([knee, spot])
+      if tied(hand).size == 3 {
+        expect tab.name_of(css(".eyelet[aria-pressed=true]")) == names[index]
+        tab.press("escape")
+      } else {
+        expect "Tie to the {tied(hand)[3].2.label.lower_ascii()}" == names[index]
+        tab.press("ctrl+z")
+      }
+    }
+  }
+
+  // Those are the moon with eyelet 6 and the sword with the leg, each from both sides.
+  expect crowded == 4
+}
