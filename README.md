@@ -75,6 +75,8 @@ The brief left these open:
 - Each scene has its own Undo, until the page is reloaded or another tab changes that scene's act.
 - A press that never leaves its button, ring or eyelet is one press, however it slips. Once it has
   left, it's a drag.
+- Where buttons, rings and eyelets crowd together, a press or a drop goes to the one whose middle is
+  nearest. A string that's dropped at a free eyelet waits there, and a taken one counts as nothing.
 - An eyelet that you pressed, or put the string down at, stays whatever a drag then crosses, until
   you press or put it down at another. Pressing it again, or letting go of the string, forgets it.
 - If you chose none, a drag takes the free eyelet at its corner, which is the point that's farthest

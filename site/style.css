@@ -40,6 +40,9 @@ h2 { font-family: var(--font-heading); }
 button.primary { border-color: transparent; background: var(--brass); color: #2a1a06; font-weight: 700; }
 button.primary:hover { background: #ffd67e; }
 
+/* A peg's tooltip may lie over another peg, and mustn't take its press. */
+.click-through { pointer-events: none; }
+
 dialog { border: 1px solid #ffffff24; background: #281f3c; }
 
 .coin {

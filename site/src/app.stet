@@ -72,7 +72,7 @@ view Page() {
     </main>
     if performance.review is some(review) { <ReviewDialog review={review}/> }
     <toasts.ToastList/>
-    <tooltips.Tooltips/>
+    <tooltips.Tooltips popup_class="click-through"/>
   </div>
 }
 

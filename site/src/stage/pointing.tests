@@ -178,7 +178,7 @@ test "a string that's put down at an eyelet waits there, even with the moon just
   expect prompt(hand) == "From the left elbow, through eyelet 5, to a puppet's ring."
   hand.press(end(hand, "queen's head"))
   hand.drag([end(hand, "right knee"), end(hand, "moon")])
-  expect tied(hand) == [(:hat, 2, :moon), (:left_elbow, 5, :queen_head), (:right_knee, 4, :moon)]
+  expect tied(hand) == [(:hat, 2, :moon), (:left_elbow, 5, :queen_head), (:right_knee, 6, :moon)]
 }
 
 test "a string that's put down at a taken eyelet isn't tied to the moon either" {

@@ -1,8 +1,6 @@
 // What a mouse or a finger does between going down on a peg and coming up. It's a press for as long
 // as it stays on that peg's button, and a drag once it has left.
-import ../rules/rig { Rig }
-import ./draft { Draft, Peg, nearest_peg }
-import ./figure { Figure }
+import ./draft { Draft, Peg, Pegboard }
 import ./point { Point }
 
 // How near a drag has to come to an eyelet's middle to cross it, in the drawing's units.
@@ -25,7 +23,7 @@ pub fn Stroke.new(peg: Peg, middle: Point, radius: F64, start: Point) -> Stroke 
   Stroke { peg, middle, radius, path: [start] }
 }
 
-pub fn Stroke.move_to(edit self, place: Point, rigged: Rig, now: Figure) {
+pub fn Stroke.move_to(edit self, place: Point, board: Pegboard) {
   (start, last) = (@path[0], @path[@path.size - 1])
   @path.push(place)
 
@@ -33,19 +31,17 @@ pub fn Stroke.move_to(edit self, place: Point, rigged: Rig, now: Figure) {
   leeway = max(@radius, start.distance_to(@middle) + @radius / 2.0)
   if place.distance_to(@middle) > leeway { @is_drag = true }
 
-  eyelets = rigged.free_eyelets().map(eyelet => Peg.eyelet(eyelet))
-  passed =
-    eyelets.filter(peg => peg.place(rigged, now).distance_to_line(last, place) <= crossing_reach)
-  if passed.min_by(peg => peg.place(rigged, now).distance_to(place)) is some(:eyelet(eyelet)) {
+  passed = board.pegs.filter(peg => {
+    peg is :eyelet(_) and board.middle(peg).distance_to_line(last, place) <= crossing_reach
+  })
+
+  if passed.min_by(peg => board.middle(peg).distance_to(place)) is some(:eyelet(eyelet)) {
     @crossed = eyelet
   }
 
   // The corner is the point that's farthest out of its way.
   corner = @path.max_by(point => start.distance_to(point) + point.distance_to(place)) else place
-  @turned_at = match nearest_peg(eyelets, corner, @radius, rigged, now) {
-    some(:eyelet(eyelet)) => eyelet
-    else => none
-  }
+  @turned_at = if board.peg_at(corner, @radius) is some(:eyelet(eyelet)) { eyelet } else { none }
 }
 
 // The string that's in hand during a drag, given what had been chosen before it.

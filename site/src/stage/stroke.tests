@@ -2,11 +2,19 @@ import ../rules/body { Anchor, Gesture }
 import ../rules/cast { Limb }
 import ../rules/helpers { rig_of, solution_to }
 import ../rules/repertoire { scenes }
-import ../rules/rig { Cord }
+import ../rules/rig { Cord, Rig }
+import ./figure { Figure }
 import ./layout
 import ./point { at }
 
 const finale = Rig(scenes[7].eyelets)
+
+fn at_rest(rig: Rig) -> Pegboard {
+  pegs = Anchor.all.map(anchor => Peg.anchor(anchor))
+    + rig.free_eyelets().map(eyelet => Peg.eyelet(eyelet))
+    + Limb.all.map(limb => Peg.limb(limb))
+  Pegboard { pegs, rig, now: Figure.at_rest() }
+}
 
 // The eyelet that a drag takes from one end to the other, if it's heard `steps` times in each leg.
 fn threaded(
@@ -14,18 +22,13 @@ fn threaded(
   corners: [Point],
   to: Peg,
   steps: Int = 30,
-  rigged: Rig = finale,
-  now: Figure = Figure.at_rest(),
+  board: Pegboard = at_rest(finale),
 ) -> Size? {
-  spots = [from.place(rigged, now)].list() + corners.list() + [to.place(rigged, now)].list()
+  spots = [board.middle(from)].list() + corners.list() + [board.middle(to)].list()
   var made = Stroke(from, spots[0], 26.0, spots[0])
   for leg in 1..spots.size {
     for step in 1..=steps {
-      made.move_to(
-        spots[leg - 1] + (spots[leg] - spots[leg - 1]) * (F64(step) / F64(steps)),
-        rigged,
-        now,
-      )
+      made.move_to(spots[leg - 1] + (spots[leg] - spots[leg - 1]) * (F64(step) / F64(steps)), board)
     }
   }
 
@@ -44,15 +47,14 @@ test "two straight legs take the eyelet at their corner, for any ends, pose and 
   position = each(3, 6, 7)
   (rigged, now) =
     (Rig(scenes[position].eyelets), Figure.holding(solution_to(position).rig, gesture))
+  board = Pegboard { ..at_rest(rigged), now }
   steps = if is_quick { 1 } else { 20 }
   for eyelet in 0..rigged.eyelets.size {
     // The corner may be anywhere on the eyelet.
     off_center = at([0.0, 10.0, 20.0][degrees % 3], 0.0).turned(F64(degrees))
-    corner = Peg.eyelet(eyelet).place(rigged, now) + off_center
-    expect threaded(:anchor(anchor), [corner], :limb(limb), steps: steps, rigged: rigged, now: now)
-      == eyelet
-    expect threaded(:limb(limb), [corner], :anchor(anchor), steps: steps, rigged: rigged, now: now)
-      == eyelet
+    corner = board.middle(:eyelet(eyelet)) + off_center
+    expect threaded(:anchor(anchor), [corner], :limb(limb), steps: steps, board: board) == eyelet
+    expect threaded(:limb(limb), [corner], :anchor(anchor), steps: steps, board: board) == eyelet
   }
 }
 
@@ -65,15 +67,20 @@ test "any other drag takes the last free eyelet that it crosses, however quickly
   along = [at(120.0, 200.0), rail(0), rail(6)]
   expect threaded(:anchor(:left_elbow), along, :limb(:dragon_tail), steps: steps) == 6
   taken = rig_of(finale.eyelets, [Cord { anchor: :hat, eyelet: 6, limb: :moon }])
-  expect threaded(:anchor(:left_elbow), along, :limb(:dragon_tail), steps: steps, rigged: taken)
-    == 5
+  expect threaded(
+    :anchor(:left_elbow),
+    along,
+    :limb(:dragon_tail),
+    steps: steps,
+    board: at_rest(taken),
+  ) == 5
 }
 
 test "a drag that ends where it began chooses no eyelet, and one between two rings lets go" {
-  (now, ring) = (Figure.at_rest(), Peg.limb(:moon))
-  start = ring.place(finale, now)
+  (board, ring) = (at_rest(finale), Peg.limb(:moon))
+  start = board.middle(ring)
   var made = Stroke(ring, start, 26.0, start)
-  for place in [rail(4), start] { made.move_to(place, finale, now) }
+  for place in [rail(4), start] { made.move_to(place, board) }
   expect made.is_drag and made.holding(Draft {}) == Draft { limb: :moon, eyelet: 4 }
   expect made.dropped(Draft {}, ring) == Draft { limb: :moon }
   expect made.dropped(Draft {}, Peg.limb(:queen_hand)) == Draft {}

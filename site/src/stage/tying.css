@@ -33,7 +33,14 @@
 .anchor::before { width: 62%; background: var(--thread); box-shadow: 0 0 12px 2px var(--thread); }
 .eyelet::before { width: 92%; border-color: transparent; background: none; box-shadow: none; }
 
-.peg:hover::before, .peg[aria-pressed="true"]::before { border-color: white; scale: 1.25; }
+.nearest { z-index: 1; }
+.peg[aria-pressed="true"]::before { border-color: white; scale: 1.25; }
+
+/* A tap leaves a button hovered, and that may be the neighbor of the one that it pressed. */
+@media (hover: hover) {
+  .peg:hover::before { border-color: white; scale: 1.25; }
+}
+
 .inviting::before { animation: invite 0.7s ease-in-out infinite alternate; }
 
 @keyframes invite {

@@ -4,16 +4,15 @@ import widgets/toasts
 
 import ../performance
 import ../workshop
-import ./draft { Draft, Peg, nearest_peg }
+import ./draft { Draft, Peg, Pegboard }
 import ./figure { Figure }
 import ./layout
 import ./point { Point, at }
 import ./route
 import ./stroke { Stroke }
 
-// How near a dragged string has to come, in the drawing's units. Eyelets are closer together.
-const end_reach = 52.0
-const eyelet_reach = 22.0
+// How near to a peg's middle a string has to be dropped, in the drawing's units.
+const drop_reach = 52.0
 
 // What has been pressed, or had the string put down at it. A drag changes none of it until it ends.
 var chosen = Draft {}
@@ -85,28 +84,31 @@ fn press(peg: Peg) {
   choose(next)
 }
 
-fn begin_stroke(peg: Peg, event: PointerEvent, now: Figure) {
-  if event.button != 0 or (@stroke is not none and event.id != @stroke_id) { return }
-  if not check_for_room() { return }
-  start = on_stage(event.client_x, event.client_y)
-  radius = start.distance_to(on_stage(event.client_x + event.width / 2.0, event.client_y))
-  (@stroke, @stroke_id) = (Stroke(peg, peg.place(workshop.act.rig, now), radius, start), event.id)
+// Buttons overlap, so the one that hears an event may not be the nearest.
+fn aimed_at(event: PointerEvent, board: Pegboard) -> Peg? {
+  board.peg_at(on_stage(event.client_x, event.client_y), layout.width)
 }
 
-fn move_stroke(event: PointerEvent, now: Figure) {
+fn begin_stroke(event: PointerEvent, board: Pegboard) {
+  if event.button != 0 or (@stroke is not none and event.id != @stroke_id) { return }
+  if not check_for_room() { return }
+  peg = aimed_at(event, board) else return let_go()
+  start = on_stage(event.client_x, event.client_y)
+  radius = start.distance_to(on_stage(event.client_x + event.width / 2.0, event.client_y))
+  (@stroke, @stroke_id) = (Stroke(peg, board.middle(peg), radius, start), event.id)
+}
+
+fn move_stroke(event: PointerEvent, board: Pegboard) {
   if event.id == @stroke_id and edit @stroke is some(made) {
-    made.move_to(on_stage(event.client_x, event.client_y), workshop.act.rig, now)
+    made.move_to(on_stage(event.client_x, event.client_y), board)
   }
 }
 
-fn end_stroke(event: PointerEvent, now: Figure) {
+fn end_stroke(event: PointerEvent, board: Pegboard) {
   if event.id != @stroke_id { return }
-  (held, place, rig) = (@draft, on_stage(event.client_x, event.client_y), workshop.act.rig)
   ended = @stroke.take() else return
   if not ended.is_drag { return press(ended.peg) }
-  target = nearest_peg(@pegs.filter(peg => held.ends_at(peg)), place, end_reach, rig, now)
-    else nearest_peg(@pegs, place, eyelet_reach, rig, now)
-  choose(ended.dropped(@chosen, target))
+  choose(ended.dropped(@chosen, board.peg_at(on_stage(event.client_x, event.client_y), drop_reach)))
 }
 
 fn label(peg: Peg) -> Text {
@@ -118,16 +120,22 @@ fn label(peg: Peg) -> Text {
 }
 
 pub view Pegs(now: Figure) {
+  live board = Pegboard { pegs: @pegs, rig: workshop.act.rig, now }
+
+  // This one is drawn over its neighbors, so that it's the one to light up and give its name.
+  var nearest: Peg? = none
+
   // A stroke is followed by a click, unless it went far or lasted long. That isn't another press.
   var expects_click = false
 
   for peg in @pegs key label(peg) {
-    place = peg.place(workshop.act.rig, now)
+    place = @board.middle(peg)
     color = if peg is :anchor(anchor) { anchor.movement.name } else { "none" }
     <button
       class="plain peg by-{color}"
       class.anchor={peg is :anchor(_)}
       class.eyelet={peg is :eyelet(_)}
+      class.nearest={@nearest == peg}
       class.inviting={@draft.ends_at(peg)}
       style.left="{100.0 * place.x / layout.width}%"
       style.top="{100.0 * place.y / layout.height}%"
@@ -136,10 +144,16 @@ pub view Pegs(now: Figure) {
       data-tip={if @is_tying { none } else { some(label(peg)) }}
       on.pointerdown={
         @expects_click = true
-        begin_stroke(peg, event, now)
+        begin_stroke(event, @board)
       }
-      on.pointermove={move_stroke(event, now)}
-      on.pointerup={end_stroke(event, now)}
+      on.pointermove={
+        if @stroke is none {
+          @nearest = aimed_at(event, @board)
+        } else {
+          move_stroke(event, @board)
+        }
+      }
+      on.pointerup={end_stroke(event, @board)}
       on.lostpointercapture={if @stroke is not none and event.id == @stroke_id { let_go() }}
       on.click={
         if event.click_count == 0 or not @expects_click { press(peg) }
