@@ -34,6 +34,14 @@ pub fn Hand.load(self, id: Str, act: Act) {
   @tab.visit("/?scene={id}")
 }
 
+// A browser scrolls by whole pixels, and lays out in fractions of one.
+pub fn is_within(inner: BoundingBox, outer: BoundingBox) -> Bool {
+  inner.x > outer.x - 1.0
+    and inner.y > outer.y - 1.0
+    and inner.x + inner.width < outer.x + outer.width + 1.0
+    and inner.y + inner.height < outer.y + outer.height + 1.0
+}
+
 pub fn middle_of(box: BoundingBox) -> Point {
   at(box.x + box.width / 2.0, box.y + box.height / 2.0)
 }

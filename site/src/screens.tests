@@ -1,6 +1,7 @@
 // What's in sight on a laptop and on a phone. These tests need a real browser's layout.
 import test_tabs { BoundingBox, BrowserTab, css, open_tab, wait }
 
+import ./hand { is_within }
 import ./player { press_line, press_square, tie, tie_through, write_row }
 
 with test_tabs
@@ -29,14 +30,6 @@ fn open_a_tangle(size: (Int, Int)) -> Screen {
 
   press_square(screen.tab, "tip-1")
   screen
-}
-
-// A browser scrolls by whole pixels, and lays out in fractions of one.
-fn is_within(inner: BoundingBox, outer: BoundingBox) -> Bool {
-  inner.x > outer.x - 1.0
-    and inner.y > outer.y - 1.0
-    and inner.x + inner.width < outer.x + outer.width + 1.0
-    and inner.y + inner.height < outer.y + outer.height + 1.0
 }
 
 fn Screen.box(self, selector: Str) -> BoundingBox { @tab.bounding_box(css(selector)) }

@@ -2,7 +2,7 @@
 import random
 import test_tabs { css, role, wait }
 
-import ../hand { Device, Hand, middle_of, open_with }
+import ../hand { Device, Hand, is_within, middle_of, open_with }
 import ../player { strings, tie_through, write_row }
 import ../rules/body { Anchor }
 import ../rules/career
@@ -249,4 +249,28 @@ test "wherever two pegs crowd together, a press or a drop goes to the nearer" {
 
   // Those are the moon with eyelet 6 and the sword with the leg, each from both sides.
   expect crowded == 4
+}
+
+fn is_prompt_clear(hand: Hand) -> Bool {
+  box = hand.tab.bounding_box(css("#theater [role=status]"))
+  covered = hand.tab.bounding_boxes(css(".peg, g.eyelet, .eyelet-number, .prompt-box"))
+  prompt(hand) != ""
+    and is_within(box, hand.window)
+    and not covered.any(other => other.overlaps(box))
+}
+
+test "the prompt is in sight, covers no peg, and moves nothing as it comes and goes" {
+  set_time_limit(120s)
+  hand = open_with(
+    each("reluctant-knight", "stolen-moon"),
+    each((Device.mouse, 1366, 700), (Device.finger, 390, 800), (Device.finger, 844, 390)),
+  )
+  parts = css("#theater, .peg, .prompt-box")
+  boxes = hand.tab.bounding_boxes(parts)
+  for spot in [end(hand, "knight's leg"), eyelet(hand, 2)] {
+    hand.press(spot)
+    expect is_prompt_clear(hand) and hand.tab.bounding_boxes(parts) == boxes
+    hand.press(spot)
+    expect prompt(hand) == "" and hand.tab.bounding_boxes(parts) == boxes
+  }
 }
