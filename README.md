@@ -83,6 +83,8 @@ The brief left these open:
   out of its way. Any other drag takes the last free eyelet that it crosses.
 - A drag ties nothing until it's dropped. Dropping it on nothing lets go of the string, as Escape
   does, and so does a drag from one ring to another, or between two of the performer's buttons.
+- While a string is in hand, the prompt is in the stage's top left corner, clear of every button,
+  ring and eyelet.
 - A double click cuts one string, or removes one beat. A separate click or key press takes the next.
 - The eraser doesn't ask first. Undo brings the act back, but not after a reload.
 - All progress is saved as one value. If two tabs save within about 3 ms, one change may be lost,

@@ -1,4 +1,4 @@
-.theater { position: relative; user-select: none; -webkit-user-select: none; }
+.theater { position: relative; container-type: inline-size; user-select: none; -webkit-user-select: none; }
 
 .theater > svg { display: block; width: 100%; height: auto; border-radius: 14px; }
 
@@ -12,6 +12,16 @@
   background: #140e20e0;
   text-align: center;
   pointer-events: none;
+}
+
+/* No peg comes into this corner, above the eyelets' numbers and left of the hat's button at its farthest. */
+.caption.prompt {
+  inset: 1% auto auto 1%;
+  max-width: clamp(40%, 200px, 52%);
+  padding: 3px 6px;
+  font-size: clamp(12px, 3.7cqw, 1rem);
+  line-height: 1.2;
+  text-align: start;
 }
 
 .caption:empty { padding: 0; }

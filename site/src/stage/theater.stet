@@ -76,7 +76,7 @@ pub view Theater() {
 }
 
 view Caption() {
-  <p class="caption" role="status">
+  <p class="caption" class.prompt={tying.is_tying} role="status">
     if tying.is_tying {
       {tying.prompt}
     } else if performance.phase == :holding and workshop.verdict.is_credited {
