@@ -11,14 +11,6 @@ only been tried in Chromium.
     stet prove --thorough && stet test --thorough --scripts
     stet release        # writes the site to site/dist
 
-## An open question
-
-Should free play and the challenges have a longer rail? Theirs has two ×3 eyelets and three ×2, but
-scene 7 has three ×3, and scene 8 has four ×2. An eyelet takes one string, so an act that uses all
-of those can't be remixed with its leverages, and is refused. Every act that plays either scene
-without a twitch is like that. Two more eyelets would make room for every act, but would change
-every challenge.
-
 ## How to play
 
 1. **Tie strings.** Drag from a glowing button on the performer, over an eyelet, to a ring on a
@@ -138,6 +130,10 @@ The brief left these open:
   nearest, and the lower on a tie.
 - If the act has more strings of one leverage than free play has eyelets, a message says so, and
   nothing else happens.
+- That's a limit: no act that plays scene 7 or 8 without a twitch can be remixed, and every act of
+  scenes 1 to 6 can. Free play's rail has two ×3 eyelets and three ×2, while scene 7 needs three ×3
+  and scene 8 four ×2. The challenges share that rail, so a longer one would change every challenge
+  that's been sent.
 - It doesn't ask first. It's one edit of free play, which one Undo there takes back, and a message
   says so. If free play has just those strings and gestures already, there's no step or message.
 - If another tab has changed free play and this one hadn't heard, free play opens as it stands, and
@@ -207,7 +203,7 @@ shows and saves their answer, is only tested. "Where the proofs stop" has more o
   leverage, and goes through the eyelet that the rules above give it.
 - The copy strikes the same pose as the original for every gesture, and so on every beat.
 - Copying only fails if the act has more strings of one leverage than free play has such eyelets.
-  That rules out the best acts for scenes 7 and 8, as the open question says.
+  Which scenes' acts that rules out is only tested.
 - That the button saves the copy in free play, and changes no other act and no coins, is only
   tested.
 
@@ -266,6 +262,8 @@ shows and saves their answer, is only tested. "Where the proofs stop" has more o
 - Each scene can be won for three coins with the page's own controls.
 - Each scene's par is the fewest strings that play it cleanly. `rules/par.tests` searches every rig
   that has fewer, and tries its search on generated rigs.
+- The same search finds no way to play scene 7 or 8 cleanly with eyelets that free play has room
+  for. Every act of scenes 1 to 6 fits.
 - A link from free play can be won for three coins. One that's been edited by hand may not be.
 - On generated rigs, with leverage and several strings to a limb, the animation has each limb just
   where the formula puts it on every frame, and comes to rest in the pose that's judged.

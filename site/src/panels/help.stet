@@ -44,7 +44,7 @@ pub view Help(on.close) {
       </li>
       <li>
         <strong>"Remix an act. "</strong>
-        "“Remix in free play”, under the script, copies your strings and beats there, so that you can write new gestures and dare a friend. It replaces what free play had, and one Undo there brings that back. A string may move to another eyelet of the same leverage. Free play has two ×3 eyelets and three ×2, so an act that uses more can't be remixed."
+        "“Remix in free play”, under the script, copies your strings and beats there, so that you can write new gestures and dare a friend. It replaces what free play had, and one Undo there brings that back. A string may move to another eyelet of the same leverage. Free play has two ×3 eyelets and three ×2, so an act that uses more can't be remixed. That's true of every act that plays scene 7 or 8 without a twitch, and of none in scenes 1 to 6."
       </li>
     </ol>
     <p>

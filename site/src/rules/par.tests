@@ -8,7 +8,7 @@ import ./cast { Limb, Pose }
 import ./free_play
 import ./helpers { rig_of }
 import ./repertoire { scenes }
-import ./rig { Cord, Rig, Slack }
+import ./rig { Cord, Leverage, Rig, Slack }
 import ./scene { Line, Scene }
 import ./show
 
@@ -93,6 +93,22 @@ test "a scene's par is the fewest strings that play it cleanly" {
   scene = scenes[each(0..scenes.size)]
   expect find_act(scene, scene.par - 1) is none
   expect find_act(scene, scene.par) is some(act) and is_won_by(scene, act)
+}
+
+test "only scenes 7 and 8 have more eyelets of a leverage than free play, and they need them all" {
+  set_time_limit(120s)
+  position = each(0..scenes.size)
+  scene = scenes[position]
+  var spare = copy free_play.blank.eyelets, shared = List<Leverage>()
+  for leverage in scene.eyelets {
+    if spare.find(leverage) is some(at) { shared.push(spare.remove(at)) }
+  }
+
+  if position < 6 {
+    expect shared == scene.eyelets
+  } else {
+    expect find_act(Scene { ..scene, eyelets: shared }, shared.size) is none
+  }
 }
 
 // A search that overlooked some rigs would pass the test above too easily.
