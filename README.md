@@ -14,8 +14,9 @@ only been tried in Chromium.
 ## How to play
 
 1. **Tie strings.** Drag from a glowing button on the performer, over an eyelet, to a ring on a
-   puppet. Or press each in turn, with a mouse, a finger or the keyboard. An eyelet's number is on
-   the card above it, and its leverage is inside it.
+   puppet. Or press each in turn, with a mouse, a finger or the keyboard. A drag keeps an eyelet
+   that you've chosen, and otherwise takes the one at its corner. An eyelet's number is on the card
+   above it, and its leverage is inside it.
 2. **Write gestures.** On each beat, each movement is still, small, medium or large. On a phone,
    a cue card above the squares has the heights that the beat wants.
 3. **Set slack and leverage** in the list of strings. The performer holds the beat that you're on,
@@ -44,8 +45,8 @@ The brief left these open:
 - The movements are a shrug (both elbows), a tip of the hat, a kick (left knee) and a stomp (right
   knee). Each pulls up to 3 notches, and they can be made together. An act has 1 to 8 beats.
 - Leverage belongs to the eyelet, which takes one string. A string demands
-  (pull − slack) × leverage, from 0 up to 3. If you choose no eyelet, you get the nearest free one
-  of the least leverage.
+  (pull − slack) × leverage, from 0 up to 3. If you choose no eyelet and drag over none, you get
+  the nearest free one of the least leverage.
 - A beat is compared with the first line that has no credit yet. It earns that credit if each limb
   that the line raises is at just that height.
 - A twitch is a limb that's higher than that line wants, or that moves after the last line. It
@@ -65,18 +66,6 @@ The brief left these open:
 - A scene's par is the fewest strings that play it cleanly. A challenge's is the number that its
   sender tied, even idle ones, so it may be more than it needs.
 - Each scene has its own Undo, until the page is reloaded or another tab changes that scene's act.
-- A press that never leaves its button, ring or eyelet is one press, however it slips. Once it has
-  left, it's a drag.
-- Where buttons, rings and eyelets crowd together, a press or a drop goes to the one whose middle is
-  nearest. A string that's dropped at a free eyelet waits there, and a taken one counts as nothing.
-- An eyelet that you pressed, or put the string down at, stays whatever a drag then crosses, until
-  you press or put it down at another. Pressing it again, or letting go of the string, forgets it.
-- If you chose none, a drag takes the free eyelet at its corner, which is the point that's farthest
-  out of its way. Any other drag takes the last free eyelet that it crosses.
-- A drag ties nothing until it's dropped. Dropping it on nothing lets go of the string, as Escape
-  does, and so does a drag from one ring to another, or between two of the performer's buttons.
-- While a string is in hand, the prompt is in the stage's top left corner, clear of every button,
-  ring and eyelet.
 - A double click cuts one string, or removes one beat. A separate click or key press takes the next.
 - The eraser doesn't ask first. Undo brings the act back, but not after a reload.
 - All progress is saved as one value. If two tabs save within about 3 ms, one change may be lost,
@@ -91,6 +80,21 @@ The brief left these open:
   again changes that square alone. For that, free play's script goes under the gestures and the
   strings when it can't go beside them, and a page that gets shorter keeps its place.
 - An address that names no scene opens the first one that has no coins.
+
+**Tying,** by mouse or finger:
+
+- A press that never leaves its button, ring or eyelet is one press, however it slips. One that
+  lands near the edge may slip a little past it. Any farther, and it's a drag.
+- Where buttons, rings and eyelets crowd together, a press or a drop goes to the one whose middle is
+  nearest. A string that's dropped at a free eyelet waits there, and a taken one counts as nothing.
+- An eyelet that you pressed, or put the string down at, stays whatever a drag then crosses, until
+  you press or put it down at another. Pressing it again, or letting go of the string, forgets it.
+- If you chose none, a drag takes the free eyelet at its corner, which is the point that's farthest
+  out of its way. Any other drag takes the last free eyelet that it crosses.
+- A drag ties nothing until it's dropped. Dropping it on nothing lets go of the string, as Escape
+  does, and so does a drag that only joins two rings, or two of the performer's buttons.
+- While a string is in hand, the prompt is in the stage's top left corner, clear of every button,
+  ring and eyelet.
 
 **Practice,** in the scenes and in challenges, but not in free play:
 
@@ -234,7 +238,17 @@ shows and saves their answer, is only tested. "Where the proofs stop" has more o
   that the scene lacks.
 - A saved act that can be read is only refused for those reasons, for a string on a limb that the
   script never raises, or by the check for two beats with one id. That check is only tested.
-- If you choose no eyelet, you get a free one of the least leverage.
+- If you choose no eyelet and drag over none, you get a free one of the least leverage.
+
+**Dragging a string** (`stage/stroke.stet` and `draft.stet`), whatever way the drag goes:
+
+- It has no end but those that you had chosen, began at or dropped it at. A drag from a button to a
+  ring, or back, has just those two.
+- Unless it's let go, it has the eyelet that you chose last. One that's dragged from an end to an
+  eyelet isn't let go.
+- If a press or a drop goes to a button, ring or free eyelet, no other's middle is nearer. That it
+  goes to one at all, and not past a taken eyelet, is only tested. So are telling a press from a
+  drag, and which eyelet a drag takes if you chose none.
 
 ## Where the proofs stop
 
@@ -280,6 +294,10 @@ shows and saves their answer, is only tested. "Where the proofs stop" has more o
 - A damaged act, or a damaged count of coins, costs no other, and the player is told of the loss.
 - Progress is saved where Stet puts it back after a crash. No test kills a browser.
 - The eyelet that's chosen for you is the nearest of its kind.
+- A press that slips on its button does what Enter does there. A drag of two straight legs takes the
+  eyelet at its corner, for generated ends and poses on the rails of scenes 4, 7 and 8.
+- The prompt is in sight and covers no button, ring or eyelet, in seven sizes of window. Where the
+  stage itself scrolls away, the prompt goes with it.
 - No press moves the squares, in free play, a challenge and two scenes, in seven sizes of window,
   however far the page is scrolled. That a scroll bar doesn't move them was only tried by hand.
 - The stage stays in sight while the squares are pressed, in seven sizes of window. The count of

@@ -12,7 +12,7 @@ pub view Help(on.close) {
     <ol>
       <li>
         <strong>"Tie strings. "</strong>
-        "Drag from an elbow, a knee or the hat, over an eyelet, to a puppet's ring. An eyelet takes one string. Its number is on the card above it, and its leverage, such as ×2, is inside it."
+        "Drag from an elbow, a knee or the hat, over an eyelet, to a puppet's ring, or press each in turn. An eyelet that you press, or put the string down at, stays until you choose another or let go of the string. Otherwise a drag takes the eyelet at its corner, or else the last that it crosses. An eyelet takes one string. Its number is on the card above it, and its leverage, such as ×2, is inside it."
       </li>
       <li>
         <strong>"Write gestures. "</strong>
