@@ -145,6 +145,17 @@ The brief left these open:
 - A remix strikes the same pose on every beat as the act that it came from.
 - Remixing changes no act but free play's, and nobody's coins.
 
+## Known limits
+
+- A beat that's picked up in one scene, and dropped after Back, reorders the other scene's act.
+- A string's open menu outlasts Undo, and may then be another string's.
+- With a touch screen, a first twitch's second trace can be cut off.
+- A show that runs out of beats doesn't say that a beat is missing.
+- Holding P starts and stops the show over and over.
+- The page scrolls sideways at 320×640 and 640×360.
+- In free play, where the script goes under the strings, Tab still reaches "Copy the link" before
+  the stage.
+
 ## What's proved
 
 These proofs are about what the rules work out. That the page asks them the right question, and
@@ -305,7 +316,7 @@ shows and saves their answer, is only tested. "Where the proofs stop" has more o
   upright phone that's under 760 pixels high, the stage scrolls away, and only the cue card stays.
 - At those three sizes, the first twitch is whole without scrolling, with up to two strings to
   blame, under the longest headline, a stuck script or practice. A third string may need a scroll.
-  That's tested without a touch screen. With one, a second string is cut off (see REVIEWS.md).
+  That's tested without a touch screen.
 - At those sizes, a practiced line's heights, their limbs' names and its reason are in sight with
   the whole stage, and "Remix in free play" can be reached by pointer and by keys.
 - The rest of what the page shows and does: the script, notes, cue card, review and curtain call,
