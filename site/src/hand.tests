@@ -1,10 +1,6 @@
 // A mouse or a finger that goes to a spot in the window, whatever is there, as a player's does.
-import json
 import test_tabs { BoundingBox, BrowserTab, css, open_blank_tab, wait }
 
-import ./rules/act { Act }
-import ./rules/career { Progress }
-import ./rules/repertoire { find_scene }
 import ./stage/point { Point, at }
 
 pub type Device = mouse | finger
@@ -23,15 +19,6 @@ pub fn open_with(scene: Str, setup: (Device, Int, Int)) -> Hand {
     device,
     window: BoundingBox { x: 0.0, y: 0.0, width: F64(width), height: F64(height) },
   }
-}
-
-// Opens a scene with this act. Making it with the controls would be slow in a real browser.
-pub fn Hand.load(self, id: Str, act: Act) {
-  scene = find_scene(id) else panic("there's no such scene")
-  var saved = Progress()
-  _ = saved.keep_act(scene, scene.first_act(), act)
-  @tab.store(:unsent, "theater-in-a-coat", json.encode(saved))
-  @tab.visit("/?scene={id}")
 }
 
 // A browser scrolls by whole pixels, and lays out in fractions of one.

@@ -1,17 +1,16 @@
 // Reads a whole show back from the page, and compares it with a plain model of README.md's rules.
 // No claim covers the code between the rules and the screen. The model calls none of the rules.
-import json
 import random
 import test_tabs { BrowserTab, css, open_tab }
 
 import ./player { headline, perform, press_line, purse }
 import ./rules/act { Act, Beat }
 import ./rules/body { Anchor, Gesture, Pull }
-import ./rules/career { Progress }
 import ./rules/cast { Limb, Pose }
 import ./rules/helpers { rig_of, solution_to }
 import ./rules/repertoire { scenes }
 import ./rules/rig { Cord, Slack }
+import ./saves { load, saved_text }
 
 with test_tabs
 
@@ -125,18 +124,10 @@ fn expect_told(tab: BrowserTab, told: Told) {
   expect told.blamed.all(index => is_traced_in_red(tab, index))
 }
 
-fn open_with(played: Act) -> BrowserTab {
-  var kept = Progress()
-  expect kept.keep_act(referee, referee.first_act(), played)
-  tab = open_tab("/?scene={referee.id}")
-  tab.store(:unsent, "theater-in-a-coat", json.encode(kept))
-  tab.reload()
-  tab
-}
-
 // Rehearses each beat and then performs, and returns the coins.
 fn read_back(played: Act) -> Int {
-  tab = open_with(played)
+  tab = open_tab("/")
+  load(tab, referee.id, played)
   cords = played.rig.cords
   earns = find_credits(played)
   var credited = 0, twitches = 0
@@ -187,7 +178,8 @@ test "practice agrees with the model for each line on each beat, and leaves the 
   set_time_limit(120s)
   var dice = random.new(u64(each(0..6)))
   played = spoiled_by(List.filled_by(3, _ => draw_slip(edit dice)))
-  (tab, earns) = (open_with(played), find_credits(played))
+  (tab, earns) = (open_tab("/"), find_credits(played))
+  load(tab, referee.id, played)
   tab.set_frame_rate(4)
   cues = List.filled_by(earns.size, at => Int(at)).filter(at => earns[at])
   before = signs_of_the_show(tab)
@@ -211,6 +203,6 @@ test "practice agrees with the model for each line on each beat, and leaves the 
 fn signs_of_the_show(tab: BrowserTab) -> (List<List<Text>>, Text?) {
   (
     [".credited .mark", ".beat-number.clean", ".beat-number.twitchy"].map(it => tab.texts(css(it))),
-    tab.stored(:unsent, "theater-in-a-coat"),
+    saved_text(tab),
   )
 }

@@ -8,7 +8,7 @@ import ./rules/repertoire { scenes }
 import ./rules/scene { Scene }
 import ./rules/show { Coins, Review }
 
-const slot_name = "theater-in-a-coat"
+pub const slot_name = "theater-in-a-coat"
 
 // Earlier versions saved in the local area. What they left is the start for the first save here.
 var inherited = career.read_progress(Storage.get(:local, slot_name) else "") else Progress()

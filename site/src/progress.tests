@@ -7,6 +7,7 @@ import ./player {
 }
 import ./rules/helpers { solution_to }
 import ./rules/repertoire { scenes }
+import ./saves { plant, saved_progress, saved_text }
 
 with test_tabs
 
@@ -92,12 +93,7 @@ test "a tab that missed another's save catches up, and doesn't write over it" {
 
   other = open_tab("/?scene=good-morning", browser: "other")
   solve_first_scene(other)
-  tab.store(
-    :unsent,
-    "theater-in-a-coat",
-    other.stored(:unsent, "theater-in-a-coat"),
-    is_heard: false,
-  )
+  plant(tab, saved_text(other), is_heard: false)
   tab.click(each("Add a beat", "Cut string 1, Queen's head", "Undo", "Redo"))
   expect row_of(tab, "tip") == "-LS" and strings(tab).size == 2
   expect tab.is_disabled("Undo") and tab.is_disabled("Redo")
@@ -110,11 +106,7 @@ test "a tab that missed another's save catches up, and doesn't write over it" {
 test "a saved act that doesn't fit its scene, or can't be read, gives way to a fresh one" {
   tab = open_tab("/")
   misfit = json.fill(`{"acts": {"good-morning": ?}}`, solution_to(6))
-  tab.store(
-    :unsent,
-    "theater-in-a-coat",
-    each(misfit, misfit.replace(`"eyelet":1`, `"eyelet":0`), "]"),
-  )
+  plant(tab, each(misfit, misfit.replace(`"eyelet":1`, `"eyelet":0`), "]"))
   tab.reload()
   expect strings(tab) == ["Queen's head from the left elbow"]
 }
@@ -126,18 +118,19 @@ test "the game goes on when there's no room to save" {
   expect perform(tab) == 3 and purse(tab, "good-morning") == 3
 }
 
-// A test can't kill its browser, so this looks in the one area that Stet puts back after a crash.
+// A test can't kill its browser, so this reads from the one area that Stet puts back after a crash.
 test "acts and coins are kept where they outlast a browser that's killed" {
   tab = open_tab("/")
   solve_first_scene(tab)
   expect perform(tab) == 3
-  kept = json.decode<Progress>(tab.stored(:unsent, "theater-in-a-coat") else "\{}")
+  kept = saved_progress(tab)
   expect kept.coins_for("good-morning") == 3 and kept.act_for(scenes[0]) == solution_to(0)
 }
 
 // This is written out, so that a change to the types can't change it too.
 const earlier_visit = `{"acts":{"good-morning":{"rig":{"eyelets":[1,1,1],"cords":[{"anchor":"hat","eyelet":2,"limb":"queen_hand","slack":1}]},"beats":[{"id":0,"gesture":{"shrug":0,"tip":3,"kick":0,"stomp":0}}]}},"coins":{"good-morning":2,"serenade":1}}`
 
+// This spells out the save's name too, and shares no helper, so that old saves go on opening.
 test "what an earlier visit saved is read, and a worse show takes nothing from it" {
   tab = open_tab("/?scene=good-morning")
   tab.store(each(TabStorageArea.local, :unsent), "theater-in-a-coat", earlier_visit)
@@ -154,14 +147,14 @@ test "what an earlier visit saved is read, and a worse show takes nothing from i
 test "an act that can't be read costs no other act, and no coins" {
   damaged = earlier_visit.replace(`"acts":{`, `"acts":{"serenade":{"rig":"tangled"},`)
   tab = open_tab("/?scene=good-morning")
-  tab.store(:unsent, "theater-in-a-coat", damaged)
+  plant(tab, damaged)
   tab.reload()
   expect strings(tab) == ["Queen's hand from the hat"]
   press_square(tab, "tip-1", times: 2)
   tab.reload()
   expect strings(tab) == ["Queen's hand from the hat"] and row_of(tab, "tip") == "S"
   expect purse(tab, "good-morning") == 2 and purse(tab, "serenade") == 1
-  expect tab.stored(:unsent, "theater-in-a-coat.replaced") == damaged
+  expect tab.stored(:unsent, "{slot_name}.replaced") == damaged
 }
 
 const all_lost = "Your saved progress couldn't be read."
@@ -170,7 +163,7 @@ const some_lost = "Some of your saved progress couldn't be read."
 test "the page says when saved progress can't be read, and only then" {
   tab = open_tab("/")
   expect tab.count(css(".toast")) == 0
-  tab.store(each(TabStorageArea.local, :unsent), "theater-in-a-coat", "]")
+  plant(tab, "]", area: each(TabStorageArea.local, :unsent))
   tab.reload()
   wait(1m)
   expect tab.is_visible("Good Morning, Majesty") and tab.is_visible(all_lost)
@@ -202,11 +195,7 @@ test "whatever part of a save is lost, the page says so, and a sound save opens 
 
   expect earlier_visit.contains(sound)
   tab = open_tab("/?scene=serenade")
-  tab.store(
-    each(TabStorageArea.local, :unsent),
-    "theater-in-a-coat",
-    earlier_visit.replace(sound, spoiled),
-  )
+  plant(tab, earlier_visit.replace(sound, spoiled), area: each(TabStorageArea.local, :unsent))
   tab.reload()
   expect tab.count(css(".toast")) == Int(notice is not none)
   expect tab.is_visible(notice else return)
@@ -214,8 +203,8 @@ test "whatever part of a save is lost, the page says so, and a sound save opens 
 
 test "the page says so when it falls back on what an earlier version saved" {
   tab = open_tab("/?scene=good-morning")
-  tab.store(:local, "theater-in-a-coat", earlier_visit)
-  tab.store(:unsent, "theater-in-a-coat", "]")
+  plant(tab, earlier_visit, area: :local)
+  plant(tab, "]")
   tab.reload()
   expect tab.is_visible(all_lost) and purse(tab, "good-morning") == 2
 }

@@ -14,10 +14,10 @@ import ./rules/free_play { blank, written_by }
 import ./rules/helpers { rig_of, solution_to }
 import ./rules/repertoire { scenes }
 import ./rules/rig { Cord }
+import ./saves { load, plant, saved_progress, saved_text }
 
 with test_tabs
 
-const slot = "theater-in-a-coat"
 const button = "Remix in free play"
 const message = "Remixed. Undo brings back what free play had."
 
@@ -151,12 +151,12 @@ test "an act that free play has too few eyelets for is refused, and nothing chan
   tie_through(tab, "hat", "1 (×1)", "moon")
   solve(tab, position)
   press_line(tab, 2)
-  (saved, address) = (tab.stored(:unsent, slot), tab.address())
+  (saved, address) = (saved_text(tab), tab.address())
   tab.click(button)
   expect tab.is_visible(
     "Can't remix this act: it has {count} strings at ×{leverage}, and free play has only {count - 1} such eyelets. Cut one, or change its leverage."
   )
-  expect tab.stored(:unsent, slot) == saved and tab.address() == address
+  expect saved_text(tab) == saved and tab.address() == address
   expect tab.is_visible("End practice") and not tab.is_visible(message)
 
   tab.click(cut)
@@ -213,7 +213,7 @@ test "a tab that missed another's save doesn't remix over it" {
   tab = open_tab("/?scene=sleeping-dragons")
   other = open_tab("/?scene=free-play", browser: "other")
   write_row(other, "kick", "L")
-  tab.store(:unsent, slot, other.stored(:unsent, slot), is_heard: false)
+  plant(tab, saved_text(other), is_heard: false)
   tab.click(button)
   expect is_at_the_start_of_free_play(tab) and row_of(tab, "kick") == "L---"
   expect tab.is_visible("This scene had been changed in another tab. Here it is as it stands.")
@@ -234,9 +234,9 @@ test "a remix of any scene saves free play's act, and nothing else" {
 
   scene = scenes[each(0..scenes.size)]
   tab = open_tab("/?scene={scene.id}")
-  tab.store(:unsent, slot, json.encode(before))
+  plant(tab, json.encode(before))
   tab.click(button)
-  after = json.decode<Progress>(tab.stored(:unsent, slot) else "")
+  after = saved_progress(tab)
   (source, remixed) = (before.act_for(scene), after.act_for(blank))
   expect written_by(remixed).script() == source.gestures().map(it => source.rig.pose(it))
   expect before.keep_act(blank, blank.first_act(), remixed) and after == before
@@ -262,9 +262,9 @@ test "the largest challenge's act is copied just as it is" {
   beats = List.filled_by(8, at => Beat { id: 7 - at, gesture: all_gestures()[255 - 9 * at] })
   largest = Act { rig: rig_of(blank.eyelets, cords), beats }
   id = "10" + "-11111111".repeat(8)
-  tab = open_tab("/?scene={id}")
-  tab.store(:unsent, slot, "\{\"acts\":\{\"{id}\":{json.encode(largest)}}}")
+  tab = open_tab("/")
+  load(tab, id, largest)
   tab.click(button)
   expect is_at_the_start_of_free_play(tab) and strings(tab).size == 10
-  expect json.decode<Progress>(tab.stored(:unsent, slot) else "").act_for(blank) == largest
+  expect saved_progress(tab).act_for(blank) == largest
 }

@@ -9,6 +9,7 @@ import ./rules/cast { Limb }
 import ./rules/free_play
 import ./rules/helpers { rig_of, solution_to }
 import ./rules/rig { Cord }
+import ./saves { load }
 
 with test_tabs
 
@@ -51,7 +52,7 @@ test "no tap moves its square while the finale is written on a phone, even the l
   hand = open_with("stolen-moon", (:finger, 390, 800))
   tab = hand.tab
   solution = solution_to(7)
-  hand.load("stolen-moon", Act { ..solution, beats: solution.beats.map(it => Beat { id: it.id }) })
+  load(tab, "stolen-moon", Act { ..solution, beats: solution.beats.map(it => Beat { id: it.id }) })
   scroll_to_the_squares(hand)
   for beat, gesture in solution.gestures() {
     for movement in Movement.all {
@@ -113,7 +114,7 @@ test "no press moves the squares, in any kind of scene or window, however far it
     ("sleeping-dragons", solution_to(1), "shrug-3"),
   ]
   for (scene, act, name) in stages {
-    hand.load(scene, act)
+    load(tab, scene, act)
     square = css("[data-square={name}]")
     for sizes in [["", "S"], ["M", "L"]] {
       if sizes[0] == "" { scroll_almost_past(hand, square) } else { scroll_to_the_squares(hand) }

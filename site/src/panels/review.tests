@@ -1,8 +1,8 @@
-import json
 import test_tabs { BrowserTab, css, open_tab }
 
 import ../player { perform, press_square }
 import ../rules/helpers { solution_to }
+import ../saves { load }
 
 with test_tabs
 
@@ -13,10 +13,8 @@ fn open_solved(position: Size, purses: [Int]) -> BrowserTab {
 
   // A challenge's coins are kept with the scenes', and aren't among the 24.
   coins["1-10000000"] = 3
-  acts = Map.of([position], at => (scenes[at].id, solution_to(at)))
-  tab = open_tab("/?scene={scenes[position].id}")
-  tab.store(:unsent, "theater-in-a-coat", json.fill(`{"acts": ?, "coins": ?}`, acts, coins))
-  tab.reload()
+  tab = open_tab("/")
+  load(tab, scenes[position].id, solution_to(position), coins: coins)
   tab
 }
 

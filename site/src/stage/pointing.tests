@@ -5,9 +5,9 @@ import test_tabs { css, role, wait }
 import ../hand { Device, Hand, is_within, middle_of, open_with }
 import ../player { strings, tie_through, write_row }
 import ../rules/body { Anchor }
-import ../rules/career
 import ../rules/cast { Limb }
 import ../rules/repertoire { find_scene }
+import ../saves { saved_progress }
 import ./point { Point, at }
 
 with test_tabs
@@ -28,9 +28,9 @@ fn eyelet(hand: Hand, number: Int) -> Point {
 fn tied(hand: Hand) -> List<(Anchor, Int, Limb)> {
   (_, some(id)) = hand.tab.address().cut('=') else panic("the address names no scene")
   scene = find_scene(id) else panic("there's no such scene")
-  saved = career.read_progress(hand.tab.stored(:unsent, "theater-in-a-coat") else return [])
-    else panic("the save can't be read")
-  saved.act_for(scene).rig.cords.map(cord => (cord.anchor, cord.eyelet + 1, cord.limb))
+  saved_progress(hand.tab)
+    .act_for(scene).rig.cords
+    .map(cord => (cord.anchor, cord.eyelet + 1, cord.limb))
 }
 
 // The prompt, which is empty if no string is in hand.
