@@ -1,13 +1,17 @@
-// A mouse or a finger that goes to a spot in the window, whatever is there, as a player's does.
+// A window of some size, and a mouse or a finger that goes to a spot in it, whatever is there, as a
+// player's does. This is for the page tests that need a real browser's layout.
 import test_tabs { BoundingBox, BrowserTab, css, open_blank_tab, wait }
 
 import ./stage/point { Point, at }
 
 pub type Device = mouse | finger
 
+// What the player points with, and the window's width and height.
+pub type Setup = (Device, Int, Int)
+
 pub data Hand { tab: BrowserTab, device: Device, window: BoundingBox }
 
-pub fn open_with(scene: Str, setup: (Device, Int, Int)) -> Hand {
+pub fn open_window(scene: Str, setup: Setup) -> Hand {
   (device, width, height) = setup
   tab = open_blank_tab()
   if device == :finger { tab.add_touch_screen() }
@@ -33,10 +37,15 @@ pub fn middle_of(box: BoundingBox) -> Point {
   at(box.x + box.width / 2.0, box.y + box.height / 2.0)
 }
 
+pub fn Hand.box(self, selector: Str) -> BoundingBox { @tab.bounding_box(css(selector)) }
+
+// Whether all of this is in the window.
+pub fn Hand.shows(self, selector: Str) -> Bool { is_within(@box(selector), @window) }
+
 pub fn Hand.middle(self, target: Str) -> Point { middle_of(@tab.bounding_box(target)) }
 
 fn Hand.in_page(self, spot: Point) -> Point {
-  page = @tab.bounding_box(css("body"))
+  page = @box("body")
   spot - at(page.x, page.y)
 }
 

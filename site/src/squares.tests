@@ -1,7 +1,7 @@
 // A square, or "Add a beat", stays under the finger that pressed it.
 import test_tabs { css }
 
-import ./hand { Device, Hand, open_with }
+import ./hand { Device, Hand, open_window }
 import ./player { row_of, tie }
 import ./rules/act { Act, Beat }
 import ./rules/body { Gesture, Movement }
@@ -15,7 +15,7 @@ with test_tabs
 
 // Scrolls just far enough to show all of the squares.
 fn scroll_to_the_squares(hand: Hand) {
-  (score, notes) = (hand.tab.bounding_box(css(".beats")), hand.tab.bounding_box(css(".prompt-box")))
+  (score, notes) = (hand.box(".beats"), hand.box(".prompt-box"))
   is_over_the_squares = notes.x + notes.width > score.x
   bottom = if is_over_the_squares { notes.y } else { hand.window.height }
   hand.scroll(score.y + score.height - bottom)
@@ -23,7 +23,7 @@ fn scroll_to_the_squares(hand: Hand) {
 
 test "in free play, three presses on one spot make a large tip, or add three beats" {
   set_time_limit(120s)
-  hand = open_with(
+  hand = open_window(
     "free-play",
     each(
       (Device.finger, 1024, 768),
@@ -49,7 +49,7 @@ test "in free play, three presses on one spot make a large tip, or add three bea
 
 test "no tap moves its square while the finale is written on a phone, even the last" {
   set_time_limit(120s)
-  hand = open_with("stolen-moon", (:finger, 390, 800))
+  hand = open_window("stolen-moon", (:finger, 390, 800))
   tab = hand.tab
   solution = solution_to(7)
   load(tab, "stolen-moon", Act { ..solution, beats: solution.beats.map(it => Beat { id: it.id }) })
@@ -72,9 +72,9 @@ test "no tap moves its square while the finale is written on a phone, even the l
 fn scroll_almost_past(hand: Hand, button: Str) {
   box = hand.tab.bounding_box(button)
   var top = 0.0
-  if hand.tab.is_visible(css(".cue-card")) { top += hand.tab.bounding_box(css(".cue-card")).height }
+  if hand.tab.is_visible(css(".cue-card")) { top += hand.box(".cue-card").height }
   if hand.window.width < 800.0 and hand.window.height >= 760.0 {
-    top += hand.tab.bounding_box(css("#theater")).height
+    top += hand.box("#theater").height
   }
 
   hand.scroll(box.y - top - 2.0)
@@ -94,7 +94,7 @@ fn all_on_the_hat() -> Act {
 // notes.
 test "no press moves the squares, in any kind of scene or window, however far it's scrolled" {
   set_time_limit(120s)
-  hand = open_with(
+  hand = open_window(
     "free-play",
     each(
       (Device.mouse, 1440, 900),

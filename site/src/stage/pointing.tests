@@ -2,7 +2,7 @@
 import random
 import test_tabs { css, role, wait }
 
-import ../hand { Device, Hand, is_within, middle_of, open_with }
+import ../hand { Device, Hand, Setup, is_within, middle_of, open_window }
 import ../player { strings, tie_through, write_row }
 import ../rules/body { Anchor }
 import ../rules/cast { Limb }
@@ -12,9 +12,9 @@ import ./point { Point, at }
 
 with test_tabs
 
-const setups: List<(Device, Int, Int)> = [(:mouse, 1366, 700), (:finger, 390, 800)]
+const setups: List<Setup> = [(:mouse, 1366, 700), (:finger, 390, 800)]
 
-fn open_stage(scene: Str) -> Hand { open_with(scene, setups[each(0..setups.size)]) }
+fn open_stage(scene: Str) -> Hand { open_window(scene, setups[each(0..setups.size)]) }
 
 // The middle of a button or a ring, such as "hat" or "queen's hand".
 fn end(hand: Hand, name: Str) -> Point { hand.middle(role(:button, "Tie to the {name}")) }
@@ -202,7 +202,7 @@ test "a press on the sword's ring isn't taken by the leg's, when that's kicked u
 
 test "a ring can be pressed through its neighbor's tooltip" {
   set_time_limit(120s)
-  hand = open_with("stolen-moon", setups[0])
+  hand = open_window("stolen-moon", setups[0])
   leg = end(hand, "knight's leg")
   hand.tab.hover("Tie to the knight's sword")
   wait(1s)
@@ -252,7 +252,7 @@ test "wherever two pegs crowd together, a press or a drop goes to the nearer" {
 }
 
 fn is_prompt_clear(hand: Hand) -> Bool {
-  box = hand.tab.bounding_box(css("#theater [role=status]"))
+  box = hand.box("#theater [role=status]")
   covered = hand.tab.bounding_boxes(css(".peg, g.eyelet, .eyelet-number, .prompt-box"))
   prompt(hand) != ""
     and is_within(box, hand.window)
@@ -261,7 +261,7 @@ fn is_prompt_clear(hand: Hand) -> Bool {
 
 test "the prompt is in sight, covers no peg, and moves nothing as it comes and goes" {
   set_time_limit(120s)
-  hand = open_with(
+  hand = open_window(
     each("reluctant-knight", "stolen-moon"),
     each((Device.mouse, 1366, 700), (Device.finger, 390, 800), (Device.finger, 844, 390)),
   )
@@ -277,7 +277,7 @@ test "the prompt is in sight, covers no peg, and moves nothing as it comes and g
 
 test "the longest prompts are clear of the pegs, however he stands and whatever the stage's size" {
   set_time_limit(120s)
-  hand = open_with(
+  hand = open_window(
     "free-play",
     each(
       (Device.mouse, 1920, 1080),
