@@ -1,6 +1,6 @@
-import test_tabs { css, open_blank_tab, open_tab }
+import test_tabs { css, open_tab }
 
-import ./player { drawn, perform, purse, responses, solve, strings }
+import ./player { drawn, perform, purse, responses, solve }
 import ./rules/repertoire { scenes }
 
 with test_tabs
@@ -68,15 +68,4 @@ test "in a narrow or zoomed window, the focus is never under the notes, the stag
   }
 
   expect tab.is_focused("Perform")
-}
-
-test "a finger ties a string with two taps" {
-  set_time_limit(120s)
-  tab = open_blank_tab()
-  tab.add_touch_screen()
-  tab.resize(390, 800)
-  tab.visit("/?scene=stolen-moon")
-  tab.tap("Tie to the left knee")
-  tab.tap("Tie to the knight's sword")
-  expect strings(tab) == ["Knight's sword from the left knee"]
 }

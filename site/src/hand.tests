@@ -2,12 +2,16 @@
 // player's does. This is for the page tests that need a real browser's layout.
 import test_tabs { BoundingBox, BrowserTab, css, open_blank_tab, wait }
 
+import ./stage/layout
 import ./stage/point { Point, at }
 
 pub type Device = mouse | finger
 
 // What the player points with, and the window's width and height.
 pub type Setup = (Device, Int, Int)
+
+pub const laptop: Setup = (:mouse, 1366, 700)
+pub const phone: Setup = (:finger, 390, 800)
 
 pub data Hand { tab: BrowserTab, device: Device, window: BoundingBox }
 
@@ -43,6 +47,12 @@ pub fn Hand.box(self, selector: Str) -> BoundingBox { @tab.bounding_box(css(sele
 pub fn Hand.shows(self, selector: Str) -> Bool { is_within(@box(selector), @window) }
 
 pub fn Hand.middle(self, target: Str) -> Point { middle_of(@tab.bounding_box(target)) }
+
+// Where a point of the drawing is in the window.
+pub fn Hand.on_stage(self, x: F64, y: F64) -> Point {
+  stage = @box("#theater")
+  at(stage.x, stage.y) + at(x, y) * (stage.width / layout.width)
+}
 
 fn Hand.in_page(self, spot: Point) -> Point {
   page = @box("body")

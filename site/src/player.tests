@@ -47,6 +47,11 @@ pub fn strings(tab: BrowserTab) -> List<Text> {
   List.filled_by(limbs.size, row => "{limbs[row]} {anchors[row]}")
 }
 
+// Whether the string on this limb is drawn through a point of the stage, such as "600.0 270.0".
+pub fn goes_through(tab: BrowserTab, limb: Str, point: Str) -> Bool {
+  (tab.attribute(css("[data-cord={limb}] .thread"), "d") else "").contains("L {point} L")
+}
+
 // Finishes the first scene, for three coins.
 pub fn solve_first_scene(tab: BrowserTab) {
   tie(tab, "hat", "queen's hand")

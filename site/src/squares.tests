@@ -1,7 +1,7 @@
 // A square, or "Add a beat", stays under the finger that pressed it.
 import test_tabs { css }
 
-import ./hand { Device, Hand, open_window }
+import ./hand { Device, Hand, open_window, phone }
 import ./player { row_of, tie }
 import ./rules/act { Act, Beat }
 import ./rules/body { Gesture, Movement }
@@ -49,7 +49,7 @@ test "in free play, three presses on one spot make a large tip, or add three bea
 
 test "no tap moves its square while the finale is written on a phone, even the last" {
   set_time_limit(120s)
-  hand = open_window("stolen-moon", (:finger, 390, 800))
+  hand = open_window("stolen-moon", phone)
   tab = hand.tab
   solution = solution_to(7)
   load(tab, "stolen-moon", Act { ..solution, beats: solution.beats.map(it => Beat { id: it.id }) })

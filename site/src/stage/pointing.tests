@@ -1,9 +1,12 @@
-// A mouse or a finger ties just the string that it chose.
+// A mouse or a finger ties just the string that it chose. Every test of tying in which the
+// pointer's place, path or device matters is here, and the rest are in tying.tests.
 import random
-import test_tabs { css, role, wait }
+import test_tabs { css, open_tab, role, wait }
 
-import ../hand { Device, Hand, Setup, is_within, middle_of, open_window }
-import ../player { strings, tie_through, write_row }
+import ../hand { Device, Hand, is_within, laptop, middle_of, open_window, phone }
+import ../player {
+  goes_through, open_scene, row_of, solve_first_scene, strings, tie_through, write_row,
+}
 import ../rules/body { Anchor }
 import ../rules/cast { Limb }
 import ../rules/repertoire { find_scene }
@@ -12,9 +15,9 @@ import ./point { Point, at }
 
 with test_tabs
 
-const setups: List<Setup> = [(:mouse, 1366, 700), (:finger, 390, 800)]
+const first_string = "Queen's head from the left elbow"
 
-fn open_stage(scene: Str) -> Hand { open_window(scene, setups[each(0..setups.size)]) }
+fn open_stage(scene: Str) -> Hand { open_window(scene, each(laptop, phone)) }
 
 // The middle of a button or a ring, such as "hat" or "queen's hand".
 fn end(hand: Hand, name: Str) -> Point { hand.middle(role(:button, "Tie to the {name}")) }
@@ -38,16 +41,51 @@ fn prompt(hand: Hand) -> Text { hand.tab.texts(css("#theater [role=status]")).jo
 
 fn slip(hand: Hand, spot: Point, by: Point = at(6.0, 0.0)) { hand.drag([spot, spot + by]) }
 
+test "a finger ties a string with two taps" {
+  set_time_limit(120s)
+  tab = open_window("stolen-moon", phone).tab
+  tab.tap("Tie to the left knee")
+  tab.tap("Tie to the knight's sword")
+  expect strings(tab) == ["Knight's sword from the left knee"]
+}
+
+test "a finger's press counts once, however long it's held, and a second finger's doesn't" {
+  set_time_limit(120s)
+  tab = open_tab("/")
+  tab.finger_down("Tie to the hat", 16.0, 16.0)
+  wait(2s)
+  tab.finger_down(role(:button, "Tie to the queen's hand"), 16.0, 16.0, finger: 2)
+  tab.finger_up(finger: 2)
+  tab.finger_up()
+  expect tab.is_visible("From the hat, through an eyelet if you like, to a puppet's ring.")
+  expect strings(tab) == [first_string]
+}
+
+test "a right click and an interrupted touch aren't presses" {
+  set_time_limit(120s)
+  tab = open_tab("/")
+  tab.click("Tie to the hat")
+  if each(true, false) {
+    tab.right_click("Tie to the queen's hand")
+  } else {
+    tab.finger_down("Tie to the queen's hand", 16.0, 16.0)
+    tab.cancel_touch()
+    expect tab.count(css(".loose-end")) == 0
+  }
+
+  expect strings(tab) == [first_string]
+}
+
 test "a press that slips on a ring ties one string, and begins no other" {
   set_time_limit(120s)
   hand = open_stage("good-morning")
   hand.press(end(hand, "hat"))
   slip(hand, end(hand, "queen's hand"))
   hand.press(end(hand, "right elbow"))
-  expect strings(hand.tab) == ["Queen's head from the left elbow", "Queen's hand from the hat"]
+  expect strings(hand.tab) == [first_string, "Queen's hand from the hat"]
   expect prompt(hand) == "From the right elbow, through an eyelet if you like, to a puppet's ring."
   hand.tab.click("Undo")
-  expect strings(hand.tab) == ["Queen's head from the left elbow"] and hand.tab.is_disabled("Undo")
+  expect strings(hand.tab) == [first_string] and hand.tab.is_disabled("Undo")
 }
 
 test "a press that slips on an eyelet keeps its leverage" {
@@ -93,6 +131,74 @@ test "any press that stays on its peg does just what Enter does there, however i
 
     expect tied(hand) == cords and prompt(hand) == words
   }
+}
+
+// The drag has left the hat's button, and is over nothing. Returns the hand, and where it is.
+fn start_dragging_from_the_hat() -> (Hand, Point) {
+  hand = open_window("good-morning", laptop)
+  wait(1s)
+  (hat, spot) = (end(hand, "hat"), hand.on_stage(590.0, 200.0))
+  hand.down(hat)
+  hand.slide(hat, spot)
+  (hand, spot)
+}
+
+test "a drag threads the eyelet that it passes over, and leaves nothing in hand" {
+  set_time_limit(120s)
+  (hand, spot) = start_dragging_from_the_hat()
+  hand.slide(spot, eyelet(hand, 3))
+  hand.slide(eyelet(hand, 3), end(hand, "queen's hand"))
+  hand.up()
+  expect strings(hand.tab) == [first_string, "Queen's hand from the hat"]
+  expect goes_through(hand.tab, "queen_hand", "600.0 270.0")
+  expect hand.tab.count(css(".loose-end")) == 0
+}
+
+test "a string can be put down at its eyelet, and dragged on from there" {
+  set_time_limit(120s)
+  (hand, spot) = start_dragging_from_the_hat()
+  hand.slide(spot, eyelet(hand, 3))
+  hand.up()
+  wait(500ms)
+  hand.drag([eyelet(hand, 3), hand.on_stage(450.0, 400.0), end(hand, "queen's hand")])
+  expect strings(hand.tab) == [first_string, "Queen's hand from the hat"]
+  expect goes_through(hand.tab, "queen_hand", "600.0 270.0")
+}
+
+test "a drag that's dropped on nothing, or escaped, ties nothing" {
+  set_time_limit(120s)
+  (hand, spot) = start_dragging_from_the_hat()
+  tab = hand.tab
+  expect tab.count(css(".loose-end")) == 1
+  if each(true, false) {
+    hand.slide(spot, end(hand, "queen's hand"))
+    tab.press("escape")
+  }
+
+  hand.up()
+  expect strings(tab) == [first_string] and tab.count(css(".loose-end")) == 0
+}
+
+test "a peg that's held while Back changes the scene ties nothing, and costs nothing" {
+  set_time_limit(120s)
+  hand = open_window("good-morning", laptop)
+  tab = hand.tab
+  solve_first_scene(tab)
+  tab.click("Rehearse beat 1")
+  open_scene(tab, "stolen-moon")
+  wait(2s)
+
+  // The first scene has no knee and no moon.
+  (held, target) = each(("left knee", "queen's hand"), ("moon", "hat"))
+  (start, midway) = (end(hand, held), hand.on_stage(400.0, 400.0))
+  hand.down(start)
+  tab.back()
+  wait(2s)
+  hand.slide(start, midway)
+  hand.slide(midway, end(hand, target))
+  hand.up()
+  expect strings(tab) == [first_string, "Queen's hand from the hat"]
+  expect row_of(tab, "tip") == "-LS" and tab.count(css(".loose-end")) == 0
 }
 
 test "a drag keeps an eyelet that was pressed, or that the string was put down at" {
@@ -202,7 +308,7 @@ test "a press on the sword's ring isn't taken by the leg's, when that's kicked u
 
 test "a ring can be pressed through its neighbor's tooltip" {
   set_time_limit(120s)
-  hand = open_window("stolen-moon", setups[0])
+  hand = open_window("stolen-moon", laptop)
   leg = end(hand, "knight's leg")
   hand.tab.hover("Tie to the knight's sword")
   wait(1s)
