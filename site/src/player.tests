@@ -52,6 +52,9 @@ pub fn goes_through(tab: BrowserTab, limb: Str, point: Str) -> Bool {
   (tab.attribute(css("[data-cord={limb}] .thread"), "d") else "").contains("L {point} L")
 }
 
+// The prompt, which is empty if no string is in hand.
+pub fn prompt(tab: BrowserTab) -> Text { tab.texts(css("#theater [role=status]")).join("") }
+
 // Finishes the first scene, for three coins.
 pub fn solve_first_scene(tab: BrowserTab) {
   tie(tab, "hat", "queen's hand")

@@ -1,6 +1,8 @@
-import test_tabs { css, open_tab }
+import test_tabs { css, open_tab, wait }
 
+import ../hand { laptop, open_window }
 import ../player { drawn, press_square, row_of }
+import ../stage/point { at }
 
 with test_tabs
 
@@ -39,4 +41,16 @@ test "a beat can be moved along the sequence" {
   for key in ["space", "right", "space"] { tab.press(key) }
   expect row_of(tab, "shrug") == "-S-"
   expect tab.is_visible("Remove beat 2")
+}
+
+test "a beat that's dragged by its handle becomes the present one, and one Undo puts it back" {
+  set_time_limit(120s)
+  hand = open_window("sleeping-dragons", laptop)
+  tab = hand.tab
+  handle = hand.middle(css(".beats > li:first-child > button"))
+  hand.drag([handle, at(hand.middle("Rehearse beat 3").x + 4.0, handle.y)])
+  wait(1s)
+  expect row_of(tab, "shrug") == "MLS" and tab.is_visible("Remove beat 3")
+  tab.click("Undo")
+  expect row_of(tab, "shrug") == "SML" and tab.is_disabled("Undo")
 }

@@ -1,5 +1,6 @@
 import test_tabs { BrowserTab, css, open_tab }
 
+import ../hand { laptop, open_window }
 import ../player {
   headline, perform, press_square, solve_first_scene, tie, tie_referees_rig, write_row,
 }
@@ -48,6 +49,16 @@ test "a twitch is traced along the string that caused it, and not along an innoc
   ]
   expect tab.texts(css(".trace"))[1]
     == "lift 2 ← eyelet 3 (×1) ← slack 1 ← right elbow ← large shrug"
+}
+
+test "pointing at a trace lights its string on the stage, and no other" {
+  set_time_limit(120s)
+  tab = open_window("sleeping-dragons", laptop).tab
+  tab.hover(css(".trace"))
+  expect tab.count(css(".spotlit")) == 1
+  expect tab.attribute(css(".spotlit"), "data-cord") == "dragon_head"
+  tab.hover(css("h1"))
+  expect tab.count(css(".spotlit")) == 0
 }
 
 test "a pose that's early, repeated or after the end is called so" {

@@ -1,6 +1,7 @@
 import test_tabs { BrowserTab, css, open_tab }
 
-import ../player { perform, press_square }
+import ../hand { laptop, open_window }
+import ../player { perform, press_square, tie }
 import ../rules/helpers { solution_to }
 import ../saves { load }
 
@@ -20,6 +21,18 @@ fn open_solved(position: Size, purses: [Int]) -> BrowserTab {
 
 fn takings(tab: BrowserTab) -> List<Text> { tab.texts(css(".curtain-call strong")) }
 fn offers(tab: BrowserTab) -> List<Text> { tab.texts(css(".curtain-call button")) }
+
+test "a string too many is no fault to go and see, so the review leads to the next scene" {
+  set_time_limit(120s)
+  tab = open_window("sleeping-dragons", laptop).tab
+  tab.click("Slack 2 for string 2, Dragon's head")
+  tie(tab, "left elbow", "queen's head")
+  expect perform(tab) == 2 and tab.is_visible("Warm applause")
+  expect tab.texts(css(".review .aside")) == ["3 of 3 played", "0 twitches", "3 tied"]
+  expect tab.texts(css(".review button")) == ["Back to the strings", "Next scene"]
+  tab.click("Next scene")
+  expect tab.texts(css(".script h2")) == ["The Reluctant Knight"]
+}
 
 test "the finale's review takes a curtain call, and offers the first scene that lacks a coin" {
   set_time_limit(120s)

@@ -5,7 +5,7 @@ import test_tabs { css, open_tab, role, wait }
 
 import ../hand { Device, Hand, is_within, laptop, middle_of, open_window, phone }
 import ../player {
-  goes_through, open_scene, row_of, solve_first_scene, strings, tie_through, write_row,
+  goes_through, open_scene, prompt, row_of, solve_first_scene, strings, tie_through, write_row,
 }
 import ../rules/body { Anchor }
 import ../rules/cast { Limb }
@@ -35,9 +35,6 @@ fn tied(hand: Hand) -> List<(Anchor, Int, Limb)> {
     .act_for(scene).rig.cords
     .map(cord => (cord.anchor, cord.eyelet + 1, cord.limb))
 }
-
-// The prompt, which is empty if no string is in hand.
-fn prompt(hand: Hand) -> Text { hand.tab.texts(css("#theater [role=status]")).join("") }
 
 fn slip(hand: Hand, spot: Point, by: Point = at(6.0, 0.0)) { hand.drag([spot, spot + by]) }
 
@@ -76,6 +73,25 @@ test "a right click and an interrupted touch aren't presses" {
   expect strings(tab) == [first_string]
 }
 
+test "a press on the bare sky, or a drag between two of the performer's buttons, lets go" {
+  set_time_limit(120s)
+  hand = open_window("good-morning", laptop)
+  wait(1s)
+  if each(true, false) {
+    hand.press(end(hand, "hat"))
+    expect prompt(hand.tab).starts_with("From the hat")
+    hand.press(hand.on_stage(850.0, 60.0))
+  } else {
+    hand.drag([end(hand, "hat"), end(hand, "right elbow")])
+  }
+
+  expect prompt(hand.tab) == ""
+  hand.press(end(hand, "queen's hand"))
+  expect strings(hand.tab) == [first_string]
+  expect prompt(hand.tab)
+    == "From the queen's hand, through an eyelet if you like, to a button on the performer."
+}
+
 test "a press that slips on a ring ties one string, and begins no other" {
   set_time_limit(120s)
   hand = open_stage("good-morning")
@@ -83,7 +99,8 @@ test "a press that slips on a ring ties one string, and begins no other" {
   slip(hand, end(hand, "queen's hand"))
   hand.press(end(hand, "right elbow"))
   expect strings(hand.tab) == [first_string, "Queen's hand from the hat"]
-  expect prompt(hand) == "From the right elbow, through an eyelet if you like, to a puppet's ring."
+  expect prompt(hand.tab)
+    == "From the right elbow, through an eyelet if you like, to a puppet's ring."
   hand.tab.click("Undo")
   expect strings(hand.tab) == [first_string] and hand.tab.is_disabled("Undo")
 }
@@ -96,7 +113,7 @@ test "a press that slips on an eyelet keeps its leverage" {
     if step == 1 or do_the_ends_slip { slip(hand, spot) } else { hand.press(spot) }
   }
 
-  expect tied(hand) == [(:left_knee, 4, :dragon_tail)] and prompt(hand) == ""
+  expect tied(hand) == [(:left_knee, 4, :dragon_tail)] and prompt(hand.tab) == ""
   expect hand.tab.texts(css("button.leverage")) == ["×3"]
 }
 
@@ -117,7 +134,7 @@ test "any press that stays on its peg does just what Enter does there, however i
     // The first is taken, let go and taken again.
     for peg in [pegs[0], pegs[0]].list() + pegs {
       tab.press_in(role(:button, peg), "enter")
-      steps.push((peg, tied(hand), prompt(hand)))
+      steps.push((peg, tied(hand), prompt(hand.tab)))
     }
   }
 
@@ -129,7 +146,7 @@ test "any press that stays on its peg does just what Enter does there, however i
       middle_of(box) + at(share * box.width / 2.0, 0.0).turned(dice.float() * 360.0)
     }))
 
-    expect tied(hand) == cords and prompt(hand) == words
+    expect tied(hand) == cords and prompt(hand.tab) == words
   }
 }
 
@@ -210,7 +227,7 @@ test "a drag keeps an eyelet that was pressed, or that the string was put down a
   hand.drag([end(hand, "left elbow"), eyelet(hand, 10)])
   hand.drag([eyelet(hand, 10), end(hand, "queen's head")])
   expect tied(hand) == [(:hat, 2, :knight_sword), (:left_elbow, 10, :queen_head)]
-  expect hand.tab.texts(css("button.leverage")) == ["×3", "×1"] and prompt(hand) == ""
+  expect hand.tab.texts(css("button.leverage")) == ["×3", "×1"] and prompt(hand.tab) == ""
 }
 
 // This takes short steps on each side of its corner, so that it skips none of the eyelets there.
@@ -262,7 +279,7 @@ test "however a string is dragged, it has the ends and the eyelet that were chos
     if round == 1 { ends.reverse() }
     elsewhere = eyelet(hand, (number - 1 + step) % 10 + 1)
     tie_by(hand, way, ends[0], eyelet(hand, number), ends[1], elsewhere)
-    expect tied(hand) == [(anchor, number, limb)] and prompt(hand) == ""
+    expect tied(hand) == [(anchor, number, limb)] and prompt(hand.tab) == ""
     hand.tab.click("Undo")
   }
 }
@@ -281,7 +298,7 @@ test "a string that's put down at an eyelet waits there, even with the moon just
   hand = open_under_a_high_moon("2 (×3)")
   hand.drag([end(hand, "left elbow"), eyelet(hand, 5)])
   expect tied(hand) == [(:hat, 2, :moon)]
-  expect prompt(hand) == "From the left elbow, through eyelet 5, to a puppet's ring."
+  expect prompt(hand.tab) == "From the left elbow, through eyelet 5, to a puppet's ring."
   hand.press(end(hand, "queen's head"))
   hand.drag([end(hand, "right knee"), end(hand, "moon")])
   expect tied(hand) == [(:hat, 2, :moon), (:left_elbow, 5, :queen_head), (:right_knee, 6, :moon)]
@@ -291,7 +308,7 @@ test "a string that's put down at a taken eyelet isn't tied to the moon either" 
   set_time_limit(120s)
   hand = open_under_a_high_moon("5 (×3)")
   hand.drag([end(hand, "left elbow"), eyelet(hand, 5)])
-  expect tied(hand) == [(:hat, 5, :moon)] and prompt(hand) == ""
+  expect tied(hand) == [(:hat, 5, :moon)] and prompt(hand.tab) == ""
 }
 
 test "a press on the sword's ring isn't taken by the leg's, when that's kicked up beside it" {
@@ -315,7 +332,7 @@ test "a ring can be pressed through its neighbor's tooltip" {
   expect hand.tab.bounding_box(role(:tooltip))
     .overlaps(hand.tab.bounding_box("Tie to the knight's leg"))
   hand.press(leg)
-  expect prompt(hand).starts_with("From the knight's leg")
+  expect prompt(hand.tab).starts_with("From the knight's leg")
 }
 
 test "wherever two pegs crowd together, a press or a drop goes to the nearer" {
@@ -360,7 +377,7 @@ test "wherever two pegs crowd together, a press or a drop goes to the nearer" {
 fn is_prompt_clear(hand: Hand) -> Bool {
   box = hand.box("#theater [role=status]")
   covered = hand.tab.bounding_boxes(css(".peg, g.eyelet, .eyelet-number, .prompt-box"))
-  prompt(hand) != ""
+  prompt(hand.tab) != ""
     and is_within(box, hand.window)
     and not covered.any(other => other.overlaps(box))
 }
@@ -377,7 +394,7 @@ test "the prompt is in sight, covers no peg, and moves nothing as it comes and g
     hand.press(spot)
     expect is_prompt_clear(hand) and hand.tab.bounding_boxes(parts) == boxes
     hand.press(spot)
-    expect prompt(hand) == "" and hand.tab.bounding_boxes(parts) == boxes
+    expect prompt(hand.tab) == "" and hand.tab.bounding_boxes(parts) == boxes
   }
 }
 
