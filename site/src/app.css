@@ -30,8 +30,8 @@
 /* Free play's script changes as squares are pressed. So it's never above them, and the scroll doesn't follow it. */
 .writes-itself { overflow-anchor: none; }
 
-.prompt-box { grid-template: repeat(3, auto) minmax(0, 1fr) / minmax(0, 1fr) auto; gap: 0 10px; padding-block: 7px; }
-.prompt-box > button { grid-area: 1 / 2; align-self: start; min-width: 7.6rem; font-size: 1.05rem; }
+.notes-panel { grid-template: repeat(3, auto) minmax(0, 1fr) / minmax(0, 1fr) auto; gap: 0 10px; padding-block: 7px; }
+.notes-panel > button { grid-area: 1 / 2; align-self: start; min-width: 7.6rem; font-size: 1.05rem; }
 
 /* The stage stays in sight while a long list of strings is scrolled. Long notes scroll by themselves. */
 .middle { position: sticky; top: 8px; grid-template-rows: auto minmax(0, 1fr); max-height: calc(var(--room) - 68px); }
@@ -59,7 +59,7 @@
   .workbench { display: flex; flex-direction: column; align-items: stretch; max-width: 480px; margin: auto; }
   .middle { position: static; z-index: 2; order: -1; grid-template-rows: none; max-height: none; }
 
-  .prompt-box {
+  .notes-panel {
     position: fixed;
     z-index: 3;
     inset: auto 0 0;
@@ -69,7 +69,7 @@
     box-shadow: 0 -4px 16px #0008;
   }
 
-  .prompt-box > button { min-width: 0; padding: 0 10px; font-size: 0.95rem; }
+  .notes-panel > button { min-width: 0; padding: 0 10px; font-size: 0.95rem; }
 
   /* Tab has to scroll a control clear of the notes, and of the stage and the cue card when they're stuck to the top. */
   .reading :global(*), .making :global(*) { scroll-margin-block: calc(var(--stage-height, 0px) + 8px) calc(var(--notes-height) + 10px); }
@@ -93,5 +93,5 @@
   }
 
   .middle { position: fixed; inset: 0 auto 0 8px; align-content: center; width: var(--stage-width); }
-  .prompt-box { left: calc(var(--stage-width) + 8px); }
+  .notes-panel { left: calc(var(--stage-width) + 8px); }
 }

@@ -63,7 +63,7 @@ view Page() {
         </div>
         <div class="column middle">
           <Theater/>
-          <section class="panel prompt-box" aria-label="Notes"><Notes/><PerformButton/></section>
+          <section class="panel notes-panel" aria-label="Notes"><Notes/><PerformButton/></section>
         </div>
         <div class="column making" on.pointerdown={@held_scroll = max(window.scroll_y, 0.0)}>
           <Gestures/><Strings/>

@@ -61,7 +61,7 @@ test "in a narrow or zoomed window, the focus is never under the notes, the stag
       tab.press(key)
       if tab.count(css(".making :focus")) == 0 { continue }
       focus = tab.bounding_box(css(":focus"))
-      expect not focus.overlaps(tab.bounding_box(css(".prompt-box")))
+      expect not focus.overlaps(tab.bounding_box(css(".notes-panel")))
       expect not focus.overlaps(tab.bounding_box(css("#theater")))
       expect not focus.overlaps(tab.bounding_box(css(".cue-card")))
     }

@@ -101,6 +101,6 @@ pub fn Hand.drag(self, spots: [Point]) {
 
 // Scrolls the page down by this many pixels, or as far as it goes.
 pub fn Hand.scroll(self, pixels: F64) {
-  @tab.scroll_by(css(".prompt-box > button"), 0.0, pixels.ceil())
+  @tab.scroll_by(css(".notes-panel > button"), 0.0, pixels.ceil())
   wait(500ms)
 }

@@ -35,7 +35,7 @@ fn notes_show(hand: Hand, selector: Str) -> Bool {
 // Whether all of this is in the window, and clear of whatever stays there while the page scrolls.
 fn shows_uncovered(hand: Hand, selector: Str) -> Bool {
   hand.shows(selector)
-    and not ["#theater", ".prompt-box"].any(cover => hand.box(cover).overlaps(hand.box(selector)))
+    and not ["#theater", ".notes-panel"].any(cover => hand.box(cover).overlaps(hand.box(selector)))
 }
 
 test "the notes open with the count of twitches, and step to each trace with the stage in sight" {
@@ -95,7 +95,7 @@ test "the prompter's advice comes into sight with its line, and takes no room fr
   expect tab.texts(css(".reach")) == List<Text>.filled(7, "Out of reach")
   expect tab.texts(css(".advice")) == ["No gesture puts the dragon's tail at 2."]
   expect hand.shows("#line-6") and not tab.overflows_horizontally(css("html"))
-  for cover in ["#theater", ".prompt-box"] {
+  for cover in ["#theater", ".notes-panel"] {
     expect not hand.box(cover).overlaps(hand.box("#line-6"))
   }
 
@@ -190,7 +190,7 @@ test "wherever the squares are scrolled to, the whole stage is in sight and noth
   for square in ["shrug-1", "tip-1", "kick-1", "stomp-1", "stomp-7", "shrug-7"] {
     press_square(hand.tab, square)
     expect hand.shows("#theater") and hand.shows(".notes h2")
-    for other in [".prompt-box", "[data-square={square}]"] {
+    for other in [".notes-panel", "[data-square={square}]"] {
       expect not hand.box("#theater").overlaps(hand.box(other))
     }
   }
@@ -231,7 +231,7 @@ test "on a phone, the heights that the beat wants are in sight whenever a square
     (card, last) = (hand.box(".cue-card"), hand.box("[data-square=stomp-1]"))
     if last.y + last.height <= card.y + card.height { break }
     expect is_within(card, hand.window)
-    expect not card.overlaps(hand.box("#theater")) and not card.overlaps(hand.box(".prompt-box"))
+    expect not card.overlaps(hand.box("#theater")) and not card.overlaps(hand.box(".notes-panel"))
     hand.scroll(60.0)
     if hand.box("[data-square=stomp-1]") == last { break }
   }

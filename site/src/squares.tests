@@ -15,7 +15,7 @@ with test_tabs
 
 // Scrolls just far enough to show all of the squares.
 fn scroll_to_the_squares(hand: Hand) {
-  (score, notes) = (hand.box(".beats"), hand.box(".prompt-box"))
+  (score, notes) = (hand.box(".beats"), hand.box(".notes-panel"))
   is_over_the_squares = notes.x + notes.width > score.x
   bottom = if is_over_the_squares { notes.y } else { hand.window.height }
   hand.scroll(score.y + score.height - bottom)

@@ -63,26 +63,25 @@ pub live verdict = if @practiced is some(line) {
   @verdicts[@beat]
 }
 
-// Every change to the open scene's act comes through here.
+// Edits the open scene's act, as one step that Undo can take back.
 fn change(make_change: fn(edit Act)) {
-  revise((edit steps, edit changed) => steps.change(edit changed, make_change))
+  _ = take_step_in(@scene, (edit steps, edit changed) => steps.change(edit changed, make_change))
 }
 
 pub live can_undo = @history.can_undo()
 pub live can_redo = @history.can_redo()
 
 pub fn step_back() {
-  revise((edit steps, edit changed) => steps.undo(edit changed))
+  _ = take_step_in(@scene, (edit steps, edit changed) => steps.undo(edit changed))
 }
 
 pub fn step_forward() {
-  revise((edit steps, edit changed) => steps.redo(edit changed))
+  _ = take_step_in(@scene, (edit steps, edit changed) => steps.redo(edit changed))
 }
 
-fn revise(take_step: fn(edit History<Act>, edit Act)) { _ = revise_in(@scene, take_step) }
-
-// Returns whether the scene's act was changed.
-fn revise_in(staged: Scene, take_step: fn(edit History<Act>, edit Act)) -> Bool {
+// Every change that this tab makes to an act is saved here, whether it's an edit, an Undo, a Redo
+// or a remix. `staged` needn't be the open scene. Returns whether its act was changed.
+fn take_step_in(staged: Scene, take_step: fn(edit History<Act>, edit Act)) -> Bool {
   seen = progress.act_for(staged)
   var steps = history_of(staged.id, seen), changed = copy seen
   take_step(edit steps, edit changed)
@@ -102,7 +101,7 @@ pub fn remix_in_free_play() {
     return
   }
 
-  is_changed = revise_in(free_play.blank, (edit steps, edit changed) => {
+  is_changed = take_step_in(free_play.blank, (edit steps, edit changed) => {
     if not changed.looks_like(remixed) { steps.change(edit changed, it => it = remixed) }
   })
 

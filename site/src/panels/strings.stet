@@ -11,24 +11,24 @@ const slacks: List<Slack> = [0, 1, 2]
 const pulls: List<Pull> = [1, 2, 3]
 
 pub view Strings() {
-  live rigged = workshop.act.rig
+  live rig = workshop.act.rig
 
   <section class="panel" aria-label="Strings">
     <header>
       <h2>"Strings"</h2>
       <span class="aside usage">
-        "{@rigged.cords.size} tied, of {@rigged.eyelets.size} eyelets."
+        "{@rig.cords.size} tied, of {@rig.eyelets.size} eyelets."
         if not workshop.scene.is_free_play { " Par is {workshop.scene.par}." }
       </span>
     </header>
-    if not @rigged.cords.is_empty() {
+    if not @rig.cords.is_empty() {
       <div class="cord-row captions" aria-hidden="true">
         <span></span><span>"Eyelet"</span><span>"Slack"</span><span>"Lift"</span>
       </div>
     }
     <ul tabindex="-1">
-      for index, cord in @rigged.cords key index {
-        <Row rigged={@rigged} index={index} cord={cord}/>
+      for index, cord in @rig.cords key index {
+        <Row rig={@rig} index={index} cord={cord}/>
       }
     </ul>
     <p class="aside">
@@ -37,7 +37,7 @@ pub view Strings() {
   </section>
 }
 
-view Row(rigged: Rig, index: Size, cord: Cord) {
+view Row(rig: Rig, index: Size, cord: Cord) {
   live name = "string {index + 1}, {cord.limb.label}"
 
   <li
@@ -51,7 +51,7 @@ view Row(rigged: Rig, index: Size, cord: Cord) {
       <strong>{cord.limb.label}</strong>
       <AnchorChoice index={index} cord={cord} name={@name}/>
     </div>
-    <EyeletChoice rigged={rigged} index={index} cord={cord} name={@name}/>
+    <EyeletChoice rig={rig} index={index} cord={cord} name={@name}/>
     <div class="segmented" role="group" aria-label="Slack of {@name}">
       for slack in slacks {
         <button
@@ -64,7 +64,7 @@ view Row(rigged: Rig, index: Size, cord: Cord) {
         </button>
       }
     </div>
-    <Response slack={cord.slack} leverage={rigged.eyelets[cord.eyelet]}/>
+    <Response slack={cord.slack} leverage={rig.eyelets[cord.eyelet]}/>
     // The second half of a double click lands on the next string's scissors.
     <button
       class="ghost icon small"
@@ -88,14 +88,14 @@ view AnchorChoice(index: Size, cord: Cord, name: Str) {
   </menus.Select>
 }
 
-view EyeletChoice(rigged: Rig, index: Size, cord: Cord, name: Str) {
+view EyeletChoice(rig: Rig, index: Size, cord: Cord, name: Str) {
   <menus.Select class="small leverage" aria-label="Eyelet of {name}">
-    view label() { "×{rigged.eyelets[cord.eyelet]}" }
-    for eyelet, leverage in rigged.eyelets key eyelet {
+    view label() { "×{rig.eyelets[cord.eyelet]}" }
+    for eyelet, leverage in rig.eyelets key eyelet {
       <menus.Option selected={eyelet == cord.eyelet} on.click={workshop.reroute(index, eyelet)}>
         "×{leverage}, eyelet {eyelet + 1}"
-        if rigged.cord_through(eyelet) is some(other) and other != index {
-          " (swap with {rigged.cords[other].limb.label})"
+        if rig.cord_through(eyelet) is some(other) and other != index {
+          " (swap with {rig.cords[other].limb.label})"
         }
       </menus.Option>
     }

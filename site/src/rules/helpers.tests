@@ -5,12 +5,12 @@ import ./repertoire
 import ./rig { Cord, Leverage, Rig, Slack }
 
 pub fn rig_of(eyelets: [Leverage], cords: [Cord]) -> Rig {
-  var rigged = Rig(eyelets)
+  var rig = Rig(eyelets)
   for cord in cords {
-    if not rigged.tie(cord) { panic("eyelet {cord.eyelet} isn't free") }
+    if not rig.tie(cord) { panic("eyelet {cord.eyelet} isn't free") }
   }
 
-  rigged
+  rig
 }
 
 // A string is its anchor, eyelet, limb and slack. A gesture is its shrug, tip, kick and stomp.

@@ -90,11 +90,11 @@ pub fn complaint(twitch: Twitch) -> Text {
 }
 
 // The steps back along a string, from its limb to the movement that pulled it.
-pub fn trace_back(rigged: Rig, cord: Cord, gesture: Gesture) -> List<Text> {
+pub fn trace_back(rig: Rig, cord: Cord, gesture: Gesture) -> List<Text> {
   movement = cord.anchor.movement
   [
-    "lift {rigged.demand(cord, gesture)}",
-    "eyelet {cord.eyelet + 1} (×{rigged.eyelets[cord.eyelet]})",
+    "lift {rig.demand(cord, gesture)}",
+    "eyelet {cord.eyelet + 1} (×{rig.eyelets[cord.eyelet]})",
     "slack {cord.slack}",
     cord.anchor.label,
     "{size_name(gesture.pull(movement))} {movement.name}",
@@ -102,17 +102,15 @@ pub fn trace_back(rigged: Rig, cord: Cord, gesture: Gesture) -> List<Text> {
 }
 
 // Says why each limb that's lower than the script wants has fallen short.
-pub fn shortfalls(rigged: Rig, gesture: Gesture, wanted: Pose) -> List<Text> {
+pub fn shortfalls(rig: Rig, gesture: Gesture, wanted: Pose) -> List<Text> {
   Limb.all
-    .filter(limb => rigged.lift(limb, gesture) < wanted.lift(limb))
-    .map(
-      limb => "{limb.label} should be at {wanted.lift(limb)}, but {excuse(rigged, gesture, limb)}."
-    )
+    .filter(limb => rig.lift(limb, gesture) < wanted.lift(limb))
+    .map(limb => "{limb.label} should be at {wanted.lift(limb)}, but {excuse(rig, gesture, limb)}.")
 }
 
-fn excuse(rigged: Rig, gesture: Gesture, limb: Limb) -> Text {
-  lift = rigged.lift(limb, gesture)
-  cords = rigged.cords.filter(cord => cord.limb == limb)
+fn excuse(rig: Rig, gesture: Gesture, limb: Limb) -> Text {
+  lift = rig.lift(limb, gesture)
+  cords = rig.cords.filter(cord => cord.limb == limb)
   if lift > 0 { return "only reaches {lift}" }
   if cords.is_empty() { return "has no string" }
   if cords.any(cord => gesture.pull(cord.anchor.movement) > 0) {

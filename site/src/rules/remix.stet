@@ -25,24 +25,24 @@ pub fn onto(rail: [Leverage], source: Act) -> Act {
   claim if fails { is_too_short(rail, source.rig) }
   claim never panics
 
-  rigged = restrung(rail, source.rig)
-  prove every gesture: Gesture { rigged.pose(gesture) == source.rig.pose(gesture) } by {
-    moves_alike(rigged, source.rig, gesture)
+  rig = restrung(rail, source.rig)
+  prove every gesture: Gesture { rig.pose(gesture) == source.rig.pose(gesture) } by {
+    moves_alike(rig, source.rig, gesture)
   }
 
-  Act { rig: rigged, beats: source.beats }
+  Act { rig, beats: source.beats }
 }
 
 fn restrung(rail: [Leverage], source: Rig) -> Rig {
   claim if succeeds { is_copy(result, rail, source) } else { is_too_short(rail, source) }
 
-  var rigged = Rig(rail)
+  var rig = Rig(rail)
   for index, cord in source.cords {
-    invariant rigged.cords.size == index and begins_copy(rigged, rail, source)
+    invariant rig.cords.size == index and begins_copy(rig, rail, source)
 
     leverage = source.eyelets[cord.eyelet]
-    eyelet = eyelet_for(cord, source, rigged) else {
-      proof runs_short(rigged, source, leverage)
+    eyelet = eyelet_for(cord, source, rig) else {
+      proof runs_short(rig, source, leverage)
       fail Shortage {
         leverage,
         strings: source.cords.count(other => source.eyelets[other.eyelet] == leverage),
@@ -50,28 +50,26 @@ fn restrung(rail: [Leverage], source: Rig) -> Rig {
       }
     }
 
-    if not rigged.tie(Cord { ..cord, eyelet }) { panic("only a free eyelet is chosen") }
+    if not rig.tie(Cord { ..cord, eyelet }) { panic("only a free eyelet is chosen") }
   }
 
-  rigged
+  rig
 }
 
-// `rigged` has the strings that come before this one.
-fn eyelet_for(cord: Cord, source: Rig, rigged: Rig) -> Size? {
+// `rig` has the strings that come before this one.
+fn eyelet_for(cord: Cord, source: Rig, rig: Rig) -> Size? {
   require cord.eyelet < source.eyelets.size
-  claim if result is some(eyelet) {
-    is_due(eyelet, cord.eyelet, rigged.eyelets, source, rigged.cords)
-  }
+  claim if result is some(eyelet) { is_due(eyelet, cord.eyelet, rig.eyelets, source, rig.cords) }
 
   claim if result is none {
-    rigged.eyelets.get(cord.eyelet) != source.eyelets[cord.eyelet]
-      and is_spent(source.eyelets[cord.eyelet], rigged, source)
+    rig.eyelets.get(cord.eyelet) != source.eyelets[cord.eyelet]
+      and is_spent(source.eyelets[cord.eyelet], rig, source)
   }
 
   leverage = source.eyelets[cord.eyelet]
-  if rigged.eyelets.get(cord.eyelet) == leverage { return cord.eyelet }
-  rigged.free_eyelets()
-    .filter(eyelet => rigged.eyelets[eyelet] == leverage and not is_held(eyelet, leverage, source))
+  if rig.eyelets.get(cord.eyelet) == leverage { return cord.eyelet }
+  rig.free_eyelets()
+    .filter(eyelet => rig.eyelets[eyelet] == leverage and not is_held(eyelet, leverage, source))
     .min_by(eyelet => ((eyelet - cord.eyelet).abs(), eyelet))
 }
 
@@ -88,17 +86,15 @@ spec fn is_too_short(rail: [Leverage], source: Rig) -> Bool {
 }
 
 // The first strings are the same and in the same order, each through the eyelet that's due to it.
-spec fn begins_copy(rigged: Rig, rail: [Leverage], source: Rig) -> Bool {
-  rigged.eyelets == rail
-    and rigged.cords.size <= source.cords.size
-    and every index, cord in rigged.cords {
-      cord == Cord { ..source.cords[index], eyelet: cord.eyelet }
-        and is_due(cord.eyelet, source.cords[index].eyelet, rail, source, rigged.cords[..index])
-    }
+spec fn begins_copy(rig: Rig, rail: [Leverage], source: Rig) -> Bool {
+  rig.eyelets == rail and rig.cords.size <= source.cords.size and every index, cord in rig.cords {
+    cord == Cord { ..source.cords[index], eyelet: cord.eyelet }
+      and is_due(cord.eyelet, source.cords[index].eyelet, rail, source, rig.cords[..index])
+  }
 }
 
-spec fn is_copy(rigged: Rig, rail: [Leverage], source: Rig) -> Bool {
-  rigged.cords.size == source.cords.size and begins_copy(rigged, rail, source)
+spec fn is_copy(rig: Rig, rail: [Leverage], source: Rig) -> Bool {
+  rig.cords.size == source.cords.size and begins_copy(rig, rail, source)
 }
 
 // It has the string's leverage, and its old number if it can. Any such eyelet that's nearer, or as
@@ -126,38 +122,38 @@ spec fn is_kept(eyelet: Size, rail: [Leverage], source: Rig) -> Bool {
 }
 
 // Each eyelet of this leverage has a string, or is held for one.
-spec fn is_spent(leverage: Leverage, rigged: Rig, source: Rig) -> Bool {
-  every eyelet, offered in rigged.eyelets {
+spec fn is_spent(leverage: Leverage, rig: Rig, source: Rig) -> Bool {
+  every eyelet, offered in rig.eyelets {
     offered != leverage
-      or is_kept(eyelet, rigged.eyelets, source)
-      or any cord in rigged.cords { cord.eyelet == eyelet }
+      or is_kept(eyelet, rig.eyelets, source)
+      or any cord in rig.cords { cord.eyelet == eyelet }
   }
 }
 
-proof fn moves_alike(rigged: Rig, source: Rig, gesture: Gesture) {
-  require is_copy(rigged, rigged.eyelets, source)
-  claim rigged.pose(gesture) == source.pose(gesture)
+proof fn moves_alike(rig: Rig, source: Rig, gesture: Gesture) {
+  require is_copy(rig, rig.eyelets, source)
+  claim rig.pose(gesture) == source.pose(gesture)
 
-  prove every limb: Limb { rigged.lift(limb, gesture) == source.lift(limb, gesture) }
+  prove every limb: Limb { rig.lift(limb, gesture) == source.lift(limb, gesture) }
 }
 
 // If the next string finds no eyelet, the other strings of its leverage are enough to fill them
 // all.
-proof fn runs_short(rigged: Rig, source: Rig, leverage: Leverage) {
-  spec next = rigged.cords.size
-  spec rail = rigged.eyelets
+proof fn runs_short(rig: Rig, source: Rig, leverage: Leverage) {
+  spec next = rig.cords.size
+  spec rail = rig.eyelets
 
-  require begins_copy(rigged, rail, source) and next < source.cords.size
+  require begins_copy(rig, rail, source) and next < source.cords.size
   require source.eyelets[source.cords[next].eyelet] == leverage
     and rail.get(source.cords[next].eyelet) != leverage
-  require is_spent(leverage, rigged, source)
-  require rigged.cords.count(cord => rail[cord.eyelet] == leverage)
+  require is_spent(leverage, rig, source)
+  require rig.cords.count(cord => rail[cord.eyelet] == leverage)
     == source.cords[..next].count(cord => source.eyelets[cord.eyelet] == leverage)
 
   claim rail.count(offered => offered == leverage)
     < source.cords.count(cord => source.eyelets[cord.eyelet] == leverage)
 
-  earlier = rigged.cords.filter(cord => rail[cord.eyelet] == leverage)
+  earlier = rig.cords.filter(cord => rail[cord.eyelet] == leverage)
   later = source.cords[next + 1..].filter(cord => source.eyelets[cord.eyelet] == leverage)
 
   filling_takes_a_string_each(rail, leverage, earlier + later)

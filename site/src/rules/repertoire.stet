@@ -1,4 +1,4 @@
-// The eight scenes, from the easiest. repertoire.tests has a three-coin act for each.
+// The eight scenes, from the easiest. helpers.tests has a three-coin act for each.
 import ./body { Gesture }
 import ./cast { Pose }
 import ./free_play

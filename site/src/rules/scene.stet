@@ -39,16 +39,17 @@ pub fn Scene.limbs(self) -> List<Limb> {
   Limb.all.filter(limb => @is_free_play or @lines.any(line => line.pose.lift(limb) > 0))
 }
 
-// The act that a player starts from, which has a beat for each line.
+// The act that a player starts from, which has a beat for each line. Free play has no lines to go
+// by, and starts with four.
 pub fn Scene.first_act(self) -> Act {
-  var rigged = Rig(@eyelets)
-  for cord in @first_cords { _ = rigged.tie(cord) }
+  var rig = Rig(@eyelets)
+  for cord in @first_cords { _ = rig.tie(cord) }
   beats = List.filled_by(if @is_free_play { 4 } else { @lines.size }, id => Beat {
     id,
     gesture: @first_gestures.get(id) else Gesture {},
   })
 
-  Act { rig: rigged, beats }
+  Act { rig, beats }
 }
 
 // Whether an act uses only what this scene provides. A saved one might not.

@@ -14,8 +14,8 @@ pub data Twitch { limb: Limb, lift: Lift, wanted: Lift, culprits: List<Size> }
 pub data Verdict {
   pose: Pose,
 
-  // The position of the first scripted pose that had no credit yet. It's past the script's end once
-  // they all have.
+  // The position of the line that the beat is compared with. In a show, that's the first with no
+  // credit yet, or the script's size once they all have. In practice, it's the practiced line.
   awaited: Size,
   is_credited: Bool,
 

@@ -80,11 +80,11 @@ pub fn Draft.doubles(self, peg: Peg) -> Bool {
 }
 
 // The string, once it has both its ends and there's an eyelet for it.
-pub fn Draft.finished(self, rigged: Rig) -> Cord? {
+pub fn Draft.finished(self, rig: Rig) -> Cord? {
   claim (result is not none)
     == (@anchor is not none
       and @limb is not none
-      and (@eyelet is not none or not rigged.free_eyelets().is_empty()))
+      and (@eyelet is not none or not rig.free_eyelets().is_empty()))
   claim if result is some(cord) {
     @anchor == cord.anchor and @limb == cord.limb and cord.slack == 0
   }
@@ -93,19 +93,18 @@ pub fn Draft.finished(self, rigged: Rig) -> Cord? {
 
   // A player who chooses no eyelet isn't given a taken one, or more leverage than is needed.
   claim if result is some(cord) and @eyelet is none {
-    rigged.free_eyelets().has(cord.eyelet) and every free in rigged.free_eyelets() {
-      rigged.eyelets[cord.eyelet] <= rigged.eyelets[free]
-    }
+    rig.free_eyelets().has(cord.eyelet)
+      and every free in rig.free_eyelets() { rig.eyelets[cord.eyelet] <= rig.eyelets[free] }
   }
 
   limb = try @limb
-  Cord { anchor: try @anchor, limb, eyelet: @eyelet else try plainest_eyelet(rigged, limb) }
+  Cord { anchor: try @anchor, limb, eyelet: @eyelet else try plainest_eyelet(rig, limb) }
 }
 
 // Of the free eyelets that have the least leverage, the one that's nearest the limb.
-fn plainest_eyelet(rigged: Rig, limb: Limb) -> Size? {
-  rigged.free_eyelets().min_by(eyelet => {
-    across = layout.eyelet_point(eyelet, rigged.eyelets.size).x - layout.ring_point(limb, 0.0).x
-    (rigged.eyelets[eyelet], across.abs().to_int_clamped())
+fn plainest_eyelet(rig: Rig, limb: Limb) -> Size? {
+  rig.free_eyelets().min_by(eyelet => {
+    across = layout.eyelet_point(eyelet, rig.eyelets.size).x - layout.ring_point(limb, 0.0).x
+    (rig.eyelets[eyelet], across.abs().to_int_clamped())
   })
 }

@@ -1,9 +1,7 @@
 import ../rules/helpers { rig_of }
 import ../rules/rig { Leverage }
 
-fn eyelet_for(limb: Limb, rigged: Rig) -> Size? {
-  Draft { anchor: :hat, limb }.finished(rigged)?.eyelet
-}
+fn eyelet_for(limb: Limb, rig: Rig) -> Size? { Draft { anchor: :hat, limb }.finished(rig)?.eyelet }
 
 test "with no eyelet chosen, a string gets the nearest free one of the least leverage" {
   // The queen stands at the left end of the rail, and the dragon's tail lies at the right.

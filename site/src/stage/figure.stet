@@ -13,13 +13,13 @@ pub fn Figure.at_rest() -> Figure {
   Figure { pulls: List.filled(Movement.all.size, 0.0), lifts: List.filled(Limb.all.size, 0.0) }
 }
 
-pub fn Figure.holding(rigged: Rig, gesture: Gesture) -> Figure {
+pub fn Figure.holding(rig: Rig, gesture: Gesture) -> Figure {
   claim every movement: Movement { result.pull(movement) == F64(gesture.pull(movement)) }
-  claim every limb: Limb { result.lift(limb) == F64(rigged.pose(gesture).lift(limb)) }
+  claim every limb: Limb { result.lift(limb) == F64(rig.pose(gesture).lift(limb)) }
 
   Figure {
     pulls: Movement.all.map(movement => F64(gesture.pull(movement))),
-    lifts: Limb.all.map(limb => F64(rigged.lift(limb, gesture))),
+    lifts: Limb.all.map(limb => F64(rig.lift(limb, gesture))),
   }
 }
 
@@ -32,8 +32,8 @@ pub fn Figure.loose(self, cord: Cord) -> F64 {
 }
 
 // This is the rig's own rule, carried over to fractions of a notch.
-pub fn Figure.demand(self, rigged: Rig, cord: Cord) -> F64 {
-  require cord.eyelet < rigged.eyelets.size
+pub fn Figure.demand(self, rig: Rig, cord: Cord) -> F64 {
+  require cord.eyelet < rig.eyelets.size
   spec pull = @pull(cord.anchor.movement)
   claim never panics
   claim 0.0 <= result <= F64(full_lift)
@@ -42,30 +42,30 @@ pub fn Figure.demand(self, rigged: Rig, cord: Cord) -> F64 {
   // At each whole notch, it's just what the rig would demand.
   claim every notches: Pull {
     if pull == F64(notches) {
-      result == F64(lift_for(notches, cord.slack, rigged.eyelets[cord.eyelet]))
+      result == F64(lift_for(notches, cord.slack, rig.eyelets[cord.eyelet]))
     }
   } by {
     cases notches
     cases cord.slack
-    cases rigged.eyelets[cord.eyelet]
+    cases rig.eyelets[cord.eyelet]
   }
 
   taken_up = max(@pull(cord.anchor.movement) - F64(cord.slack), 0.0)
-  min(taken_up * F64(rigged.eyelets[cord.eyelet]), F64(full_lift))
+  min(taken_up * F64(rig.eyelets[cord.eyelet]), F64(full_lift))
 }
 
-fn Figure.greatest_demand(self, rigged: Rig, limb: Limb) -> F64 {
+fn Figure.greatest_demand(self, rig: Rig, limb: Limb) -> F64 {
   claim 0.0 <= result <= F64(full_lift)
-  claim every cord in rigged.cords {
-    if cord.limb == limb { @demand(rigged, cord) <= result }
+  claim every cord in rig.cords {
+    if cord.limb == limb { @demand(rig, cord) <= result }
   }
 
   claim result == 0.0
-    or any cord in rigged.cords { cord.limb == limb and @demand(rigged, cord) == result }
+    or any cord in rig.cords { cord.limb == limb and @demand(rig, cord) == result }
 
   var greatest = 0.0
-  for cord in rigged.cords {
-    if cord.limb == limb { greatest = max(greatest, @demand(rigged, cord)) }
+  for cord in rig.cords {
+    if cord.limb == limb { greatest = max(greatest, @demand(rig, cord)) }
   }
 
   greatest
@@ -73,7 +73,7 @@ fn Figure.greatest_demand(self, rigged: Rig, limb: Limb) -> F64 {
 
 // The performer moves toward a gesture, and the limbs go where the strings take them. So a limb is
 // seen to wait while its slack is taken up.
-pub fn Figure.advance(edit self, rigged: Rig, gesture: Gesture, seconds: F64) {
+pub fn Figure.advance(edit self, rig: Rig, gesture: Gesture, seconds: F64) {
   require 0.0 <= seconds <= 1.0
 
   // Nothing moves away from where it's being taken, or goes past it.
@@ -82,13 +82,13 @@ pub fn Figure.advance(edit self, rigged: Rig, gesture: Gesture, seconds: F64) {
   }
 
   claim every limb: Limb {
-    is_between(old @lift(limb), @lift(limb), @greatest_demand(rigged, limb))
+    is_between(old @lift(limb), @lift(limb), @greatest_demand(rig, limb))
   }
 
   // No limb is seen to rise unless one of its own strings is taut.
   claim every limb: Limb {
     if @lift(limb) > old @lift(limb) {
-      any cord in rigged.cords {
+      any cord in rig.cords {
         cord.limb == limb and @pull(cord.anchor.movement) > F64(cord.slack)
       }
     }
@@ -102,7 +102,7 @@ pub fn Figure.advance(edit self, rigged: Rig, gesture: Gesture, seconds: F64) {
 
   // A limb can keep up with any pull, but it takes a moment to fall when its string is cut.
   @lifts =
-    Limb.all.map(limb => step_toward(@lift(limb), @greatest_demand(rigged, limb), 16.0 * seconds))
+    Limb.all.map(limb => step_toward(@lift(limb), @greatest_demand(rig, limb), 16.0 * seconds))
 }
 
 spec fn is_between(from: F64, now: F64, goal: F64) -> Bool {

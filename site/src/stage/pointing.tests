@@ -376,7 +376,7 @@ test "wherever two pegs crowd together, a press or a drop goes to the nearer" {
 
 fn is_prompt_clear(hand: Hand) -> Bool {
   box = hand.box("#theater [role=status]")
-  covered = hand.tab.bounding_boxes(css(".peg, g.eyelet, .eyelet-number, .prompt-box"))
+  covered = hand.tab.bounding_boxes(css(".peg, g.eyelet, .eyelet-number, .notes-panel"))
   prompt(hand.tab) != ""
     and is_within(box, hand.window)
     and not covered.any(other => other.overlaps(box))
@@ -388,7 +388,7 @@ test "the prompt is in sight, covers no peg, and moves nothing as it comes and g
     each("reluctant-knight", "stolen-moon"),
     each((Device.mouse, 1366, 700), (Device.finger, 390, 800), (Device.finger, 844, 390)),
   )
-  parts = css("#theater, .peg, .prompt-box")
+  parts = css("#theater, .peg, .notes-panel")
   boxes = hand.tab.bounding_boxes(parts)
   for spot in [end(hand, "knight's leg"), eyelet(hand, 2)] {
     hand.press(spot)

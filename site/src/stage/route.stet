@@ -38,9 +38,9 @@ pub fn path_to_eyelet(anchor: Anchor, eyelet: Point, looseness: F64, now: Figure
 }
 
 // Slack hangs near the anchor. A string that's been outpulled by another hangs near the limb.
-pub fn path(rigged: Rig, cord: Cord, now: Figure) -> Text {
-  eyelet = layout.eyelet_point(cord.eyelet, rigged.eyelets.size)
+pub fn path(rig: Rig, cord: Cord, now: Figure) -> Text {
+  eyelet = layout.eyelet_point(cord.eyelet, rig.eyelets.size)
   ring = layout.ring_point(cord.limb, now.lift(cord.limb))
-  outpulled = now.lift(cord.limb) - now.demand(rigged, cord)
+  outpulled = now.lift(cord.limb) - now.demand(rig, cord)
   "{path_to_eyelet(cord.anchor, eyelet, now.loose(cord), now)} {stretch(eyelet, ring, outpulled / 2.0)}"
 }

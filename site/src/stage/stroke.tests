@@ -45,11 +45,10 @@ test "two straight legs take the eyelet at their corner, for any ends, pose and 
   is_quick: Bool,
 ) {
   position = each(3, 6, 7)
-  (rigged, now) =
-    (Rig(scenes[position].eyelets), Figure.holding(solution_to(position).rig, gesture))
-  board = Pegboard { ..at_rest(rigged), now }
+  (rig, now) = (Rig(scenes[position].eyelets), Figure.holding(solution_to(position).rig, gesture))
+  board = Pegboard { ..at_rest(rig), now }
   steps = if is_quick { 1 } else { 20 }
-  for eyelet in 0..rigged.eyelets.size {
+  for eyelet in 0..rig.eyelets.size {
     // The corner may be anywhere on the eyelet.
     off_center = at([0.0, 10.0, 20.0][degrees % 3], 0.0).turned(F64(degrees))
     corner = board.middle(:eyelet(eyelet)) + off_center
