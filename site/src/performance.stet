@@ -24,9 +24,9 @@ pub live gesture = if @phase is :rehearsing | :holding { workshop.gesture } else
 // During a show, a line only gets its tick when its beat comes.
 pub live credited = show.credits(
   if @is_on {
-    workshop.verdicts[..min(@beats_played, workshop.verdicts.size)]
+    workshop.real_verdicts[..min(@beats_played, workshop.real_verdicts.size)]
   } else {
-    workshop.verdicts[..]
+    workshop.real_verdicts[..]
   }
 )
 
@@ -58,7 +58,7 @@ fn pass_the_hat(scene: Scene, act: Act) {
 fn play_beat(beat: Size) {
   workshop.rehearse(beat)
   (@phase, @beats_played) = (:holding, beat + 1)
-  sound.accompany(workshop.verdict)
+  sound.accompany(workshop.feedback)
   await sleep(2200ms)
   @phase = :resting
   await sleep(600ms)

@@ -53,14 +53,15 @@ pub live practiced: Size? = if @chosen_line is some(line) and line < @scene.line
   none
 }
 
-// These are always the real show's.
-pub live verdicts = show.run(@act.rig, @act.gestures(), @scene.script())
+// The real show's verdict on each beat, which practice never changes.
+pub live real_verdicts = show.run(@act.rig, @act.gestures(), @scene.script())
 
-// What the notes, the stage and the colored heights make of the present beat.
-pub live verdict = if @practiced is some(line) {
+// What the notes, the stage and the colored heights make of the present beat. That's the practice's
+// verdict while there is one, and otherwise the real show's.
+pub live feedback = if @practiced is some(line) {
   practice.compare(@act.rig, @gesture, @scene.script(), line)
 } else {
-  @verdicts[@beat]
+  @real_verdicts[@beat]
 }
 
 // Edits the open scene's act, as one step that Undo can take back.
@@ -135,7 +136,7 @@ pub fn rehearse(position: Size) { @chosen_beat = position }
 
 pub fn start_practice(line: Size) {
   @chosen_line = line
-  rehearse(practice.beat_for(line, @verdicts))
+  rehearse(practice.beat_for(line, @real_verdicts))
 }
 
 pub fn end_practice() { @chosen_line = none }

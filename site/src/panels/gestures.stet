@@ -59,9 +59,9 @@ pub view Gestures() {
 }
 
 view Column(beat: Beat, position: Size) {
-  live verdict = workshop.verdicts.get(position)
+  live verdict = workshop.real_verdicts.get(position)
   live is_twitchy = @verdict is some(verdict) and not verdict.twitches.is_empty()
-  live is_clean = (@verdict?.is_credited else false) and not @is_twitchy
+  live is_clean = @verdict is some(verdict) and verdict.is_clean()
 
   <div class="beat" class.current={position == workshop.beat}>
     <button

@@ -2,7 +2,8 @@ import test_tabs { BrowserTab, css, open_tab }
 
 import ../hand { laptop, open_window }
 import ../player {
-  headline, perform, press_square, solve_first_scene, tie, tie_referees_rig, write_row,
+  headline, open_scene, perform, press_line, press_square, solve_first_scene, tie, tie_referees_rig,
+  write_row,
 }
 
 with test_tabs
@@ -59,6 +60,24 @@ test "pointing at a trace lights its string on the stage, and no other" {
   expect tab.attribute(css(".spotlit"), "data-cord") == "dragon_head"
   tab.hover(css("h1"))
   expect tab.count(css(".spotlit")) == 0
+}
+
+test "the headline is marked as clean for a credit or a match that has no twitch, and in free play" {
+  tab = open_tab("/?scene=sleeping-dragons")
+  clean = css(".notes h2.clean")
+  expect tab.count(clean) == 0
+  press_line(tab, 1)
+  expect headline(tab) == "Practice: beat 1 matches line 1, with a twitch."
+    and tab.count(clean) == 0
+  tab.click("Slack 2 for string 2, Dragon's head")
+  expect tab.texts(clean) == ["Practice: beat 1 matches line 1 cleanly."]
+  press_line(tab, 2)
+  tab.click("Rehearse beat 1")
+  expect tab.count(clean) == 0 and tab.is_visible("No twitches")
+  tab.click("End practice")
+  expect tab.texts(clean) == ["Beat 1 plays line 1 cleanly."]
+  open_scene(tab, "free-play")
+  expect tab.texts(clean) == ["Nobody moves."]
 }
 
 test "a pose that's early, repeated or after the end is called so" {

@@ -20,7 +20,7 @@ table title(coins: Coins) -> Str {
 
 pub view ReviewDialog(review: Review) {
   live coins = review.coins()
-  live trouble = remarks.first_fault(workshop.verdicts, workshop.scene.script())
+  live trouble = remarks.first_fault(workshop.real_verdicts, workshop.scene.script())
   live takes_curtain_call = @coins > 0 and scenes.last() == workshop.scene
 
   <dialog.Dialog class="review" aria-label="Review" on.close={performance.stop()}>

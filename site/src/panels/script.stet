@@ -41,7 +41,7 @@ pub view Script() {
 
 // On a phone, the script is off the screen while the squares are pressed, so this goes with them.
 pub view CueCard() {
-  live wanted = workshop.verdict.wanted
+  live wanted = workshop.feedback.wanted
   live subject = if workshop.practiced is some(line) {
     "Practice: line {line + 1}"
   } else {
@@ -64,7 +64,7 @@ view LimbNames() {
 }
 
 view ScriptLine(number: Size, line: Line, is_credited: Bool, is_checking: Bool) {
-  live is_awaited = workshop.verdict.awaited == number
+  live is_awaited = workshop.feedback.awaited == number
   live is_practiced = workshop.practiced == number
 
   task keep_the_advice_in_sight {
@@ -107,7 +107,7 @@ view ScriptLine(number: Size, line: Line, is_credited: Bool, is_checking: Bool) 
     </p>
     // The names at the top of the script may have scrolled away.
     if @is_practiced { <LimbNames/> }
-    <Heights pose={line.pose} is_compared={@is_awaited and not workshop.verdict.is_extra()}/>
+    <Heights pose={line.pose} is_compared={@is_awaited and not workshop.feedback.is_extra()}/>
     if is_checking and @is_practiced { <Advice line={line.pose}/> }
   </li>
 }
@@ -123,7 +123,7 @@ view Heights(pose: Pose, is_compared: Bool) {
 // In the pose that the beat is compared with, each height is colored by whether the limb is there.
 view Wanted(limb: Limb, pose: Pose, is_compared: Bool) {
   live wanted = pose.lift(limb)
-  live lift = workshop.verdict.pose.lift(limb)
+  live lift = workshop.feedback.pose.lift(limb)
 
   <span
     class="wanted lift-{@wanted}"

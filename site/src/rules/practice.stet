@@ -2,7 +2,7 @@
 import ./body { Gesture }
 import ./cast { Pose }
 import ./rig { Rig }
-import ./show { Verdict, find_twitches, is_traced, too_high }
+import ./show { Verdict, find_twitches, is_traced, strikes, too_high }
 
 // The beat to turn to when a line is pressed. `verdicts` are those of the real show.
 pub fn beat_for(line: Size, verdicts: [Verdict]) -> Size {
@@ -51,4 +51,13 @@ pub fn compare(rig: Rig, gesture: Gesture, script: [Pose], line: Size) -> Verdic
     wanted: script[line],
     twitches: find_twitches(rig, gesture, script[line]),
   }
+}
+
+// Whether a beat matches the practiced line, and if so whether the show would credit it for that.
+pub type Match = missed | credited | uncredited
+
+// `compared` is the practice's verdict on a beat, and `real` is the show's on the same one.
+pub fn match_of(compared: Verdict, real: Verdict) -> Match {
+  if not strikes(compared.pose, compared.wanted) { return :missed }
+  if real.earns(compared.awaited) { :credited } else { :uncredited }
 }

@@ -31,3 +31,11 @@ test "practice blames just the strings that are too high for its line, and credi
   expect verdicts[1].twitches == [Twitch { limb: :queen_head, lift: 3, wanted: 2, culprits: [1] }]
   expect verdicts[2].twitches.is_empty() and not verdicts[2].is_credited
 }
+
+test "a beat that matches a line is only credited for it if the show gives it that line" {
+  (rig, gestures) = (rig_of([1], [to_queen]), [Gesture { shrug: 1 }, Gesture { shrug: 1 }])
+  verdicts = run(rig, gestures, bows)
+  expect match_of(compare(rig, gestures[0], bows, 0), verdicts[0]) == :credited
+  expect match_of(compare(rig, gestures[1], bows, 0), verdicts[1]) == :uncredited
+  expect match_of(compare(rig, gestures[0], bows, 1), verdicts[0]) == :missed
+}

@@ -1,22 +1,23 @@
 // Puts a verdict into words.
 import ./body { Gesture, size_name }
 import ./cast { Limb, Pose }
+import ./practice { Match }
 import ./rig { Cord, Rig }
-import ./show { Twitch, Verdict, strikes }
+import ./show { Twitch, Verdict }
 
 pub fn headline(beat: Size, verdict: Verdict, script: [Pose]) -> Text {
   (name, line) = ("Beat {beat + 1}", verdict.awaited + 1)
-  is_clean = verdict.twitches.is_empty()
+  is_still = verdict.twitches.is_empty()
   if verdict.is_credited {
     return "{name} plays line {line}{manner(verdict.twitches.size)}."
   }
 
   if verdict.played_on is some(later) {
-    return "{name} is {if is_clean { "a pause" } else { "extra" }}. Beat {later + 1} plays line {line}."
+    return "{name} is {if is_still { "a pause" } else { "extra" }}. Beat {later + 1} plays line {line}."
   }
 
   if verdict.awaited >= script.size {
-    return "{name} comes after the last line{if is_clean { "" } else { ", and should be still" }}."
+    return "{name} comes after the last line{if is_still { "" } else { ", and should be still" }}."
   }
 
   if script[line..].find(verdict.pose) is some(ahead) {
@@ -30,9 +31,9 @@ pub fn headline(beat: Size, verdict: Verdict, script: [Pose]) -> Text {
   "{name} doesn't play line {line} yet."
 }
 
-pub fn practice_headline(beat: Size, verdict: Verdict) -> Text {
+pub fn practice_headline(beat: Size, verdict: Verdict, outcome: Match) -> Text {
   (name, line) = ("Practice: beat {beat + 1}", verdict.awaited + 1)
-  if not strikes(verdict.pose, verdict.wanted) { return "{name} doesn't match line {line}." }
+  if outcome == :missed { return "{name} doesn't match line {line}." }
   "{name} matches line {line}{manner(verdict.twitches.size)}."
 }
 

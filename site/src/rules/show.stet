@@ -30,6 +30,9 @@ pub data Verdict {
 
 pub fn Verdict.is_extra(self) -> Bool { @played_on is not none }
 
+// Whether this beat gets a credit, and has no twitches.
+pub fn Verdict.is_clean(self) -> Bool { @is_credited and @twitches.is_empty() }
+
 // Whether this beat gets the credit for that line of the script.
 pub fn Verdict.earns(self, line: Size) -> Bool { @is_credited and @awaited == line }
 

@@ -15,14 +15,14 @@ var now = Figure.at_rest()
 live goal = Figure.holding(workshop.act.rig, performance.gesture)
 
 live twitches = if performance.phase is :rehearsing | :holding {
-  workshop.verdict.twitches
+  workshop.feedback.twitches
 } else {
   []
 }
 
 live mood: Mood = match performance.phase {
   :rehearsing => :away
-  :holding if workshop.verdict.is_credited and @twitches.is_empty() => :delighted
+  :holding if workshop.feedback.is_clean() => :delighted
   :holding => :puzzled
   else => :watching
 }
@@ -59,7 +59,7 @@ pub view Theater() {
       <Body now={@now}/>
       <Backdrop moon={@now.lift(:moon)}/>
       if not performance.is_on {
-        <Ghosts wanted={workshop.verdict.wanted} struck={workshop.verdict.pose}/>
+        <Ghosts wanted={workshop.feedback.wanted} struck={workshop.feedback.pose}/>
       }
       <Puppets now={@now}/>
       <Proscenium is_closed={performance.phase == :curtain_down}/>
@@ -79,8 +79,8 @@ view Caption() {
   <p class="caption" class.prompt={tying.is_tying} role="status">
     if tying.is_tying {
       {tying.prompt}
-    } else if performance.phase == :holding and workshop.verdict.is_credited {
-      <em>{workshop.scene.lines[workshop.verdict.awaited].text}</em>
+    } else if performance.phase == :holding and workshop.feedback.is_credited {
+      <em>{workshop.scene.lines[workshop.feedback.awaited].text}</em>
     }
   </p>
 }
