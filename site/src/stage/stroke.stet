@@ -1,6 +1,7 @@
 // What a mouse or a finger does between going down on a peg and coming up. It's a press for as long
 // as it stays on that peg's button, and a drag once it has left.
-import ./draft { Draft, Peg, Pegboard }
+import ./draft { Draft }
+import ./pegboard { Peg, Pegboard }
 import ./point { Point }
 
 // How near a drag has to come to an eyelet's middle to cross it, in the drawing's units.
@@ -41,14 +42,27 @@ pub fn Stroke.move_to(edit self, place: Point, board: Pegboard) {
 
   // The corner is the point that's farthest out of its way.
   corner = @path.max_by(point => start.distance_to(point) + point.distance_to(place)) else place
-  @turned_at = if board.peg_at(corner, @radius) is some(:eyelet(eyelet)) { eyelet } else { none }
+  @turned_at = if board.peg_at(corner, within: @radius) is some(:eyelet(eyelet)) {
+    eyelet
+  } else {
+    none
+  }
 }
+
+// What had been chosen before the stroke, with the peg that it began at.
+fn Stroke.picked_up(self, chosen: Draft) -> Draft {
+  var held = copy chosen
+  held.add(@peg)
+  held
+}
+
+// The eyelet that the drag gives a string. One that was chosen comes first.
+fn Stroke.eyelet_for(self, held: Draft) -> Size? { held.eyelet else @turned_at else @crossed }
 
 // The string that's in hand during a drag, given what had been chosen before it.
 pub fn Stroke.holding(self, chosen: Draft) -> Draft {
-  var held = copy chosen
-  held.add(@peg)
-  Draft { ..held, eyelet: held.eyelet else @turned_at else @crossed }
+  held = @picked_up(chosen)
+  Draft { ..held, eyelet: @eyelet_for(held) }
 }
 
 // What a drag leaves when it's dropped at `target`. That's nothing if it missed, or if it only
@@ -76,10 +90,15 @@ pub fn Stroke.dropped(self, chosen: Draft, target: Peg?) -> Draft {
     else => true
   }
 
-  var held = copy chosen
-  held.add(@peg)
   peg = target else return Draft {}
-  if held.ends_at(peg) { held = @holding(chosen) } else if held.doubles(peg) { return Draft {} }
+  var held = @picked_up(chosen)
+  if held.ends_at(peg) {
+    // Only a drag that finishes the string keeps an eyelet that it took on the way.
+    held.eyelet = @eyelet_for(held)
+  } else if held.doubles(peg) {
+    return Draft {}
+  }
+
   held.add(peg)
   held
 }

@@ -4,9 +4,10 @@ import widgets/toasts
 
 import ../performance
 import ../workshop
-import ./draft { Draft, Peg, Pegboard }
+import ./draft { Draft }
 import ./figure { Figure }
 import ./layout
+import ./pegboard { Peg, Pegboard }
 import ./point { Point, at }
 import ./route
 import ./stroke { Stroke }
@@ -86,7 +87,7 @@ fn press(peg: Peg) {
 
 // Buttons overlap, so the one that hears an event may not be the nearest.
 fn aimed_at(event: PointerEvent, board: Pegboard) -> Peg? {
-  board.peg_at(on_stage(event.client_x, event.client_y), layout.width)
+  board.peg_at(on_stage(event.client_x, event.client_y))
 }
 
 fn begin_stroke(event: PointerEvent, board: Pegboard) {
@@ -108,7 +109,12 @@ fn end_stroke(event: PointerEvent, board: Pegboard) {
   if event.id != @stroke_id { return }
   ended = @stroke.take() else return
   if not ended.is_drag { return press(ended.peg) }
-  choose(ended.dropped(@chosen, board.peg_at(on_stage(event.client_x, event.client_y), drop_reach)))
+  choose(
+    ended.dropped(
+      @chosen,
+      board.peg_at(on_stage(event.client_x, event.client_y), within: drop_reach),
+    )
+  )
 }
 
 fn label(peg: Peg) -> Text {
