@@ -1,6 +1,6 @@
 // A window of some size, and a mouse or a finger that goes to a spot in it, whatever is there, as a
 // player's does. This is for the page tests that need a real browser's layout.
-import test_tabs { BoundingBox, BrowserTab, css, open_blank_tab, wait }
+import test_tabs { BoundingBox, BrowserTab, css, open_blank_tab, role, wait }
 
 import ./stage/layout
 import ./stage/point { Point, at }
@@ -47,6 +47,14 @@ pub fn Hand.box(self, selector: Str) -> BoundingBox { @tab.bounding_box(css(sele
 pub fn Hand.shows(self, selector: Str) -> Bool { is_within(@box(selector), @window) }
 
 pub fn Hand.middle(self, target: Str) -> Point { middle_of(@tab.bounding_box(target)) }
+
+// The middle of a button or a ring, such as "hat" or "queen's hand".
+pub fn Hand.end(self, name: Str) -> Point { @middle(role(:button, "Tie to the {name}")) }
+
+// The middle of an eyelet, by the number on its card, even if it's taken.
+pub fn Hand.eyelet(self, number: Int) -> Point {
+  middle_of(@tab.bounding_boxes(css("g.eyelet circle"))[number - 1])
+}
 
 // Where a point of the drawing is in the window.
 pub fn Hand.on_stage(self, x: F64, y: F64) -> Point {

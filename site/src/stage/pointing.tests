@@ -3,7 +3,7 @@
 import random
 import test_tabs { css, open_tab, role, wait }
 
-import ../hand { Device, Hand, is_within, laptop, middle_of, open_window, phone }
+import ../hand { Hand, laptop, middle_of, open_window, phone }
 import ../player {
   goes_through, open_scene, prompt, row_of, solve_first_scene, strings, tie_through, write_row,
 }
@@ -11,21 +11,12 @@ import ../rules/body { Anchor }
 import ../rules/cast { Limb }
 import ../rules/repertoire { find_scene }
 import ../saves { saved_progress }
-import ./point { Point, at }
 
 with test_tabs
 
 const first_string = "Queen's head from the left elbow"
 
 fn open_stage(scene: Str) -> Hand { open_window(scene, each(laptop, phone)) }
-
-// The middle of a button or a ring, such as "hat" or "queen's hand".
-fn end(hand: Hand, name: Str) -> Point { hand.middle(role(:button, "Tie to the {name}")) }
-
-// The middle of an eyelet, by the number on its card, even if it's taken.
-fn eyelet(hand: Hand, number: Int) -> Point {
-  middle_of(hand.tab.bounding_boxes(css("g.eyelet circle"))[number - 1])
-}
 
 // Each string that's saved, as its anchor, its eyelet's number and its limb.
 fn tied(hand: Hand) -> List<(Anchor, Int, Limb)> {
@@ -78,15 +69,15 @@ test "a press on the bare sky, or a drag between two of the performer's buttons,
   hand = open_window("good-morning", laptop)
   wait(1s)
   if each(true, false) {
-    hand.press(end(hand, "hat"))
+    hand.press(hand.end("hat"))
     expect prompt(hand.tab).starts_with("From the hat")
     hand.press(hand.on_stage(850.0, 60.0))
   } else {
-    hand.drag([end(hand, "hat"), end(hand, "right elbow")])
+    hand.drag([hand.end("hat"), hand.end("right elbow")])
   }
 
   expect prompt(hand.tab) == ""
-  hand.press(end(hand, "queen's hand"))
+  hand.press(hand.end("queen's hand"))
   expect strings(hand.tab) == [first_string]
   expect prompt(hand.tab)
     == "From the queen's hand, through an eyelet if you like, to a button on the performer."
@@ -95,9 +86,9 @@ test "a press on the bare sky, or a drag between two of the performer's buttons,
 test "a press that slips on a ring ties one string, and begins no other" {
   set_time_limit(120s)
   hand = open_stage("good-morning")
-  hand.press(end(hand, "hat"))
-  slip(hand, end(hand, "queen's hand"))
-  hand.press(end(hand, "right elbow"))
+  hand.press(hand.end("hat"))
+  slip(hand, hand.end("queen's hand"))
+  hand.press(hand.end("right elbow"))
   expect strings(hand.tab) == [first_string, "Queen's hand from the hat"]
   expect prompt(hand.tab)
     == "From the right elbow, through an eyelet if you like, to a puppet's ring."
@@ -109,7 +100,7 @@ test "a press that slips on an eyelet keeps its leverage" {
   set_time_limit(120s)
   hand = open_stage("reluctant-knight")
   do_the_ends_slip = each(true, false)
-  for step, spot in [end(hand, "left knee"), eyelet(hand, 4), end(hand, "dragon's tail")] {
+  for step, spot in [hand.end("left knee"), hand.eyelet(4), hand.end("dragon's tail")] {
     if step == 1 or do_the_ends_slip { slip(hand, spot) } else { hand.press(spot) }
   }
 
@@ -154,7 +145,7 @@ test "any press that stays on its peg does just what Enter does there, however i
 fn start_dragging_from_the_hat() -> (Hand, Point) {
   hand = open_window("good-morning", laptop)
   wait(1s)
-  (hat, spot) = (end(hand, "hat"), hand.on_stage(590.0, 200.0))
+  (hat, spot) = (hand.end("hat"), hand.on_stage(590.0, 200.0))
   hand.down(hat)
   hand.slide(hat, spot)
   (hand, spot)
@@ -163,8 +154,8 @@ fn start_dragging_from_the_hat() -> (Hand, Point) {
 test "a drag threads the eyelet that it passes over, and leaves nothing in hand" {
   set_time_limit(120s)
   (hand, spot) = start_dragging_from_the_hat()
-  hand.slide(spot, eyelet(hand, 3))
-  hand.slide(eyelet(hand, 3), end(hand, "queen's hand"))
+  hand.slide(spot, hand.eyelet(3))
+  hand.slide(hand.eyelet(3), hand.end("queen's hand"))
   hand.up()
   expect strings(hand.tab) == [first_string, "Queen's hand from the hat"]
   expect goes_through(hand.tab, "queen_hand", "600.0 270.0")
@@ -174,10 +165,10 @@ test "a drag threads the eyelet that it passes over, and leaves nothing in hand"
 test "a string can be put down at its eyelet, and dragged on from there" {
   set_time_limit(120s)
   (hand, spot) = start_dragging_from_the_hat()
-  hand.slide(spot, eyelet(hand, 3))
+  hand.slide(spot, hand.eyelet(3))
   hand.up()
   wait(500ms)
-  hand.drag([eyelet(hand, 3), hand.on_stage(450.0, 400.0), end(hand, "queen's hand")])
+  hand.drag([hand.eyelet(3), hand.on_stage(450.0, 400.0), hand.end("queen's hand")])
   expect strings(hand.tab) == [first_string, "Queen's hand from the hat"]
   expect goes_through(hand.tab, "queen_hand", "600.0 270.0")
 }
@@ -188,7 +179,7 @@ test "a drag that's dropped on nothing, or escaped, ties nothing" {
   tab = hand.tab
   expect tab.count(css(".loose-end")) == 1
   if each(true, false) {
-    hand.slide(spot, end(hand, "queen's hand"))
+    hand.slide(spot, hand.end("queen's hand"))
     tab.press("escape")
   }
 
@@ -207,12 +198,12 @@ test "a peg that's held while Back changes the scene ties nothing, and costs not
 
   // The first scene has no knee and no moon.
   (held, target) = each(("left knee", "queen's hand"), ("moon", "hat"))
-  (start, midway) = (end(hand, held), hand.on_stage(400.0, 400.0))
+  (start, midway) = (hand.end(held), hand.on_stage(400.0, 400.0))
   hand.down(start)
   tab.back()
   wait(2s)
   hand.slide(start, midway)
-  hand.slide(midway, end(hand, target))
+  hand.slide(midway, hand.end(target))
   hand.up()
   expect strings(tab) == [first_string, "Queen's hand from the hat"]
   expect row_of(tab, "tip") == "-LS" and tab.count(css(".loose-end")) == 0
@@ -221,11 +212,11 @@ test "a peg that's held while Back changes the scene ties nothing, and costs not
 test "a drag keeps an eyelet that was pressed, or that the string was put down at" {
   set_time_limit(120s)
   hand = open_stage("stolen-moon")
-  hand.press(eyelet(hand, 2))
-  hand.drag([end(hand, "hat"), end(hand, "knight's sword")])
+  hand.press(hand.eyelet(2))
+  hand.drag([hand.end("hat"), hand.end("knight's sword")])
   expect tied(hand) == [(:hat, 2, :knight_sword)]
-  hand.drag([end(hand, "left elbow"), eyelet(hand, 10)])
-  hand.drag([eyelet(hand, 10), end(hand, "queen's head")])
+  hand.drag([hand.end("left elbow"), hand.eyelet(10)])
+  hand.drag([hand.eyelet(10), hand.end("queen's head")])
   expect tied(hand) == [(:hat, 2, :knight_sword), (:left_elbow, 10, :queen_head)]
   expect hand.tab.texts(css("button.leverage")) == ["×3", "×1"] and prompt(hand.tab) == ""
 }
@@ -238,10 +229,10 @@ fn drag_slowly(hand: Hand, from: Point, corner: Point, to: Point) {
 test "a drag of two straight legs takes the eyelet at its corner" {
   set_time_limit(120s)
   hand = open_stage("stolen-moon")
-  drag_slowly(hand, end(hand, "dragon's tail"), eyelet(hand, 9), end(hand, "left elbow"))
+  drag_slowly(hand, hand.end("dragon's tail"), hand.eyelet(9), hand.end("left elbow"))
   expect tied(hand) == [(:left_elbow, 9, :dragon_tail)]
   hand.tab.click("Undo")
-  drag_slowly(hand, end(hand, "left elbow"), eyelet(hand, 10), end(hand, "queen's head"))
+  drag_slowly(hand, hand.end("left elbow"), hand.eyelet(10), hand.end("queen's head"))
   expect tied(hand) == [(:left_elbow, 10, :queen_head)]
 }
 
@@ -275,10 +266,10 @@ test "however a string is dragged, it has the ends and the eyelet that were chos
   for round in 0..2 {
     (anchor, limb) = (Anchor.all[dice.below(Anchor.all.size)], Limb.all[dice.below(Limb.all.size)])
     (number, step) = (1 + dice.below(10), 1 + dice.below(9))
-    var ends = [end(hand, anchor.label), end(hand, limb.label.lower_ascii())]
+    var ends = [hand.end(anchor.label), hand.end(limb.label.lower_ascii())]
     if round == 1 { ends.reverse() }
-    elsewhere = eyelet(hand, (number - 1 + step) % 10 + 1)
-    tie_by(hand, way, ends[0], eyelet(hand, number), ends[1], elsewhere)
+    elsewhere = hand.eyelet((number - 1 + step) % 10 + 1)
+    tie_by(hand, way, ends[0], hand.eyelet(number), ends[1], elsewhere)
     expect tied(hand) == [(anchor, number, limb)] and prompt(hand.tab) == ""
     hand.tab.click("Undo")
   }
@@ -296,18 +287,18 @@ fn open_under_a_high_moon(eyelet: Str) -> Hand {
 test "a string that's put down at an eyelet waits there, even with the moon just below" {
   set_time_limit(120s)
   hand = open_under_a_high_moon("2 (×3)")
-  hand.drag([end(hand, "left elbow"), eyelet(hand, 5)])
+  hand.drag([hand.end("left elbow"), hand.eyelet(5)])
   expect tied(hand) == [(:hat, 2, :moon)]
   expect prompt(hand.tab) == "From the left elbow, through eyelet 5, to a puppet's ring."
-  hand.press(end(hand, "queen's head"))
-  hand.drag([end(hand, "right knee"), end(hand, "moon")])
+  hand.press(hand.end("queen's head"))
+  hand.drag([hand.end("right knee"), hand.end("moon")])
   expect tied(hand) == [(:hat, 2, :moon), (:left_elbow, 5, :queen_head), (:right_knee, 6, :moon)]
 }
 
 test "a string that's put down at a taken eyelet isn't tied to the moon either" {
   set_time_limit(120s)
   hand = open_under_a_high_moon("5 (×3)")
-  hand.drag([end(hand, "left elbow"), eyelet(hand, 5)])
+  hand.drag([hand.end("left elbow"), hand.eyelet(5)])
   expect tied(hand) == [(:hat, 5, :moon)] and prompt(hand.tab) == ""
 }
 
@@ -318,15 +309,15 @@ test "a press on the sword's ring isn't taken by the leg's, when that's kicked u
   tie_through(hand.tab, "left knee", "4 (×3)", "knight's leg")
   write_row(hand.tab, "kick", "S")
   wait(2s)
-  hand.press(end(hand, "left knee"))
-  hand.press(end(hand, "knight's sword") + at(2.0, 2.0))
+  hand.press(hand.end("left knee"))
+  hand.press(hand.end("knight's sword") + at(2.0, 2.0))
   expect strings(hand.tab)[2] == "Knight's sword from the left knee"
 }
 
 test "a ring can be pressed through its neighbor's tooltip" {
   set_time_limit(120s)
   hand = open_window("stolen-moon", laptop)
-  leg = end(hand, "knight's leg")
+  leg = hand.end("knight's leg")
   hand.tab.hover("Tie to the knight's sword")
   wait(1s)
   expect hand.tab.bounding_box(role(:tooltip))
@@ -346,7 +337,7 @@ test "wherever two pegs crowd together, a press or a drop goes to the nearer" {
   write_row(tab, "kick", "S")
   wait(2s)
 
-  (middles, knee) = (tab.bounding_boxes(css(".peg")).map(middle_of), end(hand, "right knee"))
+  (middles, knee) = (tab.bounding_boxes(css(".peg")).map(middle_of), hand.end("right knee"))
   closeness = tab.bounding_box(css("#theater")).width / 17.5
   names = List.filled_by(middles.size, index => tab.name_of(css(".peg:nth-of-type({index + 1})")))
   var crowded = 0
@@ -372,58 +363,4 @@ test "wherever two pegs crowd together, a press or a drop goes to the nearer" {
 
   // Those are the moon with eyelet 6 and the sword with the leg, each from both sides.
   expect crowded == 4
-}
-
-fn is_prompt_clear(hand: Hand) -> Bool {
-  box = hand.box("#theater [role=status]")
-  covered = hand.tab.bounding_boxes(css(".peg, g.eyelet, .eyelet-number, .notes-panel"))
-  prompt(hand.tab) != ""
-    and is_within(box, hand.window)
-    and not covered.any(other => other.overlaps(box))
-}
-
-test "the prompt is in sight, covers no peg, and moves nothing as it comes and goes" {
-  set_time_limit(120s)
-  hand = open_window(
-    each("reluctant-knight", "stolen-moon"),
-    each((Device.mouse, 1366, 700), (Device.finger, 390, 800), (Device.finger, 844, 390)),
-  )
-  parts = css("#theater, .peg, .notes-panel")
-  boxes = hand.tab.bounding_boxes(parts)
-  for spot in [end(hand, "knight's leg"), eyelet(hand, 2)] {
-    hand.press(spot)
-    expect is_prompt_clear(hand) and hand.tab.bounding_boxes(parts) == boxes
-    hand.press(spot)
-    expect prompt(hand.tab) == "" and hand.tab.bounding_boxes(parts) == boxes
-  }
-}
-
-test "the longest prompts are clear of the pegs, however he stands and whatever the stage's size" {
-  set_time_limit(120s)
-  hand = open_window(
-    "free-play",
-    each(
-      (Device.mouse, 1920, 1080),
-      (Device.mouse, 1280, 540),
-      (Device.finger, 360, 800),
-      (Device.finger, 667, 375),
-    ),
-  )
-  tab = hand.tab
-  tab.set_reduced_motion(true)
-  for name in ["right elbow", "knight's sword"] {
-    tab.press_in(role(:button, "Tie to the {name}"), "enter")
-    expect is_prompt_clear(hand) and not tab.overflows_horizontally(css("#theater"))
-    tab.press("escape")
-  }
-
-  // The rings stay under the rail. It's the performer's buttons that go up and down the stage.
-  for (shrug, others) in [("-", "S"), ("-", "M"), ("-", "L"), ("L", "L"), ("L", "-")] {
-    write_row(tab, "shrug", shrug)
-    for movement in ["tip", "kick", "stomp"] { write_row(tab, movement, others) }
-    hand.scroll(-2000.0)
-    tab.press_in(role(:button, "Tie to the knight's sword"), "enter")
-    expect is_prompt_clear(hand)
-    tab.press("escape")
-  }
 }

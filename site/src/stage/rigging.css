@@ -7,6 +7,8 @@ path { fill: none; stroke-linecap: round; stroke-linejoin: round; }
 .spotlit .shadow { stroke: white; stroke-opacity: 0.4; stroke-width: 13; }
 .spotlit .thread { stroke-width: 5; }
 
+.loose-end { stroke: var(--thread, white); stroke-width: 4; stroke-dasharray: 9 7; }
+
 .guide { fill: none; stroke: #d9a441; stroke-width: 3; }
 
 .eyelet circle { fill: #2a1a10; stroke: #d9a441; stroke-width: 4; }

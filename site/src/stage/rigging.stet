@@ -3,7 +3,9 @@ import ../rules/show { Twitch }
 import ../workshop
 import ./figure { Figure }
 import ./layout
+import ./pointing
 import ./route
+import ./tying
 
 pub view Rigging(now: Figure, twitches: List<Twitch>) {
   live rig = workshop.act.rig
@@ -61,4 +63,23 @@ view Trace(twitch: Twitch, now: Figure) {
     <path class="blame" d={line}/>
   }
   <circle class="alarm" r="26" transform="translate({@ring.xy()})"/>
+}
+
+// The string that's in hand, from whatever it's tied to as far as the pointer.
+pub view LooseEnd(now: Figure) {
+  live rig = workshop.act.rig
+  live eyelet = tying.draft.eyelet.map(eyelet => layout.eyelet_point(eyelet, @rig.eyelets.size))
+  live tail = if pointing.place is some(place) { "L {place.xy()}" } else { "" }
+
+  if tying.draft.anchor is some(anchor) {
+    start = if @eyelet is some(place) {
+      route.path_to_eyelet(anchor, place, 0.0, now)
+    } else {
+      "M {layout.anchor_point(anchor, now).xy()}"
+    }
+    <path class="loose-end by-{anchor.movement.name}" d="{start} {@tail}"/>
+  } else if tying.draft.limb is some(limb) {
+    through = if @eyelet is some(place) { "L {place.xy()}" } else { "" }
+    <path class="loose-end" d="M {layout.ring_point(limb, now.lift(limb)).xy()} {through} {@tail}"/>
+  }
 }

@@ -8,6 +8,7 @@ import ./point { Point }
 const crossing_reach = 22.0
 
 pub type Stroke {
+  pub readonly pointer_id: Int,
   pub readonly peg: Peg,
   pub readonly is_drag: Bool = false,
   middle: Point,
@@ -20,8 +21,8 @@ pub type Stroke {
 }
 
 // `middle` and `radius` are those of the peg's button.
-pub fn Stroke.new(peg: Peg, middle: Point, radius: F64, start: Point) -> Stroke {
-  Stroke { peg, middle, radius, path: [start] }
+pub fn Stroke.new(pointer_id: Int, peg: Peg, middle: Point, radius: F64, start: Point) -> Stroke {
+  Stroke { pointer_id, peg, middle, radius, path: [start] }
 }
 
 pub fn Stroke.move_to(edit self, place: Point, board: Pegboard) {

@@ -7,6 +7,7 @@ import ./figure { Figure }
 import ./layout
 import ./point { at }
 
+const mouse_id = 1
 const finale = Rig(scenes[7].eyelets)
 
 fn at_rest(rig: Rig) -> Pegboard {
@@ -25,7 +26,7 @@ fn threaded(
   board: Pegboard = at_rest(finale),
 ) -> Size? {
   spots = [board.middle(from)].list() + corners.list() + [board.middle(to)].list()
-  var made = Stroke(from, spots[0], 26.0, spots[0])
+  var made = Stroke(mouse_id, from, spots[0], 26.0, spots[0])
   for leg in 1..spots.size {
     for step in 1..=steps {
       made.move_to(spots[leg - 1] + (spots[leg] - spots[leg - 1]) * (F64(step) / F64(steps)), board)
@@ -78,7 +79,7 @@ test "any other drag takes the last free eyelet that it crosses, however quickly
 test "a drag that ends where it began chooses no eyelet, and one between two rings lets go" {
   (board, ring) = (at_rest(finale), Peg.limb(:moon))
   start = board.middle(ring)
-  var made = Stroke(ring, start, 26.0, start)
+  var made = Stroke(mouse_id, ring, start, 26.0, start)
   for place in [rail(4), start] { made.move_to(place, board) }
   expect made.is_drag and made.holding(Draft {}) == Draft { limb: :moon, eyelet: 4 }
   expect made.dropped(Draft {}, ring) == Draft { limb: :moon }

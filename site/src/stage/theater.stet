@@ -1,14 +1,17 @@
 // Puts the drawing together, from the back to the front.
 import ../performance
 import ../workshop
+import ./caption { Caption }
 import ./crowd { Crowd, Mood }
 import ./figure { Figure }
 import ./layout
+import ./pegs { Pegs }
 import ./performer { Body, Hat, Head }
+import ./pointing
 import ./puppets { Ghosts, Puppets }
-import ./rigging { EyeletNumbers, Rigging }
+import ./rigging { EyeletNumbers, LooseEnd, Rigging }
 import ./scenery { Backdrop, Proscenium, Street }
-import ./tying { LooseEnd, Pegs }
+import ./tying
 
 var now = Figure.at_rest()
 
@@ -48,7 +51,7 @@ task move {
 }
 
 pub view Theater() {
-  <div class="theater" id="theater" on.pointermove={tying.follow(event.client_x, event.client_y)}>
+  <div class="theater" id="theater" on.pointermove={if tying.is_tying { pointing.follow(event) }}>
     <svg
       viewBox="0 0 {layout.width} {layout.height}"
       role="img"
@@ -73,14 +76,4 @@ pub view Theater() {
     if not performance.is_on { <Pegs now={@now}/> }
     <Caption/>
   </div>
-}
-
-view Caption() {
-  <p class="caption" class.prompt={tying.is_tying} role="status">
-    if tying.is_tying {
-      {tying.prompt}
-    } else if performance.phase == :holding and workshop.feedback.is_credited {
-      <em>{workshop.scene.lines[workshop.feedback.awaited].text}</em>
-    }
-  </p>
 }

@@ -47,15 +47,6 @@
   to { box-shadow: 0 0 0 7px #ffffff66; }
 }
 
-.loose-end {
-  fill: none;
-  stroke: var(--thread, white);
-  stroke-width: 4;
-  stroke-dasharray: 9 7;
-  stroke-linecap: round;
-  stroke-linejoin: round;
-}
-
 @media (prefers-reduced-motion: reduce) {
   .inviting::before { box-shadow: 0 0 0 7px #ffffff66; animation: none; }
 }
