@@ -7,6 +7,7 @@
   --font-heading: "Iowan Old Style", "Palatino Linotype", Palatino, Georgia, "Liberation Serif", serif;
   --brass: #f0c060;
   --night: #1a1329;
+  --panel: #281f3c;
   --alarm: #ff5d5d;
   --applause: #7ddc8f;
   --practice: #6a43b8;
@@ -28,7 +29,7 @@ h2 { font-family: var(--font-heading); }
   padding: 14px;
   border: 1px solid #ffffff14;
   border-radius: 14px;
-  background: #281f3c;
+  background: var(--panel);
 }
 
 .panel > header { display: flex; align-items: center; gap: 6px; }
@@ -43,7 +44,7 @@ button.primary:hover { background: #ffd67e; }
 /* A peg's tooltip may lie over another peg, and mustn't take its press. */
 .click-through { pointer-events: none; }
 
-dialog { border: 1px solid #ffffff24; background: #281f3c; }
+dialog { border: 1px solid #ffffff24; background: var(--panel); }
 
 .coin {
   display: inline-grid;

@@ -1,3 +1,5 @@
+/* The page's layout, from the widest window to the smallest. steady.css sets the sizes that keep the squares still. */
+
 .page {
   --muted-foreground: #b9aecd;
   --popover: #33284c;
@@ -5,58 +7,69 @@
   --muted: #33284c;
   --accent: #473a66;
   --border: #ffffff24;
-  /* A scroll bar comes out of the margin, so that nothing moves when the page outgrows the window. */
-  padding: 0 calc(16px - (100vw - 100%)) 16px 16px;
+  --margin: 16px;
+  --masthead-height: 60px;
+  padding: 0 calc(var(--margin) - var(--scroll-bar-width)) var(--margin) var(--margin);
   background: none;
 }
 
-.masthead { display: flex; justify-content: space-between; max-width: 1700px; margin: auto; align-items: center; gap: 8px 16px; min-height: 60px; }
+.masthead { display: flex; justify-content: space-between; max-width: 1700px; margin: auto; align-items: center; gap: 8px 16px; min-height: var(--masthead-height); }
 .masthead h1 { margin: 0; color: var(--brass); font-size: 1.55rem; }
 
+/* Three columns: the script, the stage over the notes, and the gestures over the strings. */
 .workbench {
-  /* The height that the page is fitted to. With less, the notes would be too narrow to read. */
-  --room: max(100dvh, 630px);
+  --gutter: 16px;
+  --panel-gap: 12px;
+  --making-width: 396px;
+
+  /* The middle column fits between the masthead and 8px above the window's foot. Under 630px, the notes would be too narrow to read. */
+  --middle-height: calc(max(100dvh, 630px) - var(--masthead-height) - 8px);
+
+  /* The stage is as large as it can be while the notes keep room for a beat's first trace. app.stet sets its shape. */
+  --least-notes-height: 144px;
+  --stage-width: calc((var(--middle-height) - var(--panel-gap) - var(--least-notes-height)) * var(--stage-aspect));
+
+  /* The script only widens once the stage has 536px, which on a 1366×700 laptop is its full width and a scroll bar's. */
+  --spare-width: calc(100vw - 536px - var(--making-width) - 2 * var(--gutter) - 2 * var(--margin));
+
   display: grid;
-  grid-template-columns: clamp(344px, 100vw - 996px, 374px) minmax(0, calc((var(--room) - 224px) * 960 / 880)) 396px;
+  grid-template-columns: clamp(344px, var(--spare-width), 374px) minmax(0, var(--stage-width)) var(--making-width);
   justify-content: center;
   align-items: start;
-  gap: 16px;
+  gap: var(--gutter);
   margin: 0;
   padding: 0;
 }
 
-.column { display: grid; grid-template-columns: minmax(0, 1fr); gap: 12px; }
+.column { display: grid; grid-template-columns: minmax(0, 1fr); gap: var(--panel-gap); }
 
-/* Free play's script changes as squares are pressed. So it's never above them, and the scroll doesn't follow it. */
-.writes-itself { overflow-anchor: none; }
+/* The stage stays in sight while a long list of strings is scrolled. Long notes scroll by themselves. */
+.middle { position: sticky; top: 8px; grid-template-rows: auto minmax(0, 1fr); max-height: var(--middle-height); }
 
 .notes-panel { grid-template: repeat(3, auto) minmax(0, 1fr) / minmax(0, 1fr) auto; gap: 0 10px; padding-block: 7px; }
 .notes-panel > button { grid-area: 1 / 2; align-self: start; min-width: 7.6rem; font-size: 1.05rem; }
 
-/* The stage stays in sight while a long list of strings is scrolled. Long notes scroll by themselves. */
-.middle { position: sticky; top: 8px; grid-template-rows: auto minmax(0, 1fr); max-height: calc(var(--room) - 68px); }
-
+/* A tablet has two columns: the stage over the notes, and all the rest. */
 @media (max-width: 1239px) {
   .masthead { flex-wrap: wrap; padding: 8px 0; }
 
   .workbench {
-    grid-template-columns: minmax(0, calc((var(--room) - 224px) * 960 / 880)) 396px;
+    --gutter: 12px;
+    grid-template-columns: minmax(0, var(--stage-width)) var(--making-width);
     grid-template-rows: auto 1fr;
-    gap: 12px;
   }
 
   .middle { grid-area: 1 / 1 / span 2; }
-  .writes-itself { order: 1; }
 }
 
-/* On a phone, the notes are a bar of one height, so that nothing moves under a finger. */
+/* A phone has one column, with the stage first, and the notes in a bar at the window's foot. */
 @media (max-width: 799px), (max-height: 519px) {
-  .page { --notes-height: 8rem; --cue-card-height: 4.2rem; padding: 0 8px calc(var(--notes-height) + 10px); }
+  .page { --margin: 8px; --phone-column: 480px; padding: 0 var(--margin) calc(var(--notes-height) + 10px); }
   .masthead { gap: 4px 0; }
   .masthead h1 { font-size: 1.2rem; }
   .masthead > :global([role="tablist"]) { order: 1; width: 100%; }
 
-  .workbench { display: flex; flex-direction: column; align-items: stretch; max-width: 480px; margin: auto; }
+  .workbench { display: flex; flex-direction: column; align-items: stretch; max-width: var(--phone-column); margin: auto; }
   .middle { position: static; z-index: 2; order: -1; grid-template-rows: none; max-height: none; }
 
   .notes-panel {
@@ -76,22 +89,19 @@
   .making :global(.score *) { scroll-margin-top: calc(var(--stage-height, 0px) + var(--cue-card-height) + 8px); }
 }
 
+/* A tall phone has room for the stage to stick to the top. */
 @media (max-width: 799px) and (min-height: 760px) {
   .middle { position: sticky; top: 0; }
-  .workbench { --stage-height: calc(min(100vw - 16px, 480px) * 880 / 960); }
-
-  /* It's centered in the window, so that a scroll bar that appears doesn't move it. */
-  .workbench { margin-left: clamp(0px, 50vw - 248px, 100% - 480px); }
+  .workbench { --stage-height: calc(min(100vw - 2 * var(--margin), var(--phone-column)) / var(--stage-aspect)); }
 }
 
 /* Held sideways, the stage has the left to itself, and the rest is laid out as on an upright phone. */
 @media (min-width: 640px) and (max-height: 519px) {
   .page {
-    --stage-width: min(48vw, (100dvh - 16px) * 960 / 880);
-    --notes-height: clamp(7rem, 33dvh, 8rem);
-    padding-left: calc(var(--stage-width) + 16px);
+    --side-width: min(48vw, (100dvh - 2 * var(--margin)) * var(--stage-aspect));
+    padding-left: calc(var(--side-width) + 2 * var(--margin));
   }
 
-  .middle { position: fixed; inset: 0 auto 0 8px; align-content: center; width: var(--stage-width); }
-  .notes-panel { left: calc(var(--stage-width) + 8px); }
+  .middle { position: fixed; inset: 0 auto 0 var(--margin); align-content: center; width: var(--side-width); }
+  .notes-panel { left: calc(var(--side-width) + var(--margin)); }
 }

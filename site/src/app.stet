@@ -1,4 +1,3 @@
-import browser
 import icons { Icon }
 import widgets/tabs
 import widgets/toasts
@@ -17,7 +16,9 @@ import ./playbill { Playbill }
 import ./progress
 import ./rules/career { Progress }
 import ./sound
+import ./stage/layout
 import ./stage/theater { Theater }
+import ./steady { SteadyControls, SteadyPage }
 import ./workshop
 
 // Whichever handler, action or task is running, coins are only earned once each beat of the act has
@@ -31,23 +32,10 @@ claim before progress.earn(scene, act) {
 claim never uses Progress.earn except [progress.earn]
 claim never uses Storage.set except [progress.earn, progress.save_act, sound.toggle]
 
-// The page keeps enough length to stay scrolled as it was at the last press. The browser would
-// scroll a shorter one back, and move the squares under the finger.
-var held_scroll = 0.0
-
-task release_the_scroll {
-  restart on workshop.scene.id
-
-  loop {
-    @held_scroll = 0.0
-    await Window.wait_for(["resize"])
-  }
-}
-
 view Page() {
-  <div
+  <SteadyPage
     class="page dark"
-    style.min-height="calc(100dvh + {@held_scroll}px)"
+    style.--stage-aspect={layout.width / layout.height}
     on.keydown={commands.hear(event)}
   >
     <header class="masthead">
@@ -65,15 +53,13 @@ view Page() {
           <Theater/>
           <section class="panel notes-panel" aria-label="Notes"><Notes/><PerformButton/></section>
         </div>
-        <div class="column making" on.pointerdown={@held_scroll = max(window.scroll_y, 0.0)}>
-          <Gestures/><Strings/>
-        </div>
+        <SteadyControls class="column making"><Gestures/><Strings/></SteadyControls>
       </tabs.Panel>
     </main>
     if performance.review is some(review) { <ReviewDialog review={review}/> }
     <toasts.ToastList/>
     <tooltips.Tooltips popup_class="click-through"/>
-  </div>
+  </SteadyPage>
 }
 
 view RemixButton() {

@@ -7,7 +7,7 @@
   padding: 0;
   border: 0;
   border-radius: 8px;
-  background: #281f3c;
+  background: var(--panel);
   box-shadow: none;
 }
 

@@ -20,7 +20,7 @@ header { display: grid; grid-area: 1 / 1 / 4 / -1; grid-template: subgrid / subg
   grid-area: 4 / 1 / 5 / -1;
   overflow-y: auto;
   background:
-    linear-gradient(#281f3c, #281f3c) bottom / 100% 12px no-repeat local,
+    linear-gradient(var(--panel), var(--panel)) bottom / 100% 12px no-repeat local,
     radial-gradient(farthest-side at bottom, #f0c06090, transparent) bottom / 100% 8px no-repeat;
   scrollbar-width: thin;
 }

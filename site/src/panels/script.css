@@ -22,8 +22,8 @@ li.awaited { border-color: transparent; border-radius: 8px; background: #fffdf6;
 li.practiced { box-shadow: 0 0 0 3px var(--practice); }
 li.awaited + li { border-color: transparent; }
 
-/* A tick that comes or goes mustn't wrap the words anew, or the squares would move under a finger. */
-li p { display: grid; grid-template-columns: auto minmax(0, 1fr) 0.7rem; align-items: start; gap: 7px; margin: 0 8px 4px; line-height: 1.2; }
+/* The tick always has its column, to keep the squares still (steady.css). */
+li p { display: grid; grid-template-columns: auto minmax(0, 1fr) var(--tick-width); align-items: start; gap: 7px; margin: 0 8px 4px; line-height: 1.2; }
 li p.checked { grid-template-columns: auto minmax(0, 1fr) 1rem auto; }
 
 li p > :global(svg) { justify-self: end; color: #1e7038; stroke-width: 3.5; }
@@ -65,7 +65,7 @@ details p { margin: 0; line-height: 1.35; }
 
 .cue-card { display: none; }
 
-/* It has one height whatever the beat wants, so that no square moves under a finger. */
+/* It has one height whatever the beat wants, to keep the squares still (steady.css). */
 @media (max-width: 799px), (max-height: 519px) {
   .cue-card {
     position: sticky;

@@ -20,8 +20,8 @@ pub fn Pegboard.middle(self, peg: Peg) -> Point {
   }
 }
 
-// The peg whose middle is nearest, at any distance unless `within` limits that. It's none if a taken
-// eyelet is nearer, since that's what the player meant.
+// The peg whose middle is nearest, at any distance unless `within` limits that. It's none if a
+// taken eyelet is nearer, since that's what the player meant.
 pub fn Pegboard.peg_at(self, place: Point, within: F64 = F64.infinity()) -> Peg? {
   claim if result is some(found) {
     @pegs.has(found) and every other in @pegs {

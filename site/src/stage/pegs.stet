@@ -25,9 +25,7 @@ pub view Pegs(now: Figure) {
   var nearest: Peg? = none
 
   // The buttons go away for a show, and any click that they were owed goes with them.
-  task start_afresh {
-    pointing.expect_no_click()
-  }
+  task start_afresh { pointing.expect_no_click() }
 
   for peg in @pegs key label(peg) {
     place = @board.middle(peg)
