@@ -162,8 +162,11 @@ pub fn run(rig: Rig, gestures: [Gesture], script: [Pose]) -> List<Verdict> {
   for at in 0..gestures.size {
     invariant verdicts.size == at and awaited == credits(verdicts) and awaited <= script.size
     invariant awaited == lines_played(rig, gestures[..at], script)
+
+    // This is why a review's count of twitches is right.
     invariant verdicts.sum(verdict => verdict.twitches.size)
       == twitches_made(rig, gestures, script, at)
+
     invariant follow_the_script(verdicts, rig, gestures, script)
     invariant name_their_cues(verdicts, rig, gestures, script)
     invariant stay_stuck(verdicts, rig, gestures, script)
