@@ -1,9 +1,24 @@
-import test_tabs { css, open_tab }
+import test_tabs { css, open_tab, wait }
 
-import ./player { drawn, perform, purse, responses, solve }
+import ./hand { laptop, open_window }
+import ./player { drawn, perform, press_square, purse, responses, solve }
 import ./rules/repertoire { scenes }
 
 with test_tabs
+
+test "README.md's example wins the first scene for three coins" {
+  set_time_limit(120s)
+  tab = open_window("good-morning", laptop).tab
+  tab.click("Tie to the hat")
+  tab.click("Tie to the queen's hand")
+  press_square(tab, "tip-2", times: 3)
+  press_square(tab, "shrug-3", times: 2)
+  press_square(tab, "tip-3")
+  expect tab.texts(css(".square")) == ["S", "", "", "L", "M", "S"]
+  tab.click("Perform")
+  wait(11500ms)
+  expect tab.is_visible("Bravo! Bravissimo!") and tab.count(css(".review .coin.won")) == 3
+}
 
 test "every scene can be won with the page's own controls" {
   set_time_limit(120s)
